@@ -1,0 +1,75 @@
+// The controller's periodic duties, and the file that lists them.
+//
+// Each line has a duty's name, period, deadline and worst-case running time. A # begins a comment.
+
+// Times are whole numbers in a unit that the engineer chooses. This limit is over 31 years in
+// nanoseconds, and leaves room in an Int for a window that reaches into the next cycle.
+pub const max_ticks = 1_000_000_000_000_000_000
+
+pub type Ticks = Int where 1 <= it <= max_ticks
+
+// Job n of a duty is released at n * period, and has to be done `deadline` ticks after that.
+pub data Duty { name: Text, period: Ticks, deadline: Ticks, running_time: Ticks }
+
+pub table LineProblem | message: Str {
+  wrong_fields        | "expected a name, a period, a deadline and a running time"
+  bad_time            | "a time has to be a whole number from 1 to 10^18"
+  unprintable_name    | "the name has a character that can't be printed"
+  repeated_name       | "an earlier duty has the same name"
+}
+
+pub type DutiesError = bad_line(line_number: Int, LineProblem) | no_duties | cycle_too_long(Text)
+
+DutiesError is Shown {
+  fn text(self) -> Text {
+    match self {
+      :bad_line(line_number, problem) => "line {line_number}: {problem.message}"
+      :no_duties => "there are no duties"
+      :cycle_too_long(name) => "the period of {name} makes the cycle longer than 10^18"
+    }
+  }
+}
+
+// Returns the words of a line, without its comment.
+pub fn fields_of(line: Str) -> List<Str> { line.cut('#').0.words().list() }
+
+pub fn parse_ticks(word: Str) -> Ticks? { Ticks.of(try word.parse_digits(10)) }
+
+fn parse_duty(fields: [Str]) -> Duty {
+  [name, period, deadline, running_time] = fields else fail LineProblem.wrong_fields
+  if name.char_list().any(c => c.is_unsafe_to_print()) { fail LineProblem.unprintable_name }
+
+  Duty {
+    name,
+    period: parse_ticks(period) else fail LineProblem.bad_time,
+    deadline: parse_ticks(deadline) else fail LineProblem.bad_time,
+    running_time: parse_ticks(running_time) else fail LineProblem.bad_time,
+  }
+}
+
+pub fn parse(text: Str) -> List<Duty> {
+  var duties = List<Duty>(), names = Set<Text>()
+  for index, line in text.lines() {
+    fields = fields_of(line)
+    if fields.is_empty() { continue }
+    duty = parse_duty(fields) catch problem { fail DutiesError.bad_line(index + 1, problem) }
+    if names.has(duty.name) { fail DutiesError.bad_line(index + 1, :repeated_name) }
+    names.add(duty.name)
+    duties.push(duty)
+  }
+
+  if duties.is_empty() { fail DutiesError.no_duties }
+  duties
+}
+
+// Returns the full repeating cycle, which is the least common multiple of the periods.
+pub fn cycle_of(duties: [Duty]) -> Ticks {
+  var cycle: Ticks = 1
+  for duty in duties {
+    factor = duty.period / cycle.gcd(duty.period)
+    longer = cycle.checked_mul(factor) else fail DutiesError.cycle_too_long(duty.name)
+    cycle = Ticks.of(longer) else fail DutiesError.cycle_too_long(duty.name)
+  }
+
+  cycle
+}

@@ -1,0 +1,35 @@
+test "comments, blank lines and any spacing are allowed" {
+  expect parse("# name period deadline time\r\n\n  tension\t4 3 1 # fast\nsteam 20 25 5") == [
+    Duty { name: "tension", period: 4, deadline: 3, running_time: 1 },
+    Duty { name: "steam", period: 20, deadline: 25, running_time: 5 },
+  ]
+}
+
+test "a bad line is refused, with its number" {
+  expect parse(each("\na 1 1", "\na 1 1 1 1")) fails :bad_line(2, :wrong_fields)
+  expect parse("a\u{1b}b 1 1 1") fails :bad_line(1, :unprintable_name)
+  expect parse("a 1 1 1\nb 1 1 1\na 2 2 1") fails :bad_line(3, :repeated_name)
+  expect parse(each("", "# nothing\n")) fails :no_duties
+}
+
+test "each time is a whole number from 1 to 10^18" {
+  bad = each("0", "-1", "1.5", "2ms", "1000000000000000001", "99999999999999999999")
+  expect parse(each("a {bad} 1 1", "a 1 {bad} 1", "a 1 1 {bad}")) fails :bad_line(1, :bad_time)
+  expect parse("a 1000000000000000000 1 1")[0].period == max_ticks
+}
+
+type SmallPeriod = Int where 1 <= it <= 30
+
+test "the cycle is the first time at which every period ends" (periods: [SmallPeriod; 3]) {
+  duties = periods.map(period => Duty { name: "a", period, deadline: 1, running_time: 1 })
+  var expected = 1
+  while periods.any(period => expected % period != 0) { expected += 1 }
+  expect cycle_of(duties) == expected
+}
+
+test "a cycle that's too long is refused, whether or not it fits an Int" {
+  other = each(3, 999_999_999_999_999_999)
+  duties = parse("a 1000000000000000000 1 1\nb {other} 1 1")
+  expect cycle_of(duties) fails :cycle_too_long("b")
+  expect cycle_of(duties[..1]) == max_ticks
+}
