@@ -1,0 +1,124 @@
+// Checks a finished table against the duties. It shares no code with the planner, and takes its
+// word for nothing.
+must only panic explicitly
+
+import ./dispatch { Entry, Table }
+import ./duties { Duty }
+import ./validity
+
+// A duty is a position in the list of duties.
+pub type Fault =
+  | frame_splits_cycle
+  | period_splits_cycle(duty: Size)
+  | no_such_job(Entry)
+  | no_such_frames(Entry)
+  | outside_window(Entry)
+  | out_of_order(Entry)
+  | overfull(Entry)
+  | too_much_time(duty: Size, job: Int)
+  | too_little_time(duty: Size, job: Int, given: Int)
+
+pub fn check_table(duties: [Duty], plan: Table) fails Fault {
+  claim succeeds == (validity.is_valid(duties, plan) and validity.is_in_order(plan.entries))
+
+  if plan.cycle % plan.frame != 0 { fail Fault.frame_splits_cycle }
+  for position, duty in duties {
+    if plan.cycle % duty.period != 0 { fail Fault.period_splits_cycle(position) }
+  }
+
+  for entry in plan.entries { check_window(duties, plan, entry) }
+  check_order(plan.entries)
+  check_loads(plan)
+  check_times(duties, plan)
+}
+
+fn check_window(duties: [Duty], plan: Table, entry: Entry) fails Fault {
+  claim succeeds == validity.is_in_window(duties, plan, entry)
+
+  duty = duties.get(entry.duty) else fail Fault.no_such_job(entry)
+  if entry.job >= plan.cycle / duty.period { fail Fault.no_such_job(entry) }
+  if not (entry.first <= entry.last < plan.cycle / plan.frame) { fail Fault.no_such_frames(entry) }
+
+  release = i128(entry.job) * duty.period - if entry.is_carried { plan.cycle } else { 0 }
+  start = i128(entry.first) * plan.frame
+  end = i128(entry.last + 1) * plan.frame
+  if start < release or end > release + duty.deadline { fail Fault.outside_window(entry) }
+}
+
+fn check_order(entries: [Entry]) fails Fault {
+  claim succeeds == validity.is_in_order(entries)
+
+  for at in 1..entries.size {
+    above = entries[at - 1]
+    entry = entries[at]
+    has_same_frames = entry.first == above.first and entry.last == above.last
+    if not has_same_frames and entry.first <= above.last { fail Fault.out_of_order(entry) }
+  }
+}
+
+// The entries are in order, so those that share a frame are next to each other.
+fn check_loads(plan: Table) fails Fault {
+  proved require validity.is_in_order(plan.entries)
+  proved require every entry in plan.entries { entry.first <= entry.last < plan.cycle / plan.frame }
+  claim succeeds == validity.frames_fit(plan)
+
+  var last = -1, load = 0
+  for at, entry in plan.entries {
+    invariant 0 <= load <= plan.frame
+    invariant last == if at == 0 { -1 } else { plan.entries[at - 1].last }
+    invariant every frame: Int { validity.load(plan.entries[..at], frame) <= plan.frame }
+    invariant every frame: Int {
+      if frame > last { validity.load(plan.entries[..at], frame) == 0 }
+    }
+
+    invariant at == 0 or every frame in plan.entries[at - 1].first..=last {
+      validity.load(plan.entries[..at], frame) == load
+    }
+
+    if entry.first > last { load = 0 }
+    last = entry.last
+    load += entry.time
+    if load > plan.frame {
+      prove validity.load(plan.entries[..at + 1], last) == load
+      prove validity.load(plan.entries, last) >= load
+      fail Fault.overfull(entry)
+    }
+  }
+}
+
+fn check_times(duties: [Duty], plan: Table) fails Fault {
+  proved require every entry in plan.entries {
+    entry.duty < duties.size
+      and entry.job < plan.cycle / duties[entry.duty].period
+      and entry.first <= entry.last
+  }
+
+  claim succeeds == validity.times_are_exact(duties, plan)
+
+  // A Map keeps the cost in step with the table's size, however many jobs its cycle should have.
+  var totals = Map<(Int, Int), Int>()
+  for at, entry in plan.entries {
+    invariant every duty: Int {
+      every job: Int {
+        (totals.get((duty, job)) else 0) == validity.time_given(plan.entries[..at], duty, job)
+      }
+    }
+
+    before = totals.get((entry.duty, entry.job)) else 0
+    total = before + i128(entry.last - entry.first + 1) * entry.time
+    if total > duties[entry.duty].running_time {
+      prove validity.time_given(plan.entries[..at + 1], entry.duty, entry.job) == total
+      prove validity.time_given(plan.entries, entry.duty, entry.job) >= total
+      fail Fault.too_much_time(entry.duty, entry.job)
+    }
+
+    totals[(entry.duty, entry.job)] = Int(total)
+  }
+
+  for position, duty in duties {
+    for job in 0..plan.cycle / duty.period {
+      given = totals.get((position, job)) else 0
+      if given != duty.running_time { fail Fault.too_little_time(position, job, given) }
+    }
+  }
+}
