@@ -1,0 +1,76 @@
+// Small sets of duties, and a slow, obvious scheduler to compare with. It's written from the spec,
+// with an edge for each job and frame, and calls none of the planner's code.
+import graph
+import random
+import ./duties { Duty }
+
+// Each of these periods divides 24.
+pub type Period = Int where it is 1 | 2 | 3 | 4 | 6 | 8 | 12 | 24
+pub type Deadline = Int where 1 <= it <= 60
+pub type RunningTime = Int where 1 <= it <= 12
+pub data SmallDuty { period: Period, deadline: Deadline, running_time: RunningTime }
+pub type SmallMill = List<SmallDuty> where 1 <= it.size <= 5
+
+pub const frame_lengths = [24, 12, 8, 6, 4, 3, 2, 1]
+
+pub fn duties_of(mill: [SmallDuty]) -> List<Duty> {
+  List.filled_by(mill.size, i => {
+    SmallDuty { period, deadline, running_time } = mill[i]
+    Duty { name: "d{i}", period, deadline, running_time }
+  })
+}
+
+// Returns duties that nearly fill a cycle of 24, or just overfill it. Generated ones seldom do.
+pub fn tight_duties(seed: Int) -> List<Duty> {
+  var rng = random.new(seed), duties = List<Duty>(), room = 20 + rng.below(7)
+  for attempt in 0..8 {
+    period = frame_lengths[rng.below(7)]
+    most = min(period, room * period / 24)
+    if most < 1 { continue }
+    running_time = 1 + rng.below((most + 1) / 2)
+    deadline = running_time + rng.below(period * (1 + rng.below(3)))
+    duties.push(Duty { name: "d{attempt}", period, deadline, running_time })
+    room -= running_time * 24 / period
+  }
+
+  duties
+}
+
+// Whether a frame of the table lies wholly in a job's window, in this cycle or any later one.
+pub fn may_use(duty: Duty, job: Int, cycle: Int, length: Int, frame: Int) -> Bool {
+  release = job * duty.period
+  for start in frame * length..release + duty.deadline by cycle {
+    if start >= release and start + length <= release + duty.deadline { return true }
+  }
+
+  false
+}
+
+// Returns the work that can't be placed, by the library's maximum flow.
+pub fn shortfall(duties: [Duty], cycle: Int, length: Int) -> Int {
+  (source, sink) = (0, 1)
+  frames = cycle / length
+  var edges = List<(Int, Int)>(), capacities = List<u32>(), nodes = 2 + frames, work = 0
+  for frame in 0..frames {
+    edges.push((2 + frame, sink))
+    capacities.push(u32(length))
+  }
+
+  for duty in duties {
+    for job in 0..cycle / duty.period {
+      edges.push((source, nodes))
+      capacities.push(u32(duty.running_time))
+      for frame in 0..frames {
+        if not may_use(duty, job, cycle, length, frame) { continue }
+        edges.push((nodes, 2 + frame))
+        capacities.push(u32(length))
+      }
+
+      nodes += 1
+      work += duty.running_time
+    }
+  }
+
+  network = graph.Network.from_edges(nodes, edges) else panic("every edge joins two nodes")
+  work - network.max_flow(source, sink, capacities).total
+}
