@@ -94,6 +94,7 @@ pub data Flow {
 
 pub fn Network.max_flow(self, frame: Ticks) -> Flow {
   require @cycle % frame == 0
+  claim result.frame == frame
 
   first = @sweep(frame, @work)
   if @carries.all(carry => first.unplaced[carry.from] == 0) { return first }

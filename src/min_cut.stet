@@ -8,6 +8,10 @@ import ./overload { Stretch }
 
 // Returns none if all the work was placed.
 pub fn bottleneck(network: Network, poured: Flow) -> Stretch? {
+  claim if result is some(stretch) {
+    stretch.cycle == network.cycle and stretch.frame == poured.frame
+  }
+
   short = network.parts[try poured.unplaced.find_where(work => work > 0)]
   (cycle, frame) = (network.cycle, poured.frame)
 

@@ -1,0 +1,86 @@
+import ./duties { cycle_of, max_ticks, parse }
+import ./plain { SmallMill }
+
+fn search_for(text: Str) -> Search {
+  mill = parse(text)
+  search(mill, Network(mill, cycle_of(mill)))
+}
+
+test "a textbook case, whose long job has to be sliced" {
+  outcome = search_for("a 4 4 1\nb 5 7 2\nc 20 20 5")
+  expect outcome.found?.frame == 4
+  expect outcome.rejections.map(rejection => rejection.stretch.frame) == [20, 10, 5]
+}
+
+test "a length can work although a shorter one doesn't" {
+  mill = parse("a 6 6 5\nb 12 12 1")
+  network = Network(mill, 12)
+  expect try_length(mill, network, 6) is :fits(_)
+  expect try_length(mill, network, 4) is :rejected(_)
+}
+
+test "a trillion frames take only a few entries" {
+  plan = search_for("alarm 1000000000000 1 1\nsteam 1000000000000 1000000000000 999999999999").found
+  expect plan?.entries == [
+    Entry { first: 0, last: 0, duty: 0, job: 0, time: 1 },
+    Entry { first: 1, last: 999_999_999_999, duty: 1, job: 0, time: 1 },
+  ]
+}
+
+test "the largest times don't overflow" {
+  times = [1, max_ticks / 2 - 1, max_ticks]
+  a = Duty { name: "a", period: max_ticks / 2, deadline: each(times), running_time: each(times) }
+  b = Duty { name: "b", period: max_ticks, deadline: each(times), running_time: each(times) }
+  network = Network([a, b], max_ticks)
+  for length in [1, max_ticks / 5, max_ticks / 2, max_ticks] {
+    attempt = try_length([a, b], network, length)
+    if length == 1 and a.running_time + b.running_time == 2 {
+      expect (attempt is :fits(_)) == (a.deadline + b.deadline > 2)
+    }
+  }
+}
+
+// Runs the table as a controller would, a tick at a time for three cycles. Each job of the first
+// two has to get its time inside its window, and finish before the next job of its duty starts.
+fn expect_good_run(duties: [Duty], plan: Table) {
+  var done = List.filled(duties.size, 0)
+  for frame in 0..3 * plan.cycle / plan.frame {
+    (lap, number) = (frame * plan.frame / plan.cycle, frame % (plan.cycle / plan.frame))
+    var now = frame * plan.frame
+    for entry in plan.entries.filter(entry => entry.first <= number <= entry.last) {
+      duty = duties[entry.duty]
+      job = (lap - Int(entry.is_carried)) * plan.cycle / duty.period + entry.job
+      if job < 0 { continue }
+      for _ in 0..entry.time {
+        expect done[entry.duty] / duty.running_time == job
+        expect job * duty.period <= now < job * duty.period + duty.deadline
+        done[entry.duty] += 1
+        now += 1
+      }
+    }
+
+    expect now <= (frame + 1) * plan.frame
+  }
+
+  for i, duty in duties {
+    expect done[i] >= 2 * plan.cycle / duty.period * duty.running_time
+  }
+}
+
+fn expect_longest_frames(duties: [Duty]) {
+  cycle = cycle_of(duties)
+  longest = plain.frame_lengths.first_where(
+    length => cycle % length == 0 and plain.shortfall(duties, cycle, length) == 0
+  )
+  found = search(duties, Network(duties, cycle)).found
+  expect found?.frame == longest
+  if found is some(plan) { expect_good_run(duties, plan) }
+}
+
+test "the table has the longest frames that can work, and runs well" (mill: SmallMill) {
+  expect_longest_frames(plain.duties_of(mill))
+}
+
+test "the same holds when the cycle is nearly full" {
+  for seed in 0..3000 { expect_longest_frames(plain.tight_duties(seed)) }
+}
