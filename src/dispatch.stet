@@ -26,14 +26,14 @@ pub data Entry {
 
 pub data Table { cycle: Ticks, frame: Ticks, entries: List<Entry> }
 
-pub fn frames_text(first: Int, last: Int) -> Text {
+pub fn range_text(first: Int, last: Int) -> Text {
   if first == last { "{first}" } else { "{first}-{last}" }
 }
 
 pub fn Table.render(self, duties: [Duty]) -> Text {
   var text = "cycle {@cycle}\nframe {@frame}\n# frames duty job time\n"
   for entry in @entries {
-    frames = frames_text(entry.first, entry.last)
+    frames = range_text(entry.first, entry.last)
     ending = if entry.is_carried { " carried\n" } else { "\n" }
     text.add("{frames} {duties[entry.duty].name} {entry.job} {entry.time}{ending}")
   }
