@@ -2,15 +2,24 @@ import cli
 import io
 import system
 import ./checker
-import ./dispatch
-import ./duties { Duty }
+import ./dispatch { Table }
+import ./duties { Duty, Ticks }
+import ./flow { Network }
+import ./planner
 import ./report
 
 // Fits periodic duties into the frames of one constant dispatch table.
 type Command =
+  | plan(duties: cli.FileOrDash, PlanOptions)  // print the table with the longest frames
   | check(duties: cli.FileOrDash, dispatch_table: cli.FileOrDash)  // check a table's deadlines
 
+data PlanOptions {
+  frame: Ticks?,  // try only this frame length
+  explain: Bool,  // say why each longer frame length was rejected
+}
+
 Command is cli.Cli
+PlanOptions is cli.Cli { frame as "--frame LENGTH" }
 
 table Outcome | exit_code: u8 {
   refused     | 1
@@ -44,6 +53,60 @@ fn print(text: Str) {
   }
 }
 
+fn network_for(file: cli.FileOrDash, mill: [Duty]) -> Network {
+  cycle = duties.cycle_of(mill) catch e { fail bad_input(file, e.text()) }
+  jobs = flow.job_count(mill, cycle)
+  if jobs > flow.max_jobs {
+    fail bad_input(file, "the cycle, {cycle}, has {jobs} jobs, and the most is {flow.max_jobs}")
+  }
+
+  Network(mill, cycle)
+}
+
+fn plan_with_length(mill: [Duty], network: Network, frame: Ticks) -> Table {
+  if network.cycle % frame != 0 {
+    fail Stop { outcome: :bad_input, message: "--frame has to divide the cycle, {network.cycle}" }
+  }
+
+  match take planner.try_length(mill, network, frame) {
+    :fits(plan) => plan
+    :rejected(rejection) => {
+      io.print_error(report.overload_details(mill, rejection))
+      fail Stop { outcome: :refused, message: "no table has frames of length {frame}" }
+    }
+  }
+}
+
+fn plan_with_longest(mill: [Duty], network: Network, explains: Bool) -> Table {
+  planner.Search { found, rejections } = planner.search(mill, network)
+  for rejection in rejections {
+    // If even the last length fails, which allows any slicing, its overload is the one to mend.
+    if rejection.stretch.frame == 1 {
+      io.print_error(report.overload_details(mill, rejection))
+    } else if explains {
+      io.print_error(report.rejection(mill, rejection.stretch))
+    }
+  }
+
+  found else fail Stop { outcome: :refused, message: "no frame length works" }
+}
+
+fn run_plan(file: cli.FileOrDash, options: PlanOptions) {
+  mill = read_duties(file)
+  network = network_for(file, mill)
+  plan = if options.frame is some(frame) {
+    plan_with_length(mill, network, frame)
+  } else {
+    plan_with_longest(mill, network, options.explain)
+  }
+
+  // The checker passed the table, so make sure that the text says just the same.
+  text = plan.render(mill)
+  read_back = dispatch.parse(text, mill) catch _ { panic("the table's text can't be read") }
+  if read_back != plan { panic("the table's text reads back as another table") }
+  print(text)
+}
+
 fn run_check(duties_file: cli.FileOrDash, table_file: cli.FileOrDash) {
   mill = read_duties(duties_file)
   text = read_text(table_file)
@@ -58,6 +121,7 @@ fn run_check(duties_file: cli.FileOrDash, table_file: cli.FileOrDash) {
 fn main() -> u8 {
   command = cli.read<Command>("mill") catch e { return cli.report(e) }
   match command {
+    :plan(duties_file, options) => run_plan(duties_file, options)
     :check(duties_file, table_file) => run_check(duties_file, table_file)
   } catch stop {
     return io.report(stop.outcome.exit_code, "mill: {system.unquoted_line(stop.message)}")

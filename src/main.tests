@@ -1,5 +1,5 @@
 // These tests run the real main on a simulated machine.
-import server/scenarios { CommandResult, run_command, write_file }
+import server/scenarios { CommandResult, run_command, start_command, write_file }
 
 fn with_duties(text: Str, scene: fn()) {
   scenarios.run(main, autostart: false, files: [("duties", text)], scene)
@@ -54,5 +54,91 @@ test "input that can't be read exits with 2" with scenarios {
       == stopped(2, "-: line 1: a time has to be a whole number from 1 to 10^18")
     expect check_entries("0 stem 0 1") == stopped(2, "-: line 3: there's no such duty")
     expect run_command("check duties").exit_code == 2
+  })
+}
+
+const textbook = "tension 4 4 1\ntrim 5 7 2\nsteam 20 20 5\n"
+
+test "plan prints a table, which check passes" with scenarios {
+  expected = """
+    cycle 20
+    frame 4
+    # frames duty job time
+    0 tension 0 1
+    0 trim 0 2
+    0 steam 0 1
+    1 tension 1 1
+    1 steam 0 3
+    2 tension 2 1
+    2 trim 1 2
+    2 steam 0 1
+    3 tension 3 1
+    3 trim 2 2
+    4 tension 4 1
+    4 trim 3 2
+
+    """
+  with_duties(textbook, () => {
+    expect run_command("plan duties") == CommandResult { stdout: expected }
+    expect run_command("plan -", input: textbook) == CommandResult { stdout: expected }
+    expect run_command("check duties -", input: expected).exit_code == 0
+  })
+}
+
+test "--explain gives a reason for each longer length" with scenarios {
+  with_duties("a 4 2 1", () => {
+    expect run_command("plan duties --explain") == CommandResult {
+      stdout: "cycle 4\nframe 2\n# frames duty job time\n0 a 0 1\n",
+      stderr: "frame length 4 is rejected: "
+        + "jobs that need 1 have no whole frame between release and deadline\n",
+    }
+  })
+}
+
+test "--frame tries just one length" with scenarios {
+  with_duties("a 4 2 2", () => {
+    expect run_command("plan duties --frame 1")
+      == CommandResult { stdout: "cycle 4\nframe 1\n# frames duty job time\n0-1 a 0 1\n" }
+    expect run_command("plan duties --frame 3") == stopped(2, "--frame has to divide the cycle, 4")
+    expect run_command("plan duties --frame 0").exit_code == 2
+
+    refused = run_command("plan duties --frame 4")
+    expect refused.exit_code == 1 and refused.stdout == ""
+    expect refused.stderr.starts_with("frame length 4 is rejected")
+    expect refused.stderr.ends_with("mill: no table has frames of length 4\n")
+  })
+}
+
+test "when no length works, plan shows the overload and prints no table" with scenarios {
+  stderr = """
+    frame length 1 is rejected: jobs that need 5 can run only in frames 0-3 (from 0 to 4), with room for 4
+    duty  jobs  from  to  need
+    a     0        0   3     2
+    b     0        0   4     3
+    in the whole cycle, 1 of the work doesn't fit
+    mill: no frame length works
+
+    """
+  with_duties("a 10 3 2\nb 10 4 3\nc 10 10 1", () => {
+    expect run_command("plan duties") == CommandResult { exit_code: 1, stderr }
+  })
+}
+
+test "a cycle that's too long or has too many jobs is refused" with scenarios {
+  with_duties("a 1 1 1\nb 2147483647 9 1", () => {
+    expect run_command("plan duties") == stopped(
+      2,
+      "duties: the cycle, 2147483647, has 2147483648 jobs, and the most is 2147483647",
+    )
+    expect run_command("plan -", input: "a 1000000000000000000 1 1\nb 3 3 1")
+      == stopped(2, "-: the period of b makes the cycle longer than 10^18")
+  })
+}
+
+test "a table that can't be written exits with 3" with scenarios {
+  with_duties(textbook, () => {
+    process = start_command("plan duties")
+    process.close_output()
+    expect process.wait_for_exit(1m) == 3
   })
 }
