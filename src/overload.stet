@@ -4,7 +4,7 @@ import ./dispatch { Entry, Table }
 import ./duties { Duty, Ticks }
 import ./validity
 
-part proofs/overload
+part proofs/counting, proofs/overload
 
 // `count` frames of length `frame`, from number `first`. They may pass the end of the cycle and go
 // on at frame 0. A count of 0 stands for a job whose window holds no whole frame.
@@ -56,23 +56,29 @@ pub fn Stretch.confines(self, duty: Duty, job: Int) -> Bool {
     or earliest <= release - @cycle <= latest
 }
 
+// Counts a duty's confined jobs without visiting them. If jobs are numbered on through the cycles
+// before and after, the confined ones are a single range.
+fn Stretch.confined_count(self, duty: Duty) -> Int {
+  require @cycle % duty.period == 0
+  claim result * duty.running_time == duty_demand(self, duty, @cycle / duty.period)
+
+  jobs = @cycle / duty.period
+  if @count == @cycle / @frame {
+    proof all_are_confined(self, duty, jobs)
+    return jobs
+  }
+
+  from = ((@first - 1) * @frame).floor_div(duty.period) + 1
+  to = ((@first + @count + 1) * @frame - 1 - duty.deadline).floor_div(duty.period) + 1
+  proof a_range_is_confined(self, duty, from, to)
+  min(max(to - from, 0), jobs)
+}
+
 // Returns the work of all the jobs that are confined to the stretch.
 pub fn Stretch.demand(self, duties: [Duty]) -> i128 {
   claim result == total_demand(self, duties)
 
-  var demand = i128(0)
-  for at, duty in duties {
-    invariant demand == total_demand(self, duties[..at])
-
-    spec before = demand
-    for job in 0..@cycle / duty.period {
-      invariant demand == before + duty_demand(self, duty, job)
-
-      if @confines(duty, job) { demand += duty.running_time }
-    }
-  }
-
-  demand
+  duties.sum(duty => i128(@confined_count(duty)) * duty.running_time)
 }
 
 // No table with this cycle and frame length is valid, however it slices the jobs.

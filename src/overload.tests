@@ -27,3 +27,16 @@ test "a job is confined exactly when it may use no other frame" (mill: SmallMill
     }
   }
 }
+
+test "the demand is that of the confined jobs" (mill: SmallMill) {
+  duty = plain.duties_of(mill)[0]
+  length = each(1, 3, 8, 24)
+  for first in 0..24 / length {
+    for count in 0..24 / length + Int(first == 0) {
+      stretch = Stretch { cycle: 24, frame: length, first, count }
+      confined =
+        List.filled_by(24 / duty.period, job => job).count(job => stretch.confines(duty, job))
+      expect stretch.demand([duty]) == confined * duty.running_time
+    }
+  }
+}

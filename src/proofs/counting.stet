@@ -1,0 +1,76 @@
+// Why `confined_count` agrees with testing each job.
+part of overload
+
+proof fn all_are_confined(stretch: Stretch, duty: Duty, jobs: Int) {
+  require stretch.count == stretch.cycle / stretch.frame, jobs >= 0
+  claim duty_demand(stretch, duty, jobs) == jobs * duty.running_time
+}
+
+// Whether a job is in `from..to`, by its number in this cycle, the next or the one before.
+spec fn is_in_range(job: Int, per_cycle: Int, from: Int, to: Int) -> Bool {
+  from <= job < to or from <= job + per_cycle < to or from <= job - per_cycle < to
+}
+
+// How many of `0..jobs` are in `from..to`.
+spec fn overlap(jobs: Int, from: Int, to: Int) -> Int { max(min(jobs, to) - max(from, 0), 0) }
+
+// How many of `0..jobs` pass `is_in_range`.
+spec fn count_in_range(jobs: Int, per_cycle: Int, from: Int, to: Int) -> Int {
+  if to - from >= per_cycle { return jobs }
+  overlap(jobs, from, to)
+    + overlap(jobs, from - per_cycle, to - per_cycle)
+    + overlap(jobs, from + per_cycle, to + per_cycle)
+}
+
+proof fn range_demand(stretch: Stretch, duty: Duty, jobs: Int, per_cycle: Int, from: Int, to: Int) {
+  require 0 <= jobs <= per_cycle, -per_cycle <= from, to <= 2 * per_cycle
+  require every job in 0..per_cycle {
+    is_confined(stretch, duty, job) == is_in_range(job, per_cycle, from, to)
+  }
+
+  claim duty_demand(stretch, duty, jobs)
+    == count_in_range(jobs, per_cycle, from, to) * duty.running_time
+  decreases jobs
+
+  if jobs > 0 {
+    range_demand(stretch, duty, jobs - 1, per_cycle, from, to)
+    prove count_in_range(jobs, per_cycle, from, to)
+      == count_in_range(jobs - 1, per_cycle, from, to)
+        + Int(is_in_range(jobs - 1, per_cycle, from, to))
+  }
+}
+
+proof fn released_after(job: Int, period: Int, time: Int) {
+  require period >= 1
+  claim (job * period > time) == (job > time.floor_div(period))
+}
+
+proof fn a_range_is_confined(stretch: Stretch, duty: Duty, from: Int, to: Int) {
+  spec earliest = (stretch.first - 1) * stretch.frame
+  spec latest = (stretch.first + stretch.count + 1) * stretch.frame - 1 - duty.deadline
+  spec jobs = stretch.cycle / duty.period
+
+  require stretch.cycle % duty.period == 0, stretch.count < stretch.cycle / stretch.frame
+  require from == earliest.floor_div(duty.period) + 1, to == latest.floor_div(duty.period) + 1
+
+  claim duty_demand(stretch, duty, jobs) == min(max(to - from, 0), jobs) * duty.running_time
+
+  prove every job in -jobs..2 * jobs {
+    surrounds(stretch, job * duty.period, job * duty.period + duty.deadline) == (from <= job < to)
+  } by {
+    released_after(job, duty.period, earliest)
+    released_after(job, duty.period, latest)
+  }
+
+  prove every job in 0..jobs {
+    is_confined(stretch, duty, job) == is_in_range(job, jobs, from, to)
+  } by {
+    prove (job + jobs) * duty.period == job * duty.period + stretch.cycle
+    prove (job - jobs) * duty.period == job * duty.period - stretch.cycle
+  }
+
+  prove -jobs <= from by { released_after(-jobs - 1, duty.period, earliest) }
+  prove to <= 2 * jobs by { released_after(2 * jobs, duty.period, latest) }
+  range_demand(stretch, duty, jobs, jobs, from, to)
+  prove count_in_range(jobs, jobs, from, to) == min(max(to - from, 0), jobs)
+}
