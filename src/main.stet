@@ -63,43 +63,42 @@ fn network_for(file: cli.FileOrDash, mill: [Duty]) -> Network {
   Network(mill, cycle)
 }
 
-fn plan_with_length(mill: [Duty], network: Network, frame: Ticks) -> Table {
-  if network.cycle % frame != 0 {
-    fail Stop { outcome: :bad_input, message: "--frame has to divide the cycle, {network.cycle}" }
-  }
-
-  match take planner.try_length(mill, network, frame) {
-    :fits(plan) => plan
-    :rejected(rejection) => {
-      io.print_error(report.overload_details(mill, rejection))
-      fail Stop { outcome: :refused, message: "no table has frames of length {frame}" }
+// Tries the length that was asked for, or else searches for the longest.
+fn attempt(mill: [Duty], network: Network, options: PlanOptions) -> planner.Attempt {
+  if options.frame is some(frame) {
+    if network.cycle % frame != 0 {
+      fail Stop { outcome: :bad_input, message: "--frame has to divide the cycle, {network.cycle}" }
     }
-  }
-}
 
-fn plan_with_longest(mill: [Duty], network: Network, explains: Bool) -> Table {
-  planner.Search { found, rejections } = planner.search(mill, network)
-  for rejection in rejections {
-    // If even the last length fails, which allows any slicing, its overload is the one to mend.
-    if rejection.stretch.frame == 1 {
-      io.print_error(report.overload_details(mill, rejection))
-    } else if explains {
-      io.print_error(report.rejection(mill, rejection.stretch))
-    }
+    return planner.try_length(mill, network, frame)
   }
 
-  found else fail Stop { outcome: :refused, message: "no frame length works" }
+  search = planner.search(mill, network)
+  if options.explain {
+    for stretch in search.rejected { io.print_error(report.rejection(mill, stretch)) }
+  }
+
+  search.last
 }
 
 fn run_plan(file: cli.FileOrDash, options: PlanOptions) {
   mill = read_duties(file)
-  network = network_for(file, mill)
-  plan = if options.frame is some(frame) {
-    plan_with_length(mill, network, frame)
-  } else {
-    plan_with_longest(mill, network, options.explain)
-  }
+  match attempt(mill, network_for(file, mill), options) {
+    :fits(plan) => print_table(mill, plan)
+    :rejected(rejection) => {
+      io.print_error(report.overload_details(mill, rejection))
+      message = if options.frame is some(frame) {
+        "no table has frames of length {frame}"
+      } else {
+        "no frame length works"
+      }
 
+      fail Stop { outcome: :refused, message }
+    }
+  }
+}
+
+fn print_table(mill: [Duty], plan: Table) {
   // The checker passed the table, so make sure that the text says just the same.
   text = plan.render(mill)
   read_back = dispatch.parse(text, mill) catch _ { panic("the table's text can't be read") }

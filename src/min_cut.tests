@@ -4,7 +4,8 @@ import ./plain { SmallMill }
 // Returns the first frame of the bottleneck, and how many frames it has.
 fn frames_found(text: Str, cycle: Int, length: Int) -> (Int, Int)? {
   network = Network(parse(text), cycle)
-  bottleneck(network, network.max_flow(length)).map(stretch => (stretch.first, stretch.count))
+  stretch = (try bottleneck(network, network.max_flow(length))).frames(cycle, length)
+  (stretch.first, stretch.count)
 }
 
 test "the bottleneck is only as long as the overload" {
@@ -24,7 +25,7 @@ fn expect_true_bottlenecks(duties: [Duty]) {
   for length in plain.frame_lengths {
     found = bottleneck(network, network.max_flow(length))
     expect (found is none) == (plain.shortfall(duties, 24, length) == 0)
-    if found is some(stretch) { expect stretch.is_overloaded(duties) }
+    if found is some(span) { expect span.frames(24, length).is_overloaded(duties) }
   }
 }
 

@@ -44,6 +44,10 @@ pub spec fn total_demand(stretch: Stretch, duties: [Duty]) -> Int {
   duties.sum(duty => duty_demand(stretch, duty, stretch.cycle / duty.period))
 }
 
+pub spec fn is_overload(duties: [Duty], stretch: Stretch) -> Bool {
+  total_demand(stretch, duties) > stretch.count * stretch.frame
+}
+
 pub fn Stretch.confines(self, duty: Duty, job: Int) -> Bool {
   claim result == is_confined(self, duty, job)
 
@@ -89,7 +93,7 @@ pub spec fn is_impossible(duties: [Duty], cycle: Int, frame: Int) -> Bool {
 }
 
 pub fn Stretch.is_overloaded(self, duties: [Duty]) -> Bool {
-  claim result == (total_demand(self, duties) > @count * @frame)
+  claim result == is_overload(duties, self)
   claim if result { is_impossible(duties, @cycle, @frame) } by {
     overload_rules_out_tables(self, duties)
   }

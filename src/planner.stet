@@ -5,12 +5,12 @@ import ./dispatch { Entry, Table }
 import ./divisors
 import ./duties { Duty, Ticks }
 import ./flow { Flow, Network }
-import ./min_cut
-import ./overload { Stretch, is_impossible }
+import ./min_cut { Span }
+import ./overload { Stretch, is_impossible, is_overload }
 import ./validity
 
 // Why a frame length can't work. `shortfall` is the work that doesn't fit in the whole cycle.
-pub data Rejection { stretch: Stretch, shortfall: i128 }
+pub data Rejection { span: Span, stretch: Stretch, shortfall: i128 }
 
 pub type Attempt = fits(Table) | rejected(Rejection)
 
@@ -21,14 +21,15 @@ pub fn try_length(duties: [Duty], network: Network, frame: Ticks) -> Attempt {
 
   claim if result is :rejected(rejection) {
     rejection.stretch.frame == frame
-      and overload.total_demand(rejection.stretch, duties) > rejection.stretch.count * frame
+      and is_overload(duties, rejection.stretch)
       and is_impossible(duties, network.cycle, frame)
   }
 
   poured = network.max_flow(frame)
-  if min_cut.bottleneck(network, poured) is some(stretch) {
+  if min_cut.bottleneck(network, poured) is some(span) {
+    stretch = span.frames(network.cycle, frame)
     if not stretch.is_overloaded(duties) { panic("the flow's bottleneck isn't overloaded") }
-    return :rejected(Rejection { stretch, shortfall: poured.shortfall() })
+    return :rejected(Rejection { span, stretch, shortfall: poured.shortfall() })
   }
 
   plan = Table { cycle: network.cycle, frame, entries: entries_of(network, poured) }
@@ -63,30 +64,46 @@ fn entries_of(network: Network, poured: Flow) -> List<Entry> {
   entries
 }
 
-// The table with the longest frames, if there's any, and the longer lengths that were rejected.
-pub data Search { found: Table?, rejections: List<Rejection> }
+// The last attempt, which is the first to fit or else the one at length 1, and an overload for each
+// length before it.
+pub data Search { last: Attempt, rejected: List<Stretch> }
 
 pub fn search(duties: [Duty], network: Network) -> Search {
-  claim if result.found is some(plan) {
+  claim if result.last is :fits(plan) {
     plan.cycle == network.cycle and validity.is_valid(duties, plan)
   }
 
   claim every length in 1..=network.cycle {
-    if network.cycle % length == 0 and length > (result.found?.frame else 0) {
-      is_impossible(duties, network.cycle, length)
-    }
+    is_rejected = if result.last is :fits(plan) { length > plan.frame } else { true }
+    if is_rejected and network.cycle % length == 0 { is_impossible(duties, network.cycle, length) }
   }
+
+  claim if result.last is :rejected(rejection) { is_overload(duties, rejection.stretch) }
+  claim every stretch in result.rejected { is_overload(duties, stretch) }
 
   lengths = divisors.largest_first(network.cycle)
-  var rejections = List<Rejection>()
+  var rejected = List<Stretch>(), suspect: Span? = none
   for at, length in lengths {
     invariant every tried in lengths[..at] { is_impossible(duties, network.cycle, tried) }
+    invariant every stretch in rejected { is_overload(duties, stretch) }
 
-    match take try_length(duties, network, length) {
-      :fits(plan) => return Search { found: plan, rejections }
-      :rejected(rejection) => rejections.push(rejection)
+    if length == 1 { break }
+
+    // A cycle can have 100,000 divisors. The jobs that ruled out one length usually rule out the
+    // next, and seeing that takes a step for each duty, where a flow takes several for each job.
+    if suspect is some(span) {
+      stretch = span.frames(network.cycle, length)
+      if stretch.is_overloaded(duties) {
+        rejected.push(stretch)
+        continue
+      }
     }
+
+    attempt = try_length(duties, network, length)
+    :rejected(rejection) = attempt else return Search { last: attempt, rejected }
+    rejected.push(rejection.stretch)
+    suspect = rejection.span
   }
 
-  Search { found: none, rejections }
+  Search { last: try_length(duties, network, 1), rejected }
 }

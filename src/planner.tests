@@ -1,6 +1,10 @@
 import ./duties { cycle_of, max_ticks, parse }
 import ./plain { SmallMill }
 
+fn Search.found(self) -> Table? {
+  if @last is :fits(plan) { plan } else { none }
+}
+
 fn search_for(text: Str) -> Search {
   mill = parse(text)
   search(mill, Network(mill, cycle_of(mill)))
@@ -8,8 +12,8 @@ fn search_for(text: Str) -> Search {
 
 test "a textbook case, whose long job has to be sliced" {
   outcome = search_for("a 4 4 1\nb 5 7 2\nc 20 20 5")
-  expect outcome.found?.frame == 4
-  expect outcome.rejections.map(rejection => rejection.stretch.frame) == [20, 10, 5]
+  expect outcome.found()?.frame == 4
+  expect outcome.rejected.map(stretch => stretch.frame) == [20, 10, 5]
 }
 
 test "a length can work although a shorter one doesn't" {
@@ -20,7 +24,8 @@ test "a length can work although a shorter one doesn't" {
 }
 
 test "a trillion frames take only a few entries" {
-  plan = search_for("alarm 1000000000000 1 1\nsteam 1000000000000 1000000000000 999999999999").found
+  plan =
+    search_for("alarm 1000000000000 1 1\nsteam 1000000000000 1000000000000 999999999999").found()
   expect plan?.entries == [
     Entry { first: 0, last: 0, duty: 0, job: 0, time: 1 },
     Entry { first: 1, last: 999_999_999_999, duty: 1, job: 0, time: 1 },
@@ -72,7 +77,7 @@ fn expect_longest_frames(duties: [Duty]) {
   longest = plain.frame_lengths.first_where(
     length => cycle % length == 0 and plain.shortfall(duties, cycle, length) == 0
   )
-  found = search(duties, Network(duties, cycle)).found
+  found = search(duties, Network(duties, cycle)).found()
   expect found?.frame == longest
   if found is some(plan) { expect_good_run(duties, plan) }
 }
