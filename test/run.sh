@@ -27,6 +27,16 @@ sed '$d' table > cut
 expect_exit 1 "$PROGRAM" check duties cut
 expect_text err 'job 1 of tension gets 0'
 
+examples=$(dirname "$0")/../examples
+expect_exit 0 "$PROGRAM" plan "$examples/mill.txt"
+mv out table
+expect_exit 0 "$PROGRAM" check "$examples/mill.txt" table
+expect_text out 'every deadline is met: 32 jobs in 10 frames of length 2000'
+
+expect_exit 1 "$PROGRAM" plan "$examples/overloaded.txt"
+expect_text err 'jobs that need 4250 can run only in frames 0-3999'
+test ! -s out
+
 expect_exit 2 "$PROGRAM" check duties missing
 expect_text err 'no such file or folder'
 

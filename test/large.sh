@@ -1,0 +1,51 @@
+#!/bin/sh
+# Plans and checks mills at least as large as the spec's: hundreds of duties, and tens of thousands
+# of jobs. Each takes from 0.02 to 2 seconds, and is allowed far more for a slow machine's sake.
+set -eu
+
+# Prints 400 duties with periods from 10 ms to 10 s, in nanoseconds, and deadlines from half to one
+# and a half periods. They take $1 thousandths of the controller's time, if that's even.
+large_mill() {
+  load=$1
+  for round in $(seq 25); do
+    for ms in 10 20 25 40 50 80 100 125 200 250 400 500 1000 2000 5000 10000; do
+      period=$((ms * 1000000))
+      deadline=$((period / 2 + period / 997 * ((round * 389 + ms * 7) % 997)))
+      echo "duty-$round-$ms $period $deadline $((period / 1000 * load / 400))"
+    done
+  done
+}
+
+# Prints 300 duties whose cycle has 103,680 divisors, which no cycle within the limit exceeds. One
+# deadline is so short that every frame length but the last has to be rejected.
+divisible_mill() {
+  cycle=897612484786617600
+  echo "alarm $cycle 1 1"
+  for round in $(seq 23); do
+    for jobs in 16 27 35 64 81 99 128 143 175 221 256 323 391; do
+      echo "duty-$round-$jobs $((cycle / jobs)) $((cycle / jobs)) $((cycle / jobs / 310))"
+    done
+  done
+}
+
+expect_text() {
+  grep -qF -- "$2" "$1" || { echo "expected '$2' in $1, but got: $(tail -n 3 "$1")"; exit 1; }
+}
+
+expect_plan() {
+  timeout 30 "$PROGRAM" plan duties > table
+  timeout 30 "$PROGRAM" check duties table > out
+  expect_text out "$1"
+}
+
+large_mill 1000 > duties
+expect_plan '70,200 jobs in 2,000 frames of length 5000000'
+
+large_mill 1002 > duties
+code=0
+timeout 30 "$PROGRAM" plan duties > table 2> err || code=$?
+test "$code" = 1 || { echo "expected exit code 1, but got $code"; exit 1; }
+expect_text err "in the whole cycle, 20000000 of the work doesn't fit"
+
+divisible_mill > duties
+expect_plan '45,058 jobs in 897,612,484,786,617,600 frames of length 1'
