@@ -142,3 +142,25 @@ test "a table that can't be written exits with 3" with scenarios {
     expect process.wait_for_exit(1m) == 3
   })
 }
+
+// Changes one byte of the text, or cuts the text there.
+fn damaged(text: Str, position: u16, new_byte: u8?) -> List<u8> {
+  var bytes = copy text.bytes
+  index = Int(position) % bytes.size
+  if new_byte is some(byte) { bytes[index] = byte } else { bytes.truncate(index) }
+  bytes
+}
+
+test "damaged files get a verdict, and never a crash" (position: u16, new_byte: u8?)
+    with scenarios {
+  good = "cycle 12\nframe 2\n0 steam 0 2 carried\n1 tension 0 1\n1 steam 0 1\n3 tension 1 1\n"
+    + "4-5 steam 0 2\n"
+  with_duties(two_duties, () => {
+    write_file("bad-duties", damaged(two_duties, position, new_byte))
+    write_file("bad-table", damaged(good, position, new_byte))
+    expect run_command("check duties -", input: good).exit_code == 0
+    expect run_command("plan bad-duties").exit_code <= 2
+    expect run_command("check bad-duties -", input: good).exit_code <= 2
+    expect run_command("check duties bad-table").exit_code <= 2
+  })
+}

@@ -1,3 +1,4 @@
+import random
 import ./duties { cycle_of, max_ticks, parse }
 import ./plain { SmallMill }
 
@@ -88,4 +89,40 @@ test "the table has the longest frames that can work, and runs well" (mill: Smal
 
 test "the same holds when the cycle is nearly full" {
   for seed in 0..3000 { expect_longest_frames(plain.tight_duties(seed)) }
+}
+
+// Returns duties that nearly fill a cycle with many divisors, and have a few hundred jobs.
+fn medium_mill(seed: Int) -> List<Duty> {
+  var rng = random.new(seed)
+  periods = [20, 24, 30, 35, 42, 56, 60, 70, 105, 120, 168, 280, 840]
+  List.filled_by(10, i => {
+    period = periods[rng.below(periods.size)]
+    running_time = period / 12 + rng.below(period / 20 + 1)
+    Duty { name: "d{i}", period, deadline: period / 4 + rng.below(period * 5 / 4), running_time }
+  })
+}
+
+test "on larger mills, each length's verdict and shortfall are the library's" {
+  var fitted = 0, refused = 0
+  for seed in 0..40 {
+    mill = medium_mill(seed)
+    cycle = cycle_of(mill)
+    network = Network(mill, cycle)
+    var longest: Int? = none
+    for length in 1..=cycle {
+      if cycle % length != 0 { continue }
+      shortfall = plain.shortfall(mill, cycle, length)
+      match try_length(mill, network, length) {
+        :fits(_) => expect shortfall == 0
+        :rejected(rejection) => expect shortfall == rejection.shortfall
+      }
+
+      if shortfall == 0 { longest = length }
+    }
+
+    expect search(mill, network).found()?.frame == longest
+    if longest is none { refused += 1 } else { fitted += 1 }
+  }
+
+  expect fitted >= 5 and refused >= 5
 }

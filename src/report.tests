@@ -1,4 +1,4 @@
-import ./duties { cycle_of, parse }
+import ./duties { Ticks, cycle_of, parse }
 import ./flow { Network }
 
 fn details_for(text: Str, length: Int) -> Text {
@@ -40,4 +40,18 @@ test "a job with no whole frame in its window" {
 test "a demand may be too large for an Int" {
   expect details_for("a 1 1 1000000000000000000\nb 10 10 1", 1)
     .contains("in the whole cycle, 9999999999999999991 of the work")
+}
+
+test "any fault of any table can be put into words" (
+  duty: Duty,
+  frame: Ticks,
+  entries: List<Entry>,
+) {
+  plan = Table {
+    cycle: duty.period,
+    frame,
+    entries: entries.map(entry => Entry { ..entry, duty: 0 }),
+  }
+
+  checker.check_table([duty], plan) catch found { expect fault([duty], plan, found) != "" }
 }
