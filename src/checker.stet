@@ -64,13 +64,10 @@ fn check_loads(plan: Table) fails Fault {
 
   var last = -1, load = 0
   for at, entry in plan.entries {
-    invariant 0 <= load <= plan.frame
     invariant last == if at == 0 { -1 } else { plan.entries[at - 1].last }
-    invariant every frame: Int { validity.load(plan.entries[..at], frame) <= plan.frame }
-    invariant every frame: Int {
-      if frame > last { validity.load(plan.entries[..at], frame) == 0 }
-    }
 
+    // No frame is overfull so far, and `load` is the work in each frame of the entry above.
+    invariant every frame: Int { validity.load(plan.entries[..at], frame) <= plan.frame }
     invariant at == 0 or every frame in plan.entries[at - 1].first..=last {
       validity.load(plan.entries[..at], frame) == load
     }
@@ -79,7 +76,6 @@ fn check_loads(plan: Table) fails Fault {
     last = entry.last
     load += entry.time
     if load > plan.frame {
-      prove validity.load(plan.entries[..at + 1], last) == load
       prove validity.load(plan.entries, last) >= load
       fail Fault.overfull(entry)
     }
@@ -107,7 +103,6 @@ fn check_times(duties: [Duty], plan: Table) fails Fault {
     before = totals.get((entry.duty, entry.job)) else 0
     total = before + i128(entry.last - entry.first + 1) * entry.time
     if total > duties[entry.duty].running_time {
-      prove validity.time_given(plan.entries[..at + 1], entry.duty, entry.job) == total
       prove validity.time_given(plan.entries, entry.duty, entry.job) >= total
       fail Fault.too_much_time(entry.duty, entry.job)
     }

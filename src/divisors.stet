@@ -10,7 +10,6 @@ pub fn largest_first(cycle: Ticks) -> List<Ticks> {
 
   var large = List<Ticks>(), small = List<Ticks>(), length = 1
   while length * length <= cycle {
-    invariant 1 <= length <= 1_000_000_001
     invariant every d in small { cycle % d == 0 and d < length and d * d < cycle }
     invariant every d in large { cycle % d == 0 and cycle / d < length and d * d >= cycle }
     invariant every d in 1..length {
@@ -30,8 +29,6 @@ pub fn largest_first(cycle: Ticks) -> List<Ticks> {
     }
 
     if cycle % length == 0 {
-      proof pairs_up(cycle, length)
-      prove every d in large { d > cycle / length } by { partners_are_reversed(cycle, d, length) }
       large.push(cycle / length)
       if length * length < cycle { small.push(length) }
     }
@@ -43,12 +40,6 @@ pub fn largest_first(cycle: Ticks) -> List<Ticks> {
     if cycle % d == 0 { small.has(d) or large.has(d) }
   } by {
     pairs_up(cycle, d)
-    root_is_below(d, length)
-    root_is_below(cycle / d, length)
-  }
-
-  prove every a in small {
-    every b in large { a < b }
   }
 
   large + small.reversed()
@@ -59,18 +50,6 @@ proof fn pairs_up(cycle: Int, d: Int) {
   claim cycle / d >= 1 and cycle % (cycle / d) == 0 and cycle / (cycle / d) == d
   claim (d * d <= cycle) == ((cycle / d) * (cycle / d) >= cycle)
   claim (d * d >= cycle) == ((cycle / d) * (cycle / d) <= cycle)
-
-  division_is_unique(cycle, cycle / d, d, 0)
-}
-
-proof fn partners_are_reversed(cycle: Int, a: Int, b: Int) {
-  require cycle >= 1, a >= 1, b >= 1, cycle % a == 0, cycle % b == 0, cycle / a < b
-  claim a > cycle / b
-}
-
-proof fn root_is_below(a: Int, b: Int) {
-  require a >= 0, b >= 0
-  claim if a * a < b * b { a < b }
 }
 
 expect largest_first(1) == [1]

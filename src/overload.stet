@@ -67,10 +67,7 @@ fn Stretch.confined_count(self, duty: Duty) -> Int {
   claim result * duty.running_time == duty_demand(self, duty, @cycle / duty.period)
 
   jobs = @cycle / duty.period
-  if @count == @cycle / @frame {
-    proof all_are_confined(self, duty, jobs)
-    return jobs
-  }
+  if @count == @cycle / @frame { return jobs }
 
   from = ((@first - 1) * @frame).floor_div(duty.period) + 1
   to = ((@first + @count + 1) * @frame - 1 - duty.deadline).floor_div(duty.period) + 1

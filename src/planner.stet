@@ -85,7 +85,6 @@ pub fn search(duties: [Duty], network: Network) -> Search {
   var rejected = List<Stretch>(), suspect: Span? = none
   for at, length in lengths {
     invariant every tried in lengths[..at] { is_impossible(duties, network.cycle, tried) }
-    invariant every stretch in rejected { is_overload(duties, stretch) }
 
     if length == 1 { break }
 

@@ -1,11 +1,6 @@
 // Why `confined_count` agrees with testing each job.
 part of overload
 
-proof fn all_are_confined(stretch: Stretch, duty: Duty, jobs: Int) {
-  require stretch.count == stretch.cycle / stretch.frame, jobs >= 0
-  claim duty_demand(stretch, duty, jobs) == jobs * duty.running_time
-}
-
 // Whether a job is in `from..to`, by its number in this cycle, the next or the one before.
 spec fn is_in_range(job: Int, per_cycle: Int, from: Int, to: Int) -> Bool {
   from <= job < to or from <= job + per_cycle < to or from <= job - per_cycle < to
@@ -32,12 +27,7 @@ proof fn range_demand(stretch: Stretch, duty: Duty, jobs: Int, per_cycle: Int, f
     == count_in_range(jobs, per_cycle, from, to) * duty.running_time
   decreases jobs
 
-  if jobs > 0 {
-    range_demand(stretch, duty, jobs - 1, per_cycle, from, to)
-    prove count_in_range(jobs, per_cycle, from, to)
-      == count_in_range(jobs - 1, per_cycle, from, to)
-        + Int(is_in_range(jobs - 1, per_cycle, from, to))
-  }
+  if jobs > 0 { range_demand(stretch, duty, jobs - 1, per_cycle, from, to) }
 }
 
 proof fn released_after(job: Int, period: Int, time: Int) {
@@ -59,18 +49,24 @@ proof fn a_range_is_confined(stretch: Stretch, duty: Duty, from: Int, to: Int) {
     surrounds(stretch, job * duty.period, job * duty.period + duty.deadline) == (from <= job < to)
   } by {
     released_after(job, duty.period, earliest)
-    released_after(job, duty.period, latest)
   }
 
   prove every job in 0..jobs {
     is_confined(stretch, duty, job) == is_in_range(job, jobs, from, to)
   } by {
-    prove (job + jobs) * duty.period == job * duty.period + stretch.cycle
-    prove (job - jobs) * duty.period == job * duty.period - stretch.cycle
+    // Moving a job's window by a cycle is the same as moving its number by a cycle's jobs.
+    spec release = job * duty.period
+    spec (next, previous) = (release + stretch.cycle, release - stretch.cycle)
+
+    // In its own cycle.
+    prove surrounds(stretch, release, release + duty.deadline) == (from <= job < to)
+
+    // In the next.
+    prove surrounds(stretch, next, next + duty.deadline) == (from <= job + jobs < to)
+
+    // In the one before.
+    prove surrounds(stretch, previous, previous + duty.deadline) == (from <= job - jobs < to)
   }
 
-  prove -jobs <= from by { released_after(-jobs - 1, duty.period, earliest) }
-  prove to <= 2 * jobs by { released_after(2 * jobs, duty.period, latest) }
   range_demand(stretch, duty, jobs, jobs, from, to)
-  prove count_in_range(jobs, jobs, from, to) == min(max(to - from, 0), jobs)
 }
