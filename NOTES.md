@@ -12,3 +12,12 @@
 4. A frame length is rejected only when no slicing could work with it, so my table has the longest frames that can work.
 5. When I'm told that some jobs overload some frames, those jobs can run nowhere else, and need more time than those frames hold.
 6. The checker passes no table that breaks rules 1 to 3, whoever made it. It goes by the table and my duties alone.
+
+## Other rules
+- Every duty's first job is released at time 0. There are no offsets.
+- Among jobs that are waiting, the one that's due first runs first. A tie goes to the duty that's listed first, so the same duties always give the same table.
+- In a planned table, a job finishes before the next job of its duty starts. The checker doesn't ask that of other tables.
+- A duty whose running time is longer than its deadline is shown as an overload, and isn't an error in the file.
+- A name is one word that can be printed, and no two duties share one. A file with no duties is refused.
+- `plan` refuses a cycle that's longer than 10^18 or has more than 2^31 - 1 jobs, since its times and job numbers wouldn't fit. Below that, only memory limits it, at about 130 bytes a job.
+- `check` accepts any common multiple of the periods as a table's cycle, and any frame length that works. It reports the first fault that it finds.
