@@ -1,6 +1,7 @@
 // The controller's periodic duties, and the file that lists them.
 //
 // Each line has a duty's name, period, deadline and worst-case running time. A # begins a comment.
+part proofs/multiples
 
 // Times are whole numbers in a unit that the engineer chooses. This limit is over 31 years in
 // nanoseconds, and leaves room in an Int for a window that reaches into the next cycle.
@@ -62,11 +63,32 @@ pub fn parse(text: Str) -> List<Duty> {
   duties
 }
 
-// Returns the full repeating cycle, which is the least common multiple of the periods.
+pub spec fn is_common_multiple(duties: [Duty], length: Int) -> Bool {
+  every duty in duties { length % duty.period == 0 }
+}
+
+// The full repeating cycle is the least common multiple of the periods.
+pub spec fn is_cycle(duties: [Duty], cycle: Int) -> Bool {
+  cycle >= 1
+    and is_common_multiple(duties, cycle)
+    and every shorter in 1..cycle { not is_common_multiple(duties, shorter) }
+}
+
 pub fn cycle_of(duties: [Duty]) -> Ticks {
+  claim if succeeds { is_cycle(duties, result) }
+  claim if fails {
+    every length in 1..=max_ticks { not is_common_multiple(duties, length) }
+  }
+
   var cycle: Ticks = 1
-  for duty in duties {
+  for at, duty in duties {
+    invariant is_common_multiple(duties[..at], cycle)
+    invariant every length in 1..=max_ticks {
+      if is_common_multiple(duties, length) { length % cycle == 0 }
+    }
+
     factor = duty.period / cycle.gcd(duty.period)
+    proof one_more_period(duties, at, cycle, factor)
     longer = cycle.checked_mul(factor) else fail DutiesError.cycle_too_long(duty.name)
     cycle = Ticks.of(longer) else fail DutiesError.cycle_too_long(duty.name)
   }

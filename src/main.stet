@@ -7,6 +7,7 @@ import ./duties { Duty, Ticks }
 import ./flow { Network }
 import ./planner
 import ./report
+import ./validity
 
 // Fits periodic duties into the frames of one constant dispatch table.
 type Command =
@@ -54,6 +55,8 @@ fn print(text: Str) {
 }
 
 fn network_for(file: cli.FileOrDash, mill: [Duty]) -> Network {
+  claim if succeeds { duties.is_cycle(mill, result.cycle) }
+
   cycle = duties.cycle_of(mill) catch e { fail bad_input(file, e.text()) }
   jobs = flow.job_count(mill, cycle)
   if jobs > flow.max_jobs {
@@ -99,6 +102,8 @@ fn run_plan(file: cli.FileOrDash, options: PlanOptions) {
 }
 
 fn print_table(mill: [Duty], plan: Table) {
+  proved require duties.is_cycle(mill, plan.cycle) and validity.is_valid(mill, plan)
+
   // The checker passed the table, so make sure that the text says just the same.
   text = plan.render(mill)
   read_back = dispatch.parse(text, mill) catch _ { panic("the table's text can't be read") }
