@@ -47,3 +47,7 @@ test "the flow is as large as the library's" (mill: SmallMill) {
 test "the flow is as large as the library's when the cycle is nearly full" {
   for seed in 0..1500 { expect_maximum_flows(plain.tight_duties(seed)) }
 }
+
+test "the flow is as large as the library's when windows wrap" {
+  for seed in 0..600 { expect_maximum_flows(plain.wrapping_duties(seed)) }
+}

@@ -36,3 +36,7 @@ test "whenever work can't fit, the bottleneck is overloaded" (mill: SmallMill) {
 test "the same holds when the cycle is nearly full" {
   for seed in 0..1500 { expect_true_bottlenecks(plain.tight_duties(seed)) }
 }
+
+test "the same holds when windows wrap" {
+  for seed in 0..600 { expect_true_bottlenecks(plain.wrapping_duties(seed)) }
+}

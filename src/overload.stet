@@ -33,6 +33,16 @@ pub spec fn is_confined(stretch: Stretch, duty: Duty, job: Int) -> Bool {
     or surrounds(stretch, release - stretch.cycle, deadline - stretch.cycle)
 }
 
+// A confined job can run nowhere but in the stretch.
+pub proof fn confined_entry_is_inside(stretch: Stretch, duties: [Duty], plan: Table, entry: Entry) {
+  require plan.cycle == stretch.cycle, plan.frame == stretch.frame
+  require validity.is_in_window(duties, plan, entry)
+  claim if is_confined(stretch, duties[entry.duty], entry.job) {
+    (stretch.first <= entry.first and entry.last < stretch.first + stretch.count)
+      or entry.last + stretch.cycle / stretch.frame < stretch.first + stretch.count
+  }
+}
+
 // The work of those among a duty's first `jobs` jobs that are confined to the stretch.
 pub spec fn duty_demand(stretch: Stretch, duty: Duty, jobs: Int) -> Int {
   if jobs <= 0 { return 0 }
@@ -80,6 +90,90 @@ pub fn Stretch.demand(self, duties: [Duty]) -> i128 {
   claim result == total_demand(self, duties)
 
   duties.sum(duty => i128(@confined_count(duty)) * duty.running_time)
+}
+
+// The jobs of one duty from number `first` to number `last`.
+pub data JobRange { duty: Size, first: Int, last: Int }
+
+pub spec fn times_listed(ranges: [JobRange], duty: Int, job: Int) -> Int {
+  ranges.count(range => range.duty == duty and range.first <= job <= range.last)
+}
+
+pub spec fn need_of(duties: [Duty], range: JobRange) -> Int {
+  if range.duty >= duties.size { return 0 }
+  (range.last - range.first + 1) * duties[range.duty].running_time
+}
+
+// Lists each job that's confined to the stretch once, and no other.
+pub fn Stretch.confined_jobs(self, duties: [Duty]) -> List<JobRange> {
+  claim every range in result {
+    range.duty < duties.size and 0 <= range.first <= range.last < @cycle / duties[range.duty].period
+  }
+
+  claim every position, duty in duties {
+    every job in 0..@cycle / duty.period {
+      times_listed(result, position, job) == Int(is_confined(self, duty, job))
+    }
+  }
+
+  claim result.sum(range => need_of(duties, range)) == total_demand(self, duties)
+
+  var ranges = List<JobRange>()
+  for position, duty in duties {
+    invariant every range in ranges {
+      range.duty < position and 0 <= range.first <= range.last < @cycle / duties[range.duty].period
+    }
+
+    invariant every earlier in 0..position {
+      every job in 0..@cycle / duties[earlier].period {
+        times_listed(ranges, earlier, job) == Int(is_confined(self, duties[earlier], job))
+      }
+    }
+
+    invariant ranges.sum(range => need_of(duties, range)) == total_demand(self, duties[..position])
+
+    ranges.append(@confined_jobs_of(duties, position))
+  }
+
+  ranges
+}
+
+fn Stretch.confined_jobs_of(self, duties: [Duty], position: Size) -> List<JobRange> {
+  require position < duties.size
+  spec jobs = @cycle / duties[position].period
+  claim every range in result {
+    range.duty == position and 0 <= range.first <= range.last < jobs
+  }
+
+  claim every job in 0..jobs {
+    times_listed(result, position, job) == Int(is_confined(self, duties[position], job))
+  }
+
+  claim result.sum(range => need_of(duties, range)) == duty_demand(self, duties[position], jobs)
+
+  duty = duties[position]
+  var ranges = List<JobRange>()
+  for job in 0..@cycle / duty.period {
+    invariant every range in ranges {
+      range.duty == position and 0 <= range.first <= range.last < job
+    }
+
+    invariant every earlier in 0..jobs {
+      times_listed(ranges, position, earlier)
+        == Int(earlier < job and is_confined(self, duty, earlier))
+    }
+
+    invariant ranges.sum(range => need_of(duties, range)) == duty_demand(self, duty, job)
+
+    if not @confines(duty, job) { continue }
+    if ranges.last() is some(latest) and latest.last == job - 1 {
+      ranges[ranges.size - 1].last = job
+    } else {
+      ranges.push(JobRange { duty: position, first: job, last: job })
+    }
+  }
+
+  ranges
 }
 
 // No table with this cycle and frame length is valid, however it slices the jobs.

@@ -36,6 +36,24 @@ pub fn tight_duties(seed: Int) -> List<Duty> {
   duties
 }
 
+// Returns a heavy duty whose last windows pass the end of a cycle of 24, and others that are urgent
+// at its start. They compete for the first frames, which `tight_duties` seldom do.
+pub fn wrapping_duties(seed: Int) -> List<Duty> {
+  var rng = random.new(seed)
+  period = [3, 6, 6, 8][rng.below(4)]
+  running_time = period - 1 - rng.below(period / 3)
+  var duties: List<Duty> = [
+    Duty { name: "late", period, deadline: period + 1 + rng.below(period), running_time },
+  ]
+  for i in 0..1 + rng.below(2) {
+    time = 1 + rng.below(4)
+    urgent = Duty { name: "d{i}", period: 24, deadline: time + rng.below(8), running_time: time }
+    duties.insert(rng.below(duties.size + 1), urgent)
+  }
+
+  duties
+}
+
 // Whether a frame of the table lies wholly in a job's window, in this cycle or any later one.
 pub fn may_use(duty: Duty, job: Int, cycle: Int, length: Int, frame: Int) -> Bool {
   release = job * duty.period

@@ -91,6 +91,10 @@ test "the same holds when the cycle is nearly full" {
   for seed in 0..3000 { expect_longest_frames(plain.tight_duties(seed)) }
 }
 
+test "the same holds when windows wrap" {
+  for seed in 0..600 { expect_longest_frames(plain.wrapping_duties(seed)) }
+}
+
 // Returns duties that nearly fill a cycle with many divisors, and have a few hundred jobs.
 fn medium_mill(seed: Int) -> List<Duty> {
   var rng = random.new(seed)

@@ -3,7 +3,7 @@ import unicode
 import ./checker { Fault }
 import ./dispatch { Entry, Table, range_text }
 import ./duties { Duty }
-import ./overload { Stretch }
+import ./overload { JobRange, Stretch, is_overload, need_of, total_demand }
 import ./planner { Rejection }
 
 fn numbered(noun: Str, first: Int, last: Int) -> Text {
@@ -49,6 +49,17 @@ fn outside_window(duty: Duty, plan: Table, entry: Entry) -> Text {
 
 // Says in one line why a frame length was rejected.
 pub fn rejection(duties: [Duty], stretch: Stretch) -> Text {
+  proved require is_overload(duties, stretch)
+  spec start =
+    "frame length {stretch.frame} is rejected: jobs that need {total_demand(stretch, duties)} "
+  claim result
+    == start
+      + if stretch.count == 0 {
+        "have no whole frame between release and deadline"
+      } else {
+        "can run only in {stretch_frames(stretch)}, with room for {stretch.count * stretch.frame}"
+      }
+
   demand = stretch.demand(duties)
   reason = if stretch.count == 0 {
     "jobs that need {demand} have no whole frame between release and deadline"
@@ -74,35 +85,48 @@ fn stretch_frames(stretch: Stretch) -> Text {
 
 // Shows which jobs overload which frames.
 pub fn overload_details(duties: [Duty], rejected: Rejection) -> Text {
-  var rows: List<List<Text>> = [["duty", "jobs", "from", "to", "need"]]
-  for duty in duties {
-    for (first, last) in confined_ranges(duty, rejected.stretch) {
-      rows.push([
-        duty.name,
-        range_text(first, last),
-        "{first * duty.period}",
-        "{last * duty.period + duty.deadline}",
-        "{i128(last - first + 1) * duty.running_time}",
-      ])
-    }
-  }
+  proved require is_overload(duties, rejected.stretch)
+  claim result.starts_with(
+    "{rejection(duties, rejected.stretch)}\n{in_columns(job_rows(duties, rejected.stretch))}"
+  )
 
   "{rejection(duties, rejected.stretch)}\n"
-    + unicode.format_table(rows, [:left, :left, :right, :right, :right])
+    + in_columns(job_rows(duties, rejected.stretch))
     + "in the whole cycle, {rejected.shortfall} of the work doesn't fit"
 }
 
-// Returns the first and last of each run of jobs that are confined to the stretch.
-fn confined_ranges(duty: Duty, stretch: Stretch) -> List<(Int, Int)> {
-  var ranges = List<(Int, Int)>()
-  for job in 0..stretch.cycle / duty.period {
-    if not stretch.confines(duty, job) { continue }
-    if ranges.last() is some((first, last)) and last == job - 1 {
-      ranges[ranges.size - 1] = (first, job)
-    } else {
-      ranges.push((job, job))
-    }
+fn in_columns(rows: [List<Text>]) -> Text {
+  unicode.format_table(rows, [:left, :left, :right, :right, :right])
+}
+
+// Returns the headings, and then a row for each range of confined jobs.
+fn job_rows(duties: [Duty], stretch: Stretch) -> List<List<Text>> {
+  spec listed = stretch.confined_jobs(duties)
+  claim result.size == 1 + listed.size
+  claim every at, range in listed { shows(result[at + 1], duties, range) }
+
+  var rows: List<List<Text>> = [["duty", "jobs", "from", "to", "need"]]
+  for range in stretch.confined_jobs(duties) {
+    duty = duties[range.duty]
+    rows.push([
+      duty.name,
+      range_text(range.first, range.last),
+      "{range.first * duty.period}",
+      "{range.last * duty.period + duty.deadline}",
+      "{i128(range.last - range.first + 1) * duty.running_time}",
+    ])
   }
 
-  ranges
+  rows
+}
+
+// Whether a row names these jobs, with their first release, their last deadline and their need.
+spec fn shows(row: [Text], duties: [Duty], range: JobRange) -> Bool {
+  if row.size != 5 or range.duty >= duties.size { return false }
+  duty = duties[range.duty]
+  row[0] == duty.name
+    and row[1] == "{range.first}" + (if range.first == range.last { "" } else { "-{range.last}" })
+    and row[2] == "{range.first * duty.period}"
+    and row[3] == "{range.last * duty.period + duty.deadline}"
+    and row[4] == "{need_of(duties, range)}"
 }

@@ -1,5 +1,6 @@
 import ./duties { Ticks, cycle_of, parse }
 import ./flow { Network }
+import ./plain
 
 fn details_for(text: Str, length: Int) -> Text {
   mill = parse(text)
@@ -54,4 +55,65 @@ test "any fault of any table can be put into words" (
   }
 
   checker.check_table([duty], plan) catch found { expect fault([duty], plan, found) != "" }
+}
+
+fn number(word: Str) -> Int {
+  word.trim_suffix("),").to_int() else panic("{word} isn't a number")
+}
+
+// Reads "3" or "3-5".
+fn numbers(word: Str) -> List<Int> {
+  (first, last) = word.cut('-')
+  List.filled_by(number(last else first) - number(first) + 1, i => number(first) + i)
+}
+
+// Reads a report as its engineer would, and checks what it says against the duties alone.
+fn expect_true_report(duties: [Duty], length: Int, text: Str) {
+  lines = text.lines().map(line => line.words().list())
+  ["frame", "length", named, "is", "rejected:", "jobs", "that", "need", need] =
+    lines[0].first_items(9) else panic("the first line has no figure")
+  var frames = List<Int>()
+  if lines[0][9] != "have" {
+    frames = numbers(lines[0][14])
+    if lines[0][15] == "and" { frames += numbers(lines[0][16]) }
+    [.., "(from", start, "to", end, "with", "room", "for", room] = lines[0] else panic("no room")
+    expect number(start) == frames[0] * length
+    expect number(room) == frames.size * length and number(end) == number(start) + number(room)
+  }
+
+  expect number(named) == length and number(need) > frames.size * length
+  var listed = Set<(Text, Int)>(), total = 0
+  for row in lines[2..lines.size - 1] {
+    duty = duties.first_where(each => each.name == row[0]) else panic("there's no such duty")
+    jobs = numbers(row[1])
+    expect number(row[2]) == jobs[0] * duty.period
+    expect number(row[3]) == jobs[jobs.size - 1] * duty.period + duty.deadline
+    expect number(row[4]) == jobs.size * duty.running_time
+    total += number(row[4])
+    for job in jobs {
+      expect job < 24 / duty.period and listed.add((duty.name, job))
+      for frame in 0..24 / length {
+        expect frames.has(frame) or not plain.may_use(duty, job, 24, length, frame)
+      }
+    }
+  }
+
+  expect total == number(need)
+  expect number(lines[lines.size - 1][4]) == plain.shortfall(duties, 24, length)
+}
+
+test "every figure in a printed report is true of the duties" {
+  var wrapped = 0, frameless = 0
+  for seed in 0..1200 {
+    mill = if seed < 600 { plain.tight_duties(seed) } else { plain.wrapping_duties(seed) }
+    for length in plain.frame_lengths {
+      :rejected(rejected) = planner.try_length(mill, Network(mill, 24), length) else continue
+      text = overload_details(mill, rejected)
+      expect_true_report(mill, length, text)
+      wrapped += Int(text.contains(" and 0"))
+      frameless += Int(text.contains("no whole frame"))
+    }
+  }
+
+  expect wrapped >= 5 and frameless >= 5
 }

@@ -145,13 +145,3 @@ proof fn one_more_duty(stretch: Stretch, duties: [Duty], count: Int, jobs: Int, 
     == entries.sum(entry => confined_work(stretch, duties, count - 1, entry))
       + entries.sum(entry => duty_work(stretch, duties[count - 1], count - 1, jobs, entry))
 }
-
-// A confined job can run nowhere but in the stretch.
-proof fn confined_entry_is_inside(stretch: Stretch, duties: [Duty], plan: Table, entry: Entry) {
-  require plan.cycle == stretch.cycle, plan.frame == stretch.frame
-  require validity.is_in_window(duties, plan, entry)
-  claim if is_confined(stretch, duties[entry.duty], entry.job) {
-    (stretch.first <= entry.first and entry.last < stretch.first + stretch.count)
-      or entry.last + stretch.cycle / stretch.frame < stretch.first + stretch.count
-  }
-}
