@@ -12,7 +12,9 @@
 //
 // Consecutive frames that one job fills are a single step, so a flow takes O(n log n) for n jobs,
 // however many frames there are.
-import ./duties { Duty, Ticks }
+import ./duties { Duty, Ticks, is_common_multiple }
+
+part proofs/network
 
 // A job has at most two parts, and a part's position has to fit a u32.
 pub const max_jobs = (1 << 31) - 1
@@ -38,6 +40,20 @@ pub type Network {
   arrivals: List<u32>,             // the positions of the parts, by release
   carries: List<Carry>,
 }
+  claim is_by_urgency(@parts)
+  claim lists_arrivals(@parts, @arrivals)
+  claim pairs_every_carry(@parts, @cycle, @carries)
+  claim @work.size == @parts.size
+
+// Whether the network has just the jobs of these duties, each with its window and its work.
+pub spec fn Network.is_for(self, duties: [Duty]) -> Bool {
+  is_common_multiple(duties, @cycle)
+    and are_parts_of(duties, @cycle, @parts)
+    and every position, part in @parts {
+      part.duty < duties.size
+        and @work[position] == if part.release < 0 { 0 } else { duties[part.duty].running_time }
+    }
+}
 
 pub fn job_count(duties: [Duty], cycle: Ticks) -> i128 {
   duties.sum(duty => i128(cycle / duty.period))
@@ -45,11 +61,45 @@ pub fn job_count(duties: [Duty], cycle: Ticks) -> i128 {
 
 pub fn Network.new(duties: [Duty], cycle: Ticks) -> Network {
   require duties.all(duty => cycle % duty.period == 0), job_count(duties, cycle) <= max_jobs
+  claim result.cycle == cycle and result.is_for(duties)
+
+  parts = by_deadline(parts_of(duties, cycle))
+  proof twins_exist(duties, cycle, parts)
+  work: List<Int> =
+    parts.map(part => if part.is_carried() { 0 } else { duties[part.duty].running_time })
+  arrivals = by_release(parts)
+  carries = pair_carries(parts, cycle)
+  Network { cycle, parts, work, arrivals, carries }
+}
+
+fn parts_of(duties: [Duty], cycle: Ticks) -> List<Part> {
+  proved require is_common_multiple(duties, cycle)
+  claim are_parts_of(duties, cycle, result) and ties_are_by_duty(result)
 
   var parts = List<Part>()
   parts.reserve(Int(job_count(duties, cycle)))
   for position, duty in duties {
+    invariant every part in parts { is_part_of(duties, cycle, part) and part.duty < position }
+    invariant ties_are_by_duty(parts)
+    invariant every earlier in 0..position {
+      every job in 0..cycle / duties[earlier].period { has_job(duties, cycle, parts, earlier, job) }
+    }
+
     for job in 0..cycle / duty.period {
+      invariant every part in parts {
+        is_part_of(duties, cycle, part)
+          and (part.duty < position or (part.duty == position and part.job < job))
+      }
+
+      invariant ties_are_by_duty(parts)
+      invariant every earlier in 0..position {
+        every each in 0..cycle / duties[earlier].period {
+          has_job(duties, cycle, parts, earlier, each)
+        }
+      }
+
+      invariant every each in 0..job { has_job(duties, cycle, parts, position, each) }
+
       release = job * duty.period
       deadline = release + duty.deadline
       part = Part { duty: u32(position), job: u32(job), release, deadline }
@@ -60,19 +110,35 @@ pub fn Network.new(duties: [Duty], cycle: Ticks) -> Network {
     }
   }
 
-  parts.sort_by_int(part => part.deadline)
-  work: List<Int> =
-    parts.map(part => if part.is_carried() { 0 } else { duties[part.duty].running_time })
+  parts
+}
+
+fn by_deadline(take parts: List<Part>) -> List<Part> {
+  proved require ties_are_by_duty(parts)
+  claim is_permutation(result, parts) and is_by_urgency(result)
+
+  var sorted = parts
+  sorted.sort_by_int(part => part.deadline)
+  sorted
+}
+
+fn by_release(parts: [Part]) -> List<u32> {
+  claim lists_arrivals(parts, result)
+
   var arrivals = List.filled_by(parts.size, position => u32(position))
   arrivals.sort_by_int(position => parts[position].release)
-  carries = pair_carries(parts, cycle)
-  Network { cycle, parts, work, arrivals, carries }
+  arrivals
 }
 
 // The sort by deadline is stable, so the carried parts are in the same order as their jobs.
 fn pair_carries(parts: [Part], cycle: Ticks) -> List<Carry> {
+  proved require is_by_urgency(parts) and has_twins(parts, cycle)
+  claim pairs_every_carry(parts, cycle, result)
+
   var from = List<u32>(), to = List<u32>()
   for position, part in parts {
+    invariant lists_wrapping(parts, cycle, from, position) and lists_carried(parts, to, position)
+
     if part.is_carried() {
       to.push(u32(position))
     } else if part.deadline > cycle {
@@ -80,6 +146,7 @@ fn pair_carries(parts: [Part], cycle: Ticks) -> List<Carry> {
     }
   }
 
+  proof twins_line_up(parts, cycle, from, to, max(from.size, to.size))
   List.filled_by(from.size, i => Carry { from: from[i], to: to[i] })
 }
 
