@@ -13,8 +13,9 @@
 // Consecutive frames that one job fills are a single step, so a flow takes O(n log n) for n jobs,
 // however many frames there are.
 import ./duties { Duty, Ticks, is_common_multiple }
+import ./ticks { Sweep, keeps_running, starts_with_all_work }
 
-part proofs/network
+part proofs/network, proofs/sweep
 
 // A job has at most two parts, and a part's position has to fit a u32.
 pub const max_jobs = (1 << 31) - 1
@@ -26,8 +27,17 @@ pub data Part { duty: u32, job: u32, release: Int, deadline: Int }
 pub fn Part.is_carried(self) -> Bool { @release < 0 }
 
 // The start of the first frame in this part's window, and the end of the last.
-pub fn Part.opens(self, frame: Ticks) -> Int { @release.round_up(frame) }
-pub fn Part.closes(self, frame: Ticks) -> Int { @deadline.round_down(frame) }
+pub fn Part.opens(self, frame: Ticks) -> Int {
+  claim result == opens_at(@release, frame)
+
+  @release.round_up(frame)
+}
+
+pub fn Part.closes(self, frame: Ticks) -> Int {
+  claim result == closes_at(@deadline, frame)
+
+  @deadline.round_down(frame)
+}
 
 // The positions of a job that may pass the end of the cycle, and of its carried part.
 data Carry { from: u32, to: u32 }
@@ -44,6 +54,10 @@ pub type Network {
   claim lists_arrivals(@parts, @arrivals)
   claim pairs_every_carry(@parts, @cycle, @carries)
   claim @work.size == @parts.size
+  claim every position, amount in @work {
+    amount >= 0 and (@parts[position].release >= 0 or amount == 0)
+  }
+  claim every part in @parts { -@cycle <= part.release < @cycle and part.deadline > 0 }
 
 // Whether the network has just the jobs of these duties, each with its window and its work.
 pub spec fn Network.is_for(self, duties: [Duty]) -> Bool {
@@ -157,17 +171,31 @@ pub data Flow {
   frame: Ticks,
   runs: List<Run>,      // in order of time
   unplaced: List<Int>,  // for each part, the work that didn't fit
+  model: ProofOnly<Sweep>,
 }
 
 pub fn Network.max_flow(self, frame: Ticks) -> Flow {
   require @cycle % frame == 0
-  claim result.frame == frame
+  claim result.frame == frame and @pours(result)
 
   first = @sweep(frame, @work)
+  proof unfold pairs_every_carry(@parts, @cycle, @carries)
   if @carries.all(carry => first.unplaced[carry.from] == 0) { return first }
 
   var work = copy @work
-  for carry in @carries {
+  for at, carry in @carries {
+    invariant work.size == @work.size and every amount in work { amount >= 0 }
+    invariant every p, part in @parts {
+      part.release < 0 or wraps(part, @cycle) or work[p] == @work[p]
+    }
+
+    invariant every done in @carries[..at] {
+      work[done.to] == first.unplaced[done.from]
+        and work[done.from] == @work[done.from] - work[done.to]
+    }
+
+    invariant every i in at..@carries.size { work[@carries[i].from] == @work[@carries[i].from] }
+
     work[carry.to] = first.unplaced[carry.from]
     work[carry.from] -= work[carry.to]
   }
@@ -177,25 +205,51 @@ pub fn Network.max_flow(self, frame: Ticks) -> Flow {
 
 // Fills the frames of one cycle in order, from whichever waiting part is due first.
 fn Network.sweep(self, frame: Ticks, take work: List<Int>) -> Flow {
+  proved require @cycle % frame == 0, work.size == @parts.size, every amount in work { amount >= 0 }
+  spec model = @model(frame, old work)
+  claim result.frame == frame and result.model == model
+  claim follows(model, result.runs, result.unplaced, @cycle)
+
   var left = work, runs = List<Run>(), waiting = Heap<u32>(), arrived = 0, now = 0
+  proof starts_with_all_work(model)
+  proof arrivals_are_ordered(self, frame, model)
   while now < @cycle {
+    invariant 0 <= now <= @cycle and now % frame == 0
+    invariant follows(model, runs, left, now)
+    invariant is_heap(waiting.items(), (a, b) => a < b)
+    invariant is_queue(model, waiting.items(), left, @arrivals, arrived, now)
+
     // `now` is the start of a frame, so the windows that are open are those already released.
     while @arrivals.get(arrived) is some(position) and @parts[position].release <= now {
+      invariant is_heap(waiting.items(), (a, b) => a < b)
+      invariant is_queue(model, waiting.items(), left, @arrivals, arrived, now)
+
+      proof opens_by(@parts[position].release, frame, now)
       if left[position] > 0 { waiting.push(position, (a, b) => a < b) }
       arrived += 1
     }
 
     next_arrival = if @arrivals.get(arrived) is some(next) {
+      proof opens_by(@parts[next].release, frame, @cycle)
       @parts[next].opens(frame)
     } else {
       @cycle
     }
 
+    prove now < next_arrival <= @cycle and next_arrival % frame == 0
+    prove every at in arrived..@arrivals.size { model.opens[@arrivals[at]] >= next_arrival }
     while now < next_arrival and waiting.peek() is some(most_urgent) {
+      invariant 0 <= now <= next_arrival
+      invariant follows(model, runs, left, now)
+      invariant is_heap(waiting.items(), (a, b) => a < b)
+      invariant is_queue(model, waiting.items(), left, @arrivals, arrived, now)
+
       position = copy most_urgent
+      proof heap_root_is_minimum(waiting.items(), (a, b) => a < b)
       closes = @parts[position].closes(frame)
       end = min(now + left[position], min(closes, next_arrival))
       if end > now {
+        proof keeps_running(model, position, now, end)
         add_run(edit runs, Run { part: position, start: now, end })
         left[position] -= end - now
         now = end
@@ -204,10 +258,11 @@ fn Network.sweep(self, frame: Ticks, take work: List<Int>) -> Flow {
       if left[position] == 0 or closes <= now { _ = waiting.pop((a, b) => a < b) }
     }
 
+    proof if now < next_arrival { keeps_running(model, model.idle(), now, next_arrival) }
     now = next_arrival
   }
 
-  Flow { frame, runs, unplaced: left }
+  Flow { frame, runs, unplaced: left, model: proof_only(model) }
 }
 
 fn add_run(edit runs: List<Run>, run: Run) {
