@@ -13,9 +13,9 @@
 // Consecutive frames that one job fills are a single step, so a flow takes O(n log n) for n jobs,
 // however many frames there are.
 import ./duties { Duty, Ticks, is_common_multiple }
-import ./ticks { Sweep, keeps_running, starts_with_all_work }
+import ./ticks { Sweep }
 
-part proofs/network, proofs/sweep
+part proofs/network, proofs/sweep, proofs/wrapping
 
 // A job has at most two parts, and a part's position has to fit a u32.
 pub const max_jobs = (1 << 31) - 1
@@ -211,7 +211,7 @@ fn Network.sweep(self, frame: Ticks, take work: List<Int>) -> Flow {
   claim follows(model, result.runs, result.unplaced, @cycle)
 
   var left = work, runs = List<Run>(), waiting = Heap<u32>(), arrived = 0, now = 0
-  proof starts_with_all_work(model)
+  proof ticks.starts_with_all_work(model)
   proof arrivals_are_ordered(self, frame, model)
   while now < @cycle {
     invariant 0 <= now <= @cycle and now % frame == 0
@@ -249,7 +249,7 @@ fn Network.sweep(self, frame: Ticks, take work: List<Int>) -> Flow {
       closes = @parts[position].closes(frame)
       end = min(now + left[position], min(closes, next_arrival))
       if end > now {
-        proof keeps_running(model, position, now, end)
+        proof ticks.keeps_running(model, position, now, end)
         add_run(edit runs, Run { part: position, start: now, end })
         left[position] -= end - now
         now = end
@@ -258,7 +258,7 @@ fn Network.sweep(self, frame: Ticks, take work: List<Int>) -> Flow {
       if left[position] == 0 or closes <= now { _ = waiting.pop((a, b) => a < b) }
     }
 
-    proof if now < next_arrival { keeps_running(model, model.idle(), now, next_arrival) }
+    proof if now < next_arrival { ticks.keeps_running(model, model.idle(), now, next_arrival) }
     now = next_arrival
   }
 

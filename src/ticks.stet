@@ -93,3 +93,112 @@ pub proof fn keeps_running(sweep: Sweep, owner: Int, start: Int, end: Int) {
     one_tick(sweep, end - 1)
   }
 }
+
+pub proof fn work_only_falls(sweep: Sweep, earlier: Int, later: Int) {
+  require 0 <= earlier <= later
+  claim every p in 0..sweep.work.size { sweep.left(later)[p] <= sweep.left(earlier)[p] }
+  decreases later
+
+  if earlier < later {
+    work_only_falls(sweep, earlier, later - 1)
+    one_tick(sweep, later - 1)
+  }
+}
+
+// Until a part is done, nothing less urgent runs in its window.
+pub proof fn is_never_passed_over(sweep: Sweep, p: Int, tick: Int, later: Int) {
+  require 0 <= p < sweep.idle(), 0 <= tick <= later, sweep.left(later)[p] > 0
+  require sweep.opens[p] <= tick < sweep.closes[p]
+  claim sweep.owner(tick) <= p
+
+  work_only_falls(sweep, tick, later)
+  prove sweep.is_waiting(p, tick)
+}
+
+// Whether the second sweep has all the work that the first placed before `end`, and maybe more.
+pub spec fn adds_work(first: Sweep, second: Sweep, end: Int) -> Bool {
+  first.opens == second.opens
+    and first.closes == second.closes
+    and every p in 0..first.work.size { second.work[p] >= first.work[p] - first.left(end)[p] }
+}
+
+// More work never lets a part get ahead, so the second sweep has at least as urgent a part for
+// each tick.
+pub proof fn second_lags(first: Sweep, second: Sweep, end: Int, tick: Int) {
+  require adds_work(first, second, end), 0 <= tick <= end
+  claim every p in 0..first.work.size {
+    second.left(tick)[p] >= first.left(tick)[p] - first.left(end)[p]
+  }
+
+  claim tick == end or second.owner(tick) <= first.owner(tick)
+  decreases tick
+
+  if tick == 0 {
+    starts_with_all_work(first)
+    starts_with_all_work(second)
+  } else {
+    second_lags(first, second, end, tick - 1)
+    one_tick(first, tick - 1)
+    one_tick(second, tick - 1)
+    work_only_falls(first, tick, end)
+    prove first.is_waiting(second.owner(tick - 1), tick - 1)
+      or second.owner(tick - 1) == second.idle()
+      or first.left(tick - 1)[second.owner(tick - 1)] == 0
+  }
+
+  if tick < end and first.owner(tick) < first.idle() {
+    one_tick(first, tick)
+    work_only_falls(first, tick + 1, end)
+    prove second.is_waiting(first.owner(tick), tick)
+  }
+}
+
+proof fn waits_to_open(sweep: Sweep, tick: Int) {
+  require tick >= 0
+  claim every p in 0..sweep.work.size {
+    sweep.opens[p] < tick or sweep.left(tick)[p] == sweep.work[p]
+  }
+
+  decreases tick
+
+  if tick == 0 {
+    starts_with_all_work(sweep)
+  } else {
+    waits_to_open(sweep, tick - 1)
+    one_tick(sweep, tick - 1)
+  }
+}
+
+// Once the second sweep has been idle, the added work is behind it, and it repeats the first.
+pub proof fn second_catches_up(first: Sweep, second: Sweep, end: Int, idle_tick: Int, tick: Int) {
+  require adds_work(first, second, end), 0 <= idle_tick <= tick <= end
+  require second.owner(idle_tick) == second.idle()
+  require every p in 0..first.work.size {
+    first.opens[p] <= idle_tick or second.work[p] <= first.work[p]
+  }
+
+  claim every p in 0..first.work.size {
+    first.opens[p] <= idle_tick
+      or second.work[p] - second.left(tick)[p] == first.work[p] - first.left(tick)[p]
+  }
+
+  decreases tick
+
+  if tick == idle_tick {
+    waits_to_open(first, tick)
+    waits_to_open(second, tick)
+  } else {
+    before = tick - 1
+    owner = second.owner(before)
+    second_catches_up(first, second, end, idle_tick, before)
+    second_lags(first, second, end, before)
+    if owner < second.idle() {
+      if second.opens[owner] <= idle_tick { is_never_passed_over(second, owner, idle_tick, before) }
+      prove first.is_waiting(owner, before)
+    }
+
+    prove first.owner(before) == owner
+    one_tick(first, before)
+    one_tick(second, before)
+  }
+}
