@@ -55,7 +55,7 @@ fn print(text: Str) {
 }
 
 fn network_for(file: cli.FileOrDash, mill: [Duty]) -> Network {
-  claim if succeeds { duties.is_cycle(mill, result.cycle) }
+  claim if succeeds { duties.is_cycle(mill, result.cycle) and result.is_for(mill) }
 
   cycle = duties.cycle_of(mill) catch e { fail bad_input(file, e.text()) }
   jobs = flow.job_count(mill, cycle)
@@ -68,6 +68,8 @@ fn network_for(file: cli.FileOrDash, mill: [Duty]) -> Network {
 
 // Tries the length that was asked for, or else searches for the longest.
 fn attempt(mill: [Duty], network: Network, options: PlanOptions) -> planner.Attempt {
+  proved require network.is_for(mill)
+
   if options.frame is some(frame) {
     if network.cycle % frame != 0 {
       fail Stop { outcome: :bad_input, message: "--frame has to divide the cycle, {network.cycle}" }

@@ -4,11 +4,11 @@
 // So are those of every job that has work in them, or that job could make room, and so on. Where
 // this search ends is one side of a minimum cut.
 import ./duties { Duty, Ticks }
-import ./flow { Flow, Network, closes_at, opens_at }
+import ./flow { Flow, Network, Part, closes_at, opens_at }
 import ./overload { Stretch }
 import ./ticks
 
-part proofs/repeating, proofs/cut
+part proofs/repeating, proofs/cut, proofs/demand
 
 // The time from the first release to the last deadline of some jobs. It may pass either end of the
 // cycle. It isn't rounded to frames, so it can be tried with another frame length too.

@@ -15,6 +15,7 @@ pub data Rejection { span: Span, stretch: Stretch, shortfall: i128 }
 pub type Attempt = fits(Table) | rejected(Rejection)
 
 pub fn try_length(duties: [Duty], network: Network, frame: Ticks) -> Attempt {
+  proved require network.is_for(duties)
   claim if result is :fits(plan) {
     plan.cycle == network.cycle and plan.frame == frame and validity.is_valid(duties, plan)
   }
@@ -28,6 +29,8 @@ pub fn try_length(duties: [Duty], network: Network, frame: Ticks) -> Attempt {
   poured = network.max_flow(frame)
   if min_cut.bottleneck(network, poured) is some(span) {
     stretch = span.frames(network.cycle, frame)
+    proof min_cut.cut_is_overloaded(duties, network, poured, span, stretch)
+    prove is_overload(duties, stretch)
     if not stretch.is_overloaded(duties) { panic("the flow's bottleneck isn't overloaded") }
     return :rejected(Rejection { span, stretch, shortfall: poured.shortfall() })
   }
@@ -69,6 +72,7 @@ fn entries_of(network: Network, poured: Flow) -> List<Entry> {
 pub data Search { last: Attempt, rejected: List<Stretch> }
 
 pub fn search(duties: [Duty], network: Network) -> Search {
+  proved require network.is_for(duties)
   claim if result.last is :fits(plan) {
     plan.cycle == network.cycle and validity.is_valid(duties, plan)
   }
