@@ -9,6 +9,8 @@ import ./min_cut { Span }
 import ./overload { Stretch, is_impossible, is_overload }
 import ./validity
 
+part proofs/slicing
+
 // Why a frame length can't work. `shortfall` is the work that doesn't fit in the whole cycle.
 pub data Rejection { span: Span, stretch: Stretch, shortfall: i128 }
 
@@ -35,36 +37,73 @@ pub fn try_length(duties: [Duty], network: Network, frame: Ticks) -> Attempt {
     return :rejected(Rejection { span, stretch, shortfall: poured.shortfall() })
   }
 
-  plan = Table { cycle: network.cycle, frame, entries: entries_of(network, poured) }
+  plan = table_of(network, poured)
+  prove validity.is_valid(duties, plan) and validity.is_in_order(plan.entries)
   checker.check_table(duties, plan) catch _ { panic("the flow's table doesn't pass the checker") }
   :fits(plan)
 }
 
 // Cuts each run at the edges of frames: the end of one frame, some whole ones, the start of
 // another.
-fn entries_of(network: Network, poured: Flow) -> List<Entry> {
+fn table_of(network: Network, poured: Flow) -> Table {
+  proved require network.pours(poured), every work in poured.unplaced { work == 0 }
+  claim result.cycle == network.cycle and result.frame == poured.frame
+  claim every duties: List<Duty> {
+    if network.is_for(duties) {
+      validity.is_valid(duties, result) and validity.is_in_order(result.entries)
+    }
+  }
+
   var entries = List<Entry>()
-  for run in poured.runs {
+  spec var starts: List<Int> = []
+  proof nothing_is_laid_out(network, poured)
+  for at, run in poured.runs {
+    invariant lays_out(network, poured, entries, starts, end_before(poured, at))
+
+    proof skips_idle_time(network, poured, entries, starts, end_before(poured, at), run.start)
     part = network.parts[run.part]
     var now = run.start
     while now < run.end {
+      invariant run.start <= now <= run.end and lays_out(network, poured, entries, starts, now)
+
       first = now / poured.frame
       time = min((first + 1) * poured.frame, run.end) - now
       count = if time == poured.frame { (run.end - now) / time } else { 1 }
-      entries.push(Entry {
+      entry = Entry {
         first,
         last: first + count - 1,
         duty: part.duty,
         job: part.job,
         time,
         is_carried: part.is_carried(),
-      })
+      }
 
+      proof next_slice(entry, poured.frame, now, run.end, count)
+      proof one_more_entry(network, poured, entries, starts, entry, now)
+      spec starts = starts + [now]
+      entries.push(entry)
       now += count * time
     }
   }
 
-  entries
+  proof skips_idle_time(
+    network,
+    poured,
+    entries,
+    starts,
+    end_before(poured, poured.runs.size),
+    network.cycle,
+  )
+  plan = Table { cycle: network.cycle, frame: poured.frame, entries }
+  prove every duties: List<Duty> {
+    if network.is_for(duties) {
+      validity.is_valid(duties, plan) and validity.is_in_order(plan.entries)
+    }
+  } by {
+    table_is_valid(duties, network, poured, plan, starts)
+  }
+
+  plan
 }
 
 // The last attempt, which is the first to fit or else the one at length 1, and an overload for each
