@@ -7,7 +7,6 @@ import ./duties { Duty, Ticks }
 import ./flow { Network }
 import ./planner
 import ./report
-import ./validity
 
 // Fits periodic duties into the frames of one constant dispatch table.
 type Command =
@@ -104,7 +103,7 @@ fn run_plan(file: cli.FileOrDash, options: PlanOptions) {
 }
 
 fn print_table(mill: [Duty], plan: Table) {
-  proved require duties.is_cycle(mill, plan.cycle) and validity.is_valid(mill, plan)
+  proved require duties.is_cycle(mill, plan.cycle) and planner.is_well_planned(mill, plan)
 
   // The checker passed the table, so make sure that the text says just the same.
   text = plan.render(mill)

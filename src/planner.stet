@@ -7,19 +7,29 @@ import ./duties { Duty, Ticks }
 import ./flow { Flow, Network }
 import ./min_cut { Span }
 import ./overload { Stretch, is_impossible, is_overload }
+import ./ticks
+import ./urgency
 import ./validity
 
-part proofs/slicing
+part proofs/slicing, proofs/order
 
 // Why a frame length can't work. `shortfall` is the work that doesn't fit in the whole cycle.
 pub data Rejection { span: Span, stretch: Stretch, shortfall: i128 }
 
 pub type Attempt = fits(Table) | rejected(Rejection)
 
+// A planned table is valid, and promises more of its order than the checker asks.
+pub spec fn is_well_planned(duties: [Duty], plan: Table) -> Bool {
+  validity.is_valid(duties, plan)
+    and validity.is_in_order(plan.entries)
+    and urgency.runs_due_first(duties, plan)
+    and urgency.keeps_job_order(duties, plan)
+}
+
 pub fn try_length(duties: [Duty], network: Network, frame: Ticks) -> Attempt {
   proved require network.is_for(duties)
   claim if result is :fits(plan) {
-    plan.cycle == network.cycle and plan.frame == frame and validity.is_valid(duties, plan)
+    plan.cycle == network.cycle and plan.frame == frame and is_well_planned(duties, plan)
   }
 
   claim if result is :rejected(rejection) {
@@ -49,9 +59,7 @@ fn table_of(network: Network, poured: Flow) -> Table {
   proved require network.pours(poured), every work in poured.unplaced { work == 0 }
   claim result.cycle == network.cycle and result.frame == poured.frame
   claim every duties: List<Duty> {
-    if network.is_for(duties) {
-      validity.is_valid(duties, result) and validity.is_in_order(result.entries)
-    }
+    if network.is_for(duties) { is_well_planned(duties, result) }
   }
 
   var entries = List<Entry>()
@@ -96,11 +104,11 @@ fn table_of(network: Network, poured: Flow) -> Table {
   )
   plan = Table { cycle: network.cycle, frame: poured.frame, entries }
   prove every duties: List<Duty> {
-    if network.is_for(duties) {
-      validity.is_valid(duties, plan) and validity.is_in_order(plan.entries)
-    }
+    if network.is_for(duties) { is_well_planned(duties, plan) }
   } by {
     table_is_valid(duties, network, poured, plan, starts)
+    table_runs_due_first(duties, network, poured, plan, starts)
+    due_first_keeps_job_order(duties, plan)
   }
 
   plan
@@ -113,7 +121,7 @@ pub data Search { last: Attempt, rejected: List<Stretch> }
 pub fn search(duties: [Duty], network: Network) -> Search {
   proved require network.is_for(duties)
   claim if result.last is :fits(plan) {
-    plan.cycle == network.cycle and validity.is_valid(duties, plan)
+    plan.cycle == network.cycle and is_well_planned(duties, plan)
   }
 
   claim every length in 1..=network.cycle {

@@ -24,6 +24,15 @@ test "a length can work although a shorter one doesn't" {
   expect try_length(mill, network, 4) is :rejected(_)
 }
 
+test "a tie goes to the duty that's listed first, even against a job from the cycle before" {
+  // Job 2 of `late` is released at 8 and due at 18, when the next cycle's `early` is due too.
+  (early, late) = ("early 12 6 1", "late 4 10 1")
+  expect search_for("{early}\n{late}").found()?.entries[0]
+    == Entry { first: 0, last: 0, duty: 0, job: 0, time: 1 }
+  expect search_for("{late}\n{early}").found()?.entries[0]
+    == Entry { first: 0, last: 0, duty: 0, job: 2, time: 1, is_carried: true }
+}
+
 test "a trillion frames take only a few entries" {
   plan =
     search_for("alarm 1000000000000 1 1\nsteam 1000000000000 1000000000000 999999999999").found()
@@ -48,6 +57,7 @@ test "the largest times don't overflow" {
 
 // Runs the table as a controller would, a tick at a time for three cycles. Each job of the first
 // two has to get its time inside its window, and finish before the next job of its duty starts.
+// None may run while a more urgent one is waiting.
 fn expect_good_run(duties: [Duty], plan: Table) {
   var done = List.filled(duties.size, 0)
   for frame in 0..3 * plan.cycle / plan.frame {
@@ -57,6 +67,12 @@ fn expect_good_run(duties: [Duty], plan: Table) {
       duty = duties[entry.duty]
       job = (lap - Int(entry.is_carried)) * plan.cycle / duty.period + entry.job
       if job < 0 { continue }
+      for position, other in duties {
+        release = done[position] / other.running_time * other.period
+        expect release > frame * plan.frame
+          or (job * duty.period + duty.deadline, entry.duty) <= (release + other.deadline, position)
+      }
+
       for _ in 0..entry.time {
         expect done[entry.duty] / duty.running_time == job
         expect job * duty.period <= now < job * duty.period + duty.deadline

@@ -1,0 +1,55 @@
+// The order in which a planned table runs its jobs. These definitions are only for claims.
+//
+// They compare an entry of one cycle with an entry of that cycle or the next. That's all there is
+// to compare, since a job that runs two cycles later hasn't been released yet.
+import ./dispatch { Entry, Table }
+import ./duties { Duty }
+
+// From the start of the cycle in which the entry runs.
+pub spec fn release_of(duties: [Duty], plan: Table, entry: Entry) -> Int {
+  if entry.duty >= duties.size { return 0 }
+  entry.job * duties[entry.duty].period - if entry.is_carried { plan.cycle } else { 0 }
+}
+
+pub spec fn deadline_of(duties: [Duty], plan: Table, entry: Entry) -> Int {
+  if entry.duty >= duties.size { return 0 }
+  release_of(duties, plan, entry) + duties[entry.duty].deadline
+}
+
+// Whether entry `j`, `laps` cycles later, is still to run when entry `i` runs in `frame`.
+pub spec fn runs_later(plan: Table, i: Int, frame: Int, j: Int, laps: Int) -> Bool {
+  require 0 <= j < plan.entries.size
+
+  laps > 0 or frame < plan.entries[j].last or (frame == plan.entries[j].last and i < j)
+}
+
+// No job runs while a more urgent one is waiting: one that was released by the start of the frame,
+// and still has work to come. A tie goes to the duty that's listed first.
+pub spec fn runs_due_first(duties: [Duty], plan: Table) -> Bool {
+  every i, running in plan.entries {
+    every j, other in plan.entries {
+      every frame in running.first..=running.last {
+        every laps in 0..=1 {
+          is_waiting = runs_later(plan, i, frame, j, laps)
+            and release_of(duties, plan, other) + laps * plan.cycle <= frame * plan.frame
+          not is_waiting
+            or (deadline_of(duties, plan, running), running.duty)
+              <= (deadline_of(duties, plan, other) + laps * plan.cycle, other.duty)
+        }
+      }
+    }
+  }
+}
+
+// Once a job has run, no earlier job of its duty runs again.
+pub spec fn keeps_job_order(duties: [Duty], plan: Table) -> Bool {
+  every i, running in plan.entries {
+    every j, other in plan.entries {
+      every laps in 0..=1 {
+        if other.duty == running.duty and runs_later(plan, i, running.first, j, laps) {
+          release_of(duties, plan, running) <= release_of(duties, plan, other) + laps * plan.cycle
+        }
+      }
+    }
+  }
+}
