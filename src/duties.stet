@@ -67,6 +67,8 @@ pub spec fn is_common_multiple(duties: [Duty], length: Int) -> Bool {
   every duty in duties { length % duty.period == 0 }
 }
 
+pub spec fn jobs_in(duties: [Duty], cycle: Int) -> Int { duties.sum(duty => cycle / duty.period) }
+
 // The full repeating cycle is the least common multiple of the periods.
 pub spec fn is_cycle(duties: [Duty], cycle: Int) -> Bool {
   cycle >= 1

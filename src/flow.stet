@@ -12,7 +12,7 @@
 //
 // Consecutive frames that one job fills are a single step, so a flow takes O(n log n) for n jobs,
 // however many frames there are.
-import ./duties { Duty, Ticks, is_common_multiple }
+import ./duties { Duty, Ticks, is_common_multiple, jobs_in, max_ticks }
 import ./ticks { Sweep }
 
 part proofs/network, proofs/sweep, proofs/wrapping
@@ -55,13 +55,16 @@ pub type Network {
   claim pairs_every_carry(@parts, @cycle, @carries)
   claim @work.size == @parts.size
   claim every position, amount in @work {
-    amount >= 0 and (@parts[position].release >= 0 or amount == 0)
+    0 <= amount <= max_ticks and (@parts[position].release >= 0 or amount == 0)
   }
-  claim every part in @parts { -@cycle <= part.release < @cycle and part.deadline > 0 }
+  claim every part in @parts {
+    -@cycle <= part.release < @cycle and 0 < part.deadline < @cycle + max_ticks
+  }
 
 // Whether the network has just the jobs of these duties, each with its window and its work.
 pub spec fn Network.is_for(self, duties: [Duty]) -> Bool {
   is_common_multiple(duties, @cycle)
+    and jobs_in(duties, @cycle) <= max_jobs
     and are_parts_of(duties, @cycle, @parts)
     and every position, part in @parts {
       part.duty < duties.size
@@ -70,11 +73,15 @@ pub spec fn Network.is_for(self, duties: [Duty]) -> Bool {
 }
 
 pub fn job_count(duties: [Duty], cycle: Ticks) -> i128 {
+  claim result == jobs_in(duties, cycle)
+
   duties.sum(duty => i128(cycle / duty.period))
 }
 
 pub fn Network.new(duties: [Duty], cycle: Ticks) -> Network {
   require duties.all(duty => cycle % duty.period == 0), job_count(duties, cycle) <= max_jobs
+  claim never panics
+  claim terminates
   claim result.cycle == cycle and result.is_for(duties)
 
   parts = by_deadline(parts_of(duties, cycle))
@@ -87,14 +94,16 @@ pub fn Network.new(duties: [Duty], cycle: Ticks) -> Network {
 }
 
 fn parts_of(duties: [Duty], cycle: Ticks) -> List<Part> {
-  proved require is_common_multiple(duties, cycle)
+  proved require is_common_multiple(duties, cycle), jobs_in(duties, cycle) <= max_jobs
+  claim never panics
+  claim result.size <= 2 * max_jobs
   claim are_parts_of(duties, cycle, result) and ties_are_by_duty(result)
 
   var parts = List<Part>()
   parts.reserve(Int(job_count(duties, cycle)))
   for position, duty in duties {
     invariant every part in parts { is_part_of(duties, cycle, part) and part.duty < position }
-    invariant ties_are_by_duty(parts)
+    invariant ties_are_by_duty(parts) and parts.size <= 2 * jobs_in(duties[..position], cycle)
     invariant every earlier in 0..position {
       every job in 0..cycle / duties[earlier].period { has_job(duties, cycle, parts, earlier, job) }
     }
@@ -106,6 +115,7 @@ fn parts_of(duties: [Duty], cycle: Ticks) -> List<Part> {
       }
 
       invariant ties_are_by_duty(parts)
+        and parts.size <= 2 * (jobs_in(duties[..position], cycle) + job)
       invariant every earlier in 0..position {
         every each in 0..cycle / duties[earlier].period {
           has_job(duties, cycle, parts, earlier, each)
@@ -146,7 +156,8 @@ fn by_release(parts: [Part]) -> List<u32> {
 
 // The sort by deadline is stable, so the carried parts are in the same order as their jobs.
 fn pair_carries(parts: [Part], cycle: Ticks) -> List<Carry> {
-  proved require is_by_urgency(parts) and has_twins(parts, cycle)
+  proved require is_by_urgency(parts) and has_twins(parts, cycle), parts.size <= 2 * max_jobs
+  claim never panics
   claim pairs_every_carry(parts, cycle, result)
 
   var from = List<u32>(), to = List<u32>()
@@ -176,6 +187,8 @@ pub data Flow {
 
 pub fn Network.max_flow(self, frame: Ticks) -> Flow {
   require @cycle % frame == 0
+  claim never panics
+  claim terminates
   claim result.frame == frame and @pours(result)
 
   first = @sweep(frame, @work)
@@ -184,7 +197,7 @@ pub fn Network.max_flow(self, frame: Ticks) -> Flow {
 
   var work = copy @work
   for at, carry in @carries {
-    invariant work.size == @work.size and every amount in work { amount >= 0 }
+    invariant work.size == @work.size and every amount in work { 0 <= amount <= max_ticks }
     invariant every p, part in @parts {
       part.release < 0 or wraps(part, @cycle) or work[p] == @work[p]
     }
@@ -205,8 +218,12 @@ pub fn Network.max_flow(self, frame: Ticks) -> Flow {
 
 // Fills the frames of one cycle in order, from whichever waiting part is due first.
 fn Network.sweep(self, frame: Ticks, take work: List<Int>) -> Flow {
-  proved require @cycle % frame == 0, work.size == @parts.size, every amount in work { amount >= 0 }
+  proved require @cycle % frame == 0,
+    work.size == @parts.size,
+    every amount in work { 0 <= amount <= max_ticks }
   spec model = @model(frame, old work)
+  claim never panics
+  claim terminates
   claim result.frame == frame and result.model == model
   claim follows(model, result.runs, result.unplaced, @cycle)
 
@@ -243,6 +260,7 @@ fn Network.sweep(self, frame: Ticks, take work: List<Int>) -> Flow {
       invariant follows(model, runs, left, now)
       invariant is_heap(waiting.items(), (a, b) => a < b)
       invariant is_queue(model, waiting.items(), left, @arrivals, arrived, now)
+      decreases (next_arrival - now, waiting.size)
 
       position = copy most_urgent
       proof heap_root_is_minimum(waiting.items(), (a, b) => a < b)

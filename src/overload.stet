@@ -1,7 +1,7 @@
 // The evidence for rejecting a frame length: a stretch of frames that's too short for the jobs that
 // can run nowhere else. It's checked here from the duties alone, with none of the flow's code.
 import ./dispatch { Entry, Table }
-import ./duties { Duty, Ticks }
+import ./duties { Duty, Ticks, is_common_multiple, jobs_in, max_ticks }
 import ./validity
 
 part proofs/counting, proofs/overload
@@ -74,6 +74,8 @@ pub fn Stretch.confines(self, duty: Duty, job: Int) -> Bool {
 // before and after, the confined ones are a single range.
 fn Stretch.confined_count(self, duty: Duty) -> Int {
   require @cycle % duty.period == 0
+  claim never panics
+  claim 0 <= result <= @cycle / duty.period
   claim result * duty.running_time == duty_demand(self, duty, @cycle / duty.period)
 
   jobs = @cycle / duty.period
@@ -85,10 +87,18 @@ fn Stretch.confined_count(self, duty: Duty) -> Int {
   min(max(to - from, 0), jobs)
 }
 
+// Whether the cycle has whole jobs, and few enough that all their work fits an i128.
+pub spec fn can_add_up(duties: [Duty], cycle: Int) -> Bool {
+  is_common_multiple(duties, cycle) and jobs_in(duties, cycle) <= Int.max_value()
+}
+
 // Returns the work of all the jobs that are confined to the stretch.
 pub fn Stretch.demand(self, duties: [Duty]) -> i128 {
+  proved require can_add_up(duties, @cycle)
+  claim never panics
   claim result == total_demand(self, duties)
 
+  proof demand_is_bounded(self, duties)
   duties.sum(duty => i128(@confined_count(duty)) * duty.running_time)
 }
 
@@ -184,6 +194,7 @@ pub spec fn is_impossible(duties: [Duty], cycle: Int, frame: Int) -> Bool {
 }
 
 pub fn Stretch.is_overloaded(self, duties: [Duty]) -> Bool {
+  proved require can_add_up(duties, @cycle)
   claim result == is_overload(duties, self)
   claim if result { is_impossible(duties, @cycle, @frame) } by {
     overload_rules_out_tables(self, duties)

@@ -27,13 +27,17 @@ pub spec fn is_well_planned(duties: [Duty], plan: Table) -> Bool {
 }
 
 pub fn try_length(duties: [Duty], network: Network, frame: Ticks) -> Attempt {
+  require network.cycle % frame == 0
   proved require network.is_for(duties)
+  claim never panics
+  claim terminates
   claim if result is :fits(plan) {
     plan.cycle == network.cycle and plan.frame == frame and is_well_planned(duties, plan)
   }
 
   claim if result is :rejected(rejection) {
-    rejection.stretch.frame == frame
+    rejection.stretch.cycle == network.cycle
+      and rejection.stretch.frame == frame
       and is_overload(duties, rejection.stretch)
       and is_impossible(duties, network.cycle, frame)
   }
@@ -57,6 +61,8 @@ pub fn try_length(duties: [Duty], network: Network, frame: Ticks) -> Attempt {
 // another.
 fn table_of(network: Network, poured: Flow) -> Table {
   proved require network.pours(poured), every work in poured.unplaced { work == 0 }
+  claim never panics
+  claim terminates
   claim result.cycle == network.cycle and result.frame == poured.frame
   claim every duties: List<Duty> {
     if network.is_for(duties) { is_well_planned(duties, result) }
@@ -120,6 +126,8 @@ pub data Search { last: Attempt, rejected: List<Stretch> }
 
 pub fn search(duties: [Duty], network: Network) -> Search {
   proved require network.is_for(duties)
+  claim never panics
+  claim terminates
   claim if result.last is :fits(plan) {
     plan.cycle == network.cycle and is_well_planned(duties, plan)
   }
@@ -129,8 +137,15 @@ pub fn search(duties: [Duty], network: Network) -> Search {
     if is_rejected and network.cycle % length == 0 { is_impossible(duties, network.cycle, length) }
   }
 
-  claim if result.last is :rejected(rejection) { is_overload(duties, rejection.stretch) }
-  claim every stretch in result.rejected { is_overload(duties, stretch) }
+  claim if result.last is :rejected(rejection) {
+    rejection.stretch.cycle == network.cycle
+      and rejection.stretch.frame == 1
+      and is_overload(duties, rejection.stretch)
+  }
+
+  claim every stretch in result.rejected {
+    stretch.cycle == network.cycle and is_overload(duties, stretch)
+  }
 
   lengths = divisors.largest_first(network.cycle)
   var rejected = List<Stretch>(), suspect: Span? = none

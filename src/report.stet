@@ -3,7 +3,7 @@ import unicode
 import ./checker { Fault }
 import ./dispatch { Entry, Table, range_text }
 import ./duties { Duty }
-import ./overload { JobRange, Stretch, is_overload, need_of, total_demand }
+import ./overload { JobRange, Stretch, can_add_up, is_overload, need_of, total_demand }
 import ./planner { Rejection }
 
 fn numbered(noun: Str, first: Int, last: Int) -> Text {
@@ -49,7 +49,7 @@ fn outside_window(duty: Duty, plan: Table, entry: Entry) -> Text {
 
 // Says in one line why a frame length was rejected.
 pub fn rejection(duties: [Duty], stretch: Stretch) -> Text {
-  proved require is_overload(duties, stretch)
+  proved require is_overload(duties, stretch), can_add_up(duties, stretch.cycle)
   spec start =
     "frame length {stretch.frame} is rejected: jobs that need {total_demand(stretch, duties)} "
   claim result
@@ -85,7 +85,7 @@ fn stretch_frames(stretch: Stretch) -> Text {
 
 // Shows which jobs overload which frames.
 pub fn overload_details(duties: [Duty], rejected: Rejection) -> Text {
-  proved require is_overload(duties, rejected.stretch)
+  proved require is_overload(duties, rejected.stretch), can_add_up(duties, rejected.stretch.cycle)
   claim result.starts_with(
     "{rejection(duties, rejected.stretch)}\n{in_columns(job_rows(duties, rejected.stretch))}"
   )

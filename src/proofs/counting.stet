@@ -70,3 +70,22 @@ proof fn a_range_is_confined(stretch: Stretch, duty: Duty, from: Int, to: Int) {
 
   range_demand(stretch, duty, jobs, jobs, from, to)
 }
+
+proof fn demand_is_bounded(stretch: Stretch, duties: [Duty]) {
+  require can_add_up(duties, stretch.cycle)
+  claim every count in 0..=duties.size {
+    0 <= total_demand(stretch, duties[..count]) <= Int.max_value() * max_ticks
+  }
+
+  prove every duty in duties {
+    0
+      <= duty_demand(stretch, duty, stretch.cycle / duty.period)
+      <= stretch.cycle / duty.period * max_ticks
+  }
+
+  prove every count in 0..=duties.size {
+    0
+      <= total_demand(stretch, duties[..count])
+      <= jobs_in(duties[..count], stretch.cycle) * max_ticks
+  }
+}

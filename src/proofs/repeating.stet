@@ -71,6 +71,19 @@ proof fn repeats_are_in_order(network: Network, poured: Flow, earlier: Int, late
   }
 }
 
+proof fn stays_near(network: Network, poured: Flow, position: Int) {
+  spec size = poured.runs.size
+
+  require network.pours(poured), size > 0, -size - 1 <= position <= 2 * size
+
+  spec shift = repeat_at(network, poured, position).shift
+  claim -2 <= position.floor_div(size) <= 2 and -2 * network.cycle <= shift <= 2 * network.cycle
+  claim position >= -size or shift == -2 * network.cycle
+  claim position < 2 * size or shift == 2 * network.cycle
+
+  repeat_in_lap(network, poured, position.floor_div(size), position.floor_mod(size))
+}
+
 proof fn starts_its_cycle(network: Network, start: Int, time: Int) {
   require start % network.cycle == 0, start <= time < start + network.cycle
   claim cycle_start(network, time) == start
