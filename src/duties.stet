@@ -1,6 +1,8 @@
 // The controller's periodic duties, and the file that lists them.
 //
 // Each line has a duty's name, period, deadline and worst-case running time. A # begins a comment.
+import ./formats { are_well_named, is_duty, is_word, lists_duties, rows_of, spells, words_of }
+
 part proofs/multiples
 
 // Times are whole numbers in a unit that the engineer chooses. This limit is over 31 years in
@@ -32,11 +34,18 @@ DutiesError is Shown {
 }
 
 // Returns the words of a line, without its comment.
-pub fn fields_of(line: Str) -> List<Str> { line.cut('#').0.words().list() }
+pub fn fields_of(line: Str) -> List<Str> {
+  claim result == words_of(line)
+  claim every word in result { is_word(word) }
+
+  line.cut('#').0.words().list()
+}
 
 pub fn parse_ticks(word: Str) -> Ticks? { Ticks.of(try word.parse_digits(10)) }
 
 fn parse_duty(fields: [Str]) -> Duty {
+  claim if succeeds { is_duty(fields, result) }
+
   [name, period, deadline, running_time] = fields else fail LineProblem.wrong_fields
   if name.char_list().any(c => c.is_unsafe_to_print()) { fail LineProblem.unprintable_name }
 
@@ -49,8 +58,15 @@ fn parse_duty(fields: [Str]) -> Duty {
 }
 
 pub fn parse(text: Str) -> List<Duty> {
+  claim if succeeds {
+    lists_duties(rows_of(text.lines()), result) and are_well_named(result)
+  }
+
   var duties = List<Duty>(), names = Set<Text>()
   for index, line in text.lines() {
+    invariant lists_duties(rows_of(text.lines()[..index]), duties) and are_well_named(duties)
+    invariant every duty in duties { names.has(duty.name) }
+
     fields = fields_of(line)
     if fields.is_empty() { continue }
     duty = parse_duty(fields) catch problem { fail DutiesError.bad_line(index + 1, problem) }

@@ -5,6 +5,16 @@ test "comments, blank lines and any spacing are allowed" {
   ]
 }
 
+test "a file with any times in range is accepted" (times: List<(Ticks, Ticks, Ticks)>) {
+  var text = "first 1 2 3", expected = parse(text)
+  for at, (period, deadline, running_time) in times {
+    text.add("\nséchoir-{at} {period} {deadline} {running_time}")
+    expected.push(Duty { name: "séchoir-{at}", period, deadline, running_time })
+  }
+
+  expect parse(text) == expected
+}
+
 test "a bad line is refused, with its number" {
   expect parse(each("\na 1 1", "\na 1 1 1 1")) fails :bad_line(2, :wrong_fields)
   expect parse("a\u{1b}b 1 1 1") fails :bad_line(1, :unprintable_name)

@@ -1,0 +1,41 @@
+// What the two files say, as README.md describes them. These definitions are only for claims, and
+// share no code with the program's readers or its writer.
+import ./duties { Duty }
+
+pub type Row = List<List<u8>>
+
+pub spec fn words_of(line: [u8]) -> Row { line.cut('#').0.word_list() }
+
+// The words of each line that has any, without its comment.
+pub spec fn rows_of(lines: [List<u8>]) -> List<Row> {
+  line = lines.last() else return []
+  above = rows_of(lines[..lines.size - 1])
+  if words_of(line).is_empty() { above } else { above + [words_of(line)] }
+}
+
+pub spec fn spells(word: [u8], number: Int) -> Bool {
+  word.parse_digits(10) is some(n) and n == number
+}
+
+pub spec fn is_duty(row: Row, duty: Duty) -> Bool {
+  row.size == 4
+    and row[0] == duty.name
+    and spells(row[1], duty.period)
+    and spells(row[2], duty.deadline)
+    and spells(row[3], duty.running_time)
+}
+
+pub spec fn lists_duties(rows: [Row], duties: [Duty]) -> Bool {
+  rows.size == duties.size and every at, duty in duties { is_duty(rows[at], duty) }
+}
+
+pub spec fn is_word(word: [u8]) -> Bool {
+  word.size > 0 and every byte in word { not byte.is_space() and byte != '#' }
+}
+
+// A table can name each of these duties.
+pub spec fn are_well_named(duties: [Duty]) -> Bool {
+  every j, duty in duties {
+    is_word(duty.name) and every i in 0..j { duties[i].name != duty.name }
+  }
+}
