@@ -9,6 +9,9 @@
 // After the two headings, each line has a frame or a range of frames, a duty, the number of one of
 // its jobs, and how long that job runs in each of those frames. A # begins a comment.
 import ./duties { Duty, Ticks, fields_of, max_ticks, parse_ticks }
+import ./formats { are_well_named, is_entry, is_heading, lists_table, rows_of }
+
+part proofs/reading
 
 // The number of a frame or a job within the cycle, from 0.
 pub type Number = Int where 0 <= it < max_ticks
@@ -57,6 +60,8 @@ TableError is Shown {
 }
 
 fn parse_heading(fields: [Str], name: Str) -> Ticks? {
+  claim every length: Ticks { (result == length) == is_heading(fields, name, length) }
+
   if fields is [word, length] and word == name { parse_ticks(length) } else { none }
 }
 
@@ -66,6 +71,14 @@ fn parse_number(word: Str) -> Number {
 }
 
 fn parse_entry(fields: [Str], positions: Map<Text, Size>) -> Entry {
+  claim every duties: List<Duty> {
+    every entry: Entry {
+      if are_positions_of(duties, positions) {
+        (succeeds and result == entry) == is_entry(fields, duties, entry)
+      }
+    }
+  }
+
   is_carried = fields is [_, _, _, _, "carried"]
   [frames, name, job, time] =
     (if is_carried { fields[..4] } else { fields }) else fail LineProblem.wrong_fields
@@ -81,14 +94,36 @@ fn parse_entry(fields: [Str], positions: Map<Text, Size>) -> Entry {
   }
 }
 
+fn positions_of(duties: [Duty]) -> Map<Text, Size> {
+  proved require are_well_named(duties)
+  claim are_positions_of(duties, result)
+
+  var positions = Map<Text, Size>()
+  for position, duty in duties {
+    invariant are_positions_of(duties[..position], positions)
+
+    positions[duty.name] = position
+  }
+
+  positions
+}
+
 // Reads a table's text. Whether it's a good table is for the checker to say.
 pub fn parse(text: Str, duties: [Duty]) -> Table {
-  var positions = Map<Text, Size>()
-  for position, duty in duties { positions[duty.name] = position }
+  proved require are_well_named(duties)
+  spec rows = rows_of(text.lines())
+  claim if succeeds { lists_table(rows, duties, result) }
+  claim every plan: Table {
+    if lists_table(rows, duties, plan) { succeeds and result == plan }
+  }
 
+  positions = positions_of(duties)
   lines = text.lines()
   var cycle: Ticks? = none, frame: Ticks? = none, entries = List<Entry>()
   for index, line in lines {
+    invariant has_read(rows_of(lines[..index]), duties, cycle, frame, entries)
+
+    proof rows_only_grow(lines, index + 1)
     fields = fields_of(line)
     if fields.is_empty() { continue }
     {

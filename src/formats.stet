@@ -1,5 +1,6 @@
 // What the two files say, as README.md describes them. These definitions are only for claims, and
 // share no code with the program's readers or its writer.
+import ./dispatch { Entry, Table }
 import ./duties { Duty }
 
 pub type Row = List<List<u8>>
@@ -38,4 +39,27 @@ pub spec fn are_well_named(duties: [Duty]) -> Bool {
   every j, duty in duties {
     is_word(duty.name) and every i in 0..j { duties[i].name != duty.name }
   }
+}
+
+pub spec fn is_heading(row: Row, name: [u8], length: Int) -> Bool {
+  row.size == 2 and row[0] == name and spells(row[1], length)
+}
+
+// Frames, a duty, a job and a time, and then `carried` if the job is from the cycle before.
+pub spec fn is_entry(row: Row, duties: [Duty], entry: Entry) -> Bool {
+  if row.size != 4 + Int(entry.is_carried) or entry.duty >= duties.size { return false }
+  (first, last) = row[0].cut('-')
+  spells(first, entry.first)
+    and spells(last else first, entry.last)
+    and row[1] == duties[entry.duty].name
+    and spells(row[2], entry.job)
+    and spells(row[3], entry.time)
+    and (not entry.is_carried or row[4] == "carried")
+}
+
+pub spec fn lists_table(rows: [Row], duties: [Duty], plan: Table) -> Bool {
+  rows.size == 2 + plan.entries.size
+    and is_heading(rows[0], "cycle", plan.cycle)
+    and is_heading(rows[1], "frame", plan.frame)
+    and every at, entry in plan.entries { is_entry(rows[2 + at], duties, entry) }
 }

@@ -5,6 +5,7 @@ import ./checker
 import ./dispatch { Table }
 import ./duties { Duty, Ticks }
 import ./flow { Network }
+import ./formats
 import ./planner
 import ./report
 
@@ -43,6 +44,8 @@ fn read_text(file: cli.FileOrDash) -> Text {
 }
 
 fn read_duties(file: cli.FileOrDash) -> List<Duty> {
+  claim if succeeds { formats.are_well_named(result) }
+
   text = read_text(file)
   duties.parse(text) catch e { fail bad_input(file, e.text()) }
 }
@@ -103,6 +106,7 @@ fn run_plan(file: cli.FileOrDash, options: PlanOptions) {
 }
 
 fn print_table(mill: [Duty], plan: Table) {
+  proved require formats.are_well_named(mill)
   proved require duties.is_cycle(mill, plan.cycle) and planner.is_well_planned(mill, plan)
 
   // The checker passed the table, so make sure that the text says just the same.
