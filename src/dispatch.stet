@@ -9,9 +9,11 @@
 // After the two headings, each line has a frame or a range of frames, a duty, the number of one of
 // its jobs, and how long that job runs in each of those frames. A # begins a comment.
 import ./duties { Duty, Ticks, fields_of, max_ticks, parse_ticks }
-import ./formats { are_well_named, is_entry, is_heading, lists_table, rows_of }
+import ./formats {
+  are_well_named, is_entry, is_heading, is_word, lists_table, rows_of, spells, words_of,
+}
 
-part proofs/reading
+part proofs/reading, proofs/writing
 
 // The number of a frame or a job within the cycle, from 0.
 pub type Number = Int where 0 <= it < max_ticks
@@ -34,13 +36,23 @@ pub fn range_text(first: Int, last: Int) -> Text {
 }
 
 pub fn Table.render(self, duties: [Duty]) -> Text {
+  proved require are_well_named(duties), every entry in @entries { entry.duty < duties.size }
+  claim lists_table(rows_of(result.lines()), duties, self)
+
   var text = "cycle {@cycle}\nframe {@frame}\n# frames duty job time\n"
-  for entry in @entries {
+  for at, entry in @entries {
+    invariant text == joined(lines_for(duties, self, at))
+
     frames = range_text(entry.first, entry.last)
     ending = if entry.is_carried { " carried\n" } else { "\n" }
+
+    // Stating the line by itself makes the proof much quicker.
+    prove "{frames} {duties[entry.duty].name} {entry.job} {entry.time}{ending}"
+      == line_for(duties, entry) + "\n"
     text.add("{frames} {duties[entry.duty].name} {entry.job} {entry.time}{ending}")
   }
 
+  proof text_lists_table(duties, self, text)
   text
 }
 

@@ -108,10 +108,20 @@ fn run_plan(file: cli.FileOrDash, options: PlanOptions) {
 fn print_table(mill: [Duty], plan: Table) {
   proved require formats.are_well_named(mill)
   proved require duties.is_cycle(mill, plan.cycle) and planner.is_well_planned(mill, plan)
+  claim before print(text) {
+    formats.lists_table(formats.rows_of(text.lines()), mill, plan)
+  }
+
+  claim if succeeds { print returned _ }
 
   // The checker passed the table, so make sure that the text says just the same.
   text = plan.render(mill)
-  read_back = dispatch.parse(text, mill) catch _ { panic("the table's text can't be read") }
+  read_back = dispatch.parse(text, mill) catch _ {
+    prove false  // The writer and the reader are both proved, so this is never reached.
+    panic("the table's text can't be read")
+  }
+
+  prove read_back == plan  // Nor is the panic below.
   if read_back != plan { panic("the table's text reads back as another table") }
   print(text)
 }
