@@ -5,9 +5,16 @@ import ./checker
 import ./dispatch { Table }
 import ./duties { Duty, Ticks }
 import ./flow { Network }
-import ./formats
+import ./formats { are_well_named, lists_duties, lists_table, rows_of }
+import ./overload { is_impossible }
 import ./planner
 import ./report
+import ./validity
+
+// Only `print` writes to standard output, apart from the text for --help.
+claim never uses Stdout except [print, cli.read, cli.report]
+claim never uses print except [print_table, run_check]
+claim never uses print_table except [run_plan]
 
 // Fits periodic duties into the frames of one constant dispatch table.
 type Command =
@@ -44,7 +51,11 @@ fn read_text(file: cli.FileOrDash) -> Text {
 }
 
 fn read_duties(file: cli.FileOrDash) -> List<Duty> {
-  claim if succeeds { formats.are_well_named(result) }
+  claim if succeeds {
+    are_well_named(result) and any read_text(from) returned text {
+      from == file and lists_duties(rows_of(text.lines()), result)
+    }
+  }
 
   text = read_text(file)
   duties.parse(text) catch e { fail bad_input(file, e.text()) }
@@ -68,6 +79,16 @@ fn network_for(file: cli.FileOrDash, mill: [Duty]) -> Network {
   Network(mill, cycle)
 }
 
+// Whether no length works that's longer than `found`, which is 0 if there's no table. With --frame,
+// only that length counts.
+spec fn rules_out_longer(mill: [Duty], cycle: Int, options: PlanOptions, found: Int) -> Bool {
+  if options.frame is some(frame) {
+    return found == frame or (found == 0 and is_impossible(mill, cycle, frame))
+  }
+
+  every length in found + 1..=cycle { cycle % length != 0 or is_impossible(mill, cycle, length) }
+}
+
 // Tries the length that was asked for, or else searches for the longest.
 fn attempt(mill: [Duty], network: Network, options: PlanOptions) -> planner.Attempt {
   proved require network.is_for(mill)
@@ -89,6 +110,20 @@ fn attempt(mill: [Duty], network: Network, options: PlanOptions) -> planner.Atte
 }
 
 fn run_plan(file: cli.FileOrDash, options: PlanOptions) {
+  // A table is for the duties that were read, and has the longest frames that can work.
+  claim before print_table(mill, plan) {
+    read_duties(file) returned mill and rules_out_longer(mill, plan.cycle, options, plan.frame)
+  }
+
+  claim if succeeds { print_table returned _ }
+
+  // An overload is shown only if no length can work.
+  claim before report.overload_details(mill, rejection) {
+    read_duties(file) returned mill
+      and duties.is_cycle(mill, rejection.stretch.cycle)
+      and rules_out_longer(mill, rejection.stretch.cycle, options, 0)
+  }
+
   mill = read_duties(file)
   match attempt(mill, network_for(file, mill), options) {
     :fits(plan) => print_table(mill, plan)
@@ -106,11 +141,9 @@ fn run_plan(file: cli.FileOrDash, options: PlanOptions) {
 }
 
 fn print_table(mill: [Duty], plan: Table) {
-  proved require formats.are_well_named(mill)
+  proved require are_well_named(mill)
   proved require duties.is_cycle(mill, plan.cycle) and planner.is_well_planned(mill, plan)
-  claim before print(text) {
-    formats.lists_table(formats.rows_of(text.lines()), mill, plan)
-  }
+  claim before print(text) { lists_table(rows_of(text.lines()), mill, plan) }
 
   claim if succeeds { print returned _ }
 
@@ -127,6 +160,19 @@ fn print_table(mill: [Duty], plan: Table) {
 }
 
 fn run_check(duties_file: cli.FileOrDash, table_file: cli.FileOrDash) {
+  // It passes only a valid table, going by what the two files say.
+  claim before print(_) {
+    any read_duties(from) returned mill {
+      from == duties_file and any dispatch.parse(text, _) returned plan {
+        read_text(table_file) returned text
+          and lists_table(rows_of(text.lines()), mill, plan)
+          and validity.is_valid(mill, plan)
+      }
+    }
+  }
+
+  claim if succeeds { print returned _ }
+
   mill = read_duties(duties_file)
   text = read_text(table_file)
   plan = dispatch.parse(text, mill) catch e { fail bad_input(table_file, e.text()) }
