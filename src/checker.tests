@@ -1,5 +1,8 @@
 import ./dispatch
 import ./duties { parse }
+import ./flow { Network }
+import ./plain
+import ./planner
 
 // Job 0 of steam may run from 0 to 14, which is 2 ticks into the next cycle.
 fn check_text(text: Str) {
@@ -59,4 +62,49 @@ test "a short table for a huge cycle is refused at once" {
     1,
     0,
   )
+}
+
+// Slips that leave a table's lines in order. Some of them leave it good, too.
+fn slips(plan: Table, at: Int) -> List<Table> {
+  entry = plan.entries[at]
+  changed = [
+    Entry { ..entry, is_carried: not entry.is_carried },
+    Entry { ..entry, job: entry.job + 1 },
+    Entry { ..entry, time: entry.time + 1 },
+    Entry { ..entry, first: entry.last + 1, last: 2 * entry.last - entry.first + 1 },
+    Entry { ..entry, first: max(entry.first - 1, 0), last: max(entry.last - 1, 0) },
+  ]
+
+  changed.map(slip => {
+    var entries = copy plan.entries
+    entries[at] = slip
+
+    // With a line for each frame, any entries can be put in order.
+    single = entries.flat_map(each => List.filled_by(each.last - each.first + 1, i => Entry {
+      ..each,
+      first: each.first + i,
+      last: each.first + i,
+    }))
+
+    Table { ..plan, entries: single.sorted_by(each => each.first) }
+  })
+}
+
+// The claims can't tell if validity.stet itself is wrong.
+test "a table with a slip passes exactly when a controller could still run it" {
+  var good = 0, bad = 0
+  for seed in 0..120 {
+    mill = if seed % 2 == 0 { plain.tight_duties(seed) } else { plain.wrapping_duties(seed) }
+    :fits(plan) = planner.search(mill, Network(mill, 24)).last else continue
+    for at in 0..plan.entries.size {
+      for slipped in slips(plan, at) {
+        var passes = true
+        check_table(mill, slipped) catch _ { passes = false }
+        expect passes == plain.works(mill, slipped.render(mill))
+        if passes { good += 1 } else { bad += 1 }
+      }
+    }
+  }
+
+  expect good >= 50 and bad >= 50
 }

@@ -1,5 +1,6 @@
 // These tests run the real main on a simulated machine.
 import server/scenarios { CommandResult, run_command, start_command, write_file }
+import ./plain
 
 fn with_duties(text: Str, scene: fn()) {
   scenarios.run(main, autostart: false, files: [("duties", text)], scene)
@@ -163,4 +164,22 @@ test "damaged files get a verdict, and never a crash" (position: u16, new_byte: 
     expect run_command("check bad-duties -", input: good).exit_code <= 2
     expect run_command("check duties bad-table").exit_code <= 2
   })
+}
+
+test "what plan prints works on a controller that reads it for itself" with scenarios {
+  var printed = 0, carried = 0
+  with_duties(
+    "",
+    () => for seed in 0..120 {
+      mill = if seed % 2 == 0 { plain.tight_duties(seed) } else { plain.wrapping_duties(seed) }
+      lines = mill.map(duty => "{duty.name} {duty.period} {duty.deadline} {duty.running_time}")
+      planned = run_command("plan -", input: lines.join("\n"))
+      fits = plain.shortfall(mill, 24, 1) == 0
+      expect planned.exit_code == Int(not fits) and plain.works(mill, planned.stdout) == fits
+      printed += Int(fits)
+      carried += Int(planned.stdout.contains("carried"))
+    },
+  )
+
+  expect printed >= 30 and carried >= 5
 }

@@ -92,3 +92,38 @@ pub fn shortfall(duties: [Duty], cycle: Int, length: Int) -> Int {
   network = graph.Network.from_edges(nodes, edges) else panic("every edge joins two nodes")
   work - network.max_flow(source, sink, capacities).total
 }
+
+// Whether a controller that follows a table's text gives every job its time inside its window. It
+// goes by README.md, a frame at a time, and uses neither the program's reader nor its checker.
+pub fn works(duties: [Duty], text: Str) -> Bool {
+  rows = text.lines().filter(line => not line.starts_with("#")).map(line => line.words().list())
+  [["cycle", cycle_word], ["frame", frame_word], ..] = rows else return false
+  (cycle, length) = (number(cycle_word), number(frame_word))
+  var loads = List.filled(cycle / length, 0)
+  var given = duties.map(duty => List.filled(cycle / duty.period, 0))
+  for row in rows[2..] {
+    position = duties.find_where(duty => duty.name == row[1]) else return false
+    (duty, job, time) = (duties[position], number(row[2]), number(row[3]))
+    for frame in numbers(row[0]) {
+      start = frame * length + if row.get(4) == "carried" { cycle } else { 0 }
+      if frame >= loads.size or job >= given[position].size { return false }
+      if start < job * duty.period or start + length > job * duty.period + duty.deadline {
+        return false
+      }
+
+      loads[frame] += time
+      given[position][job] += time
+    }
+  }
+
+  loads.all(load => load <= length)
+    and every position, duty in duties { given[position].all(time => time == duty.running_time) }
+}
+
+pub fn number(word: Str) -> Int { word.to_int() else panic("{word} isn't a number") }
+
+// Reads "3" or "3-5".
+pub fn numbers(word: Str) -> List<Int> {
+  (first, last) = word.cut('-')
+  List.filled_by(number(last else first) - number(first) + 1, i => number(first) + i)
+}

@@ -1,6 +1,6 @@
 import ./duties { Ticks, cycle_of, parse }
 import ./flow { Network }
-import ./plain
+import ./plain { number, numbers }
 
 fn details_for(text: Str, length: Int) -> Text {
   mill = parse(text)
@@ -57,16 +57,6 @@ test "any fault of any table can be put into words" (
   checker.check_table([duty], plan) catch found { expect fault([duty], plan, found) != "" }
 }
 
-fn number(word: Str) -> Int {
-  word.trim_suffix("),").to_int() else panic("{word} isn't a number")
-}
-
-// Reads "3" or "3-5".
-fn numbers(word: Str) -> List<Int> {
-  (first, last) = word.cut('-')
-  List.filled_by(number(last else first) - number(first) + 1, i => number(first) + i)
-}
-
 // Reads a report as its engineer would, and checks what it says against the duties alone.
 fn expect_true_report(duties: [Duty], length: Int, text: Str) {
   lines = text.lines().map(line => line.words().list())
@@ -78,7 +68,8 @@ fn expect_true_report(duties: [Duty], length: Int, text: Str) {
     if lines[0][15] == "and" { frames += numbers(lines[0][16]) }
     [.., "(from", start, "to", end, "with", "room", "for", room] = lines[0] else panic("no room")
     expect number(start) == frames[0] * length
-    expect number(room) == frames.size * length and number(end) == number(start) + number(room)
+    expect number(room) == frames.size * length
+      and number(end.trim_suffix("),")) == number(start) + number(room)
   }
 
   expect number(named) == length and number(need) > frames.size * length
