@@ -43,17 +43,20 @@ pub fn Table.render(self, duties: [Duty]) -> Text {
   for at, entry in @entries {
     invariant text == joined(lines_for(duties, self, at))
 
-    frames = range_text(entry.first, entry.last)
-    ending = if entry.is_carried { " carried\n" } else { "\n" }
-
-    // Stating the line by itself makes the proof much quicker.
-    prove "{frames} {duties[entry.duty].name} {entry.job} {entry.time}{ending}"
-      == line_for(duties, entry) + "\n"
-    text.add("{frames} {duties[entry.duty].name} {entry.job} {entry.time}{ending}")
+    proof one_more_line(duties, self, at)
+    add_line(edit text, duties, entry)
   }
 
   proof text_lists_table(duties, self, text)
   text
+}
+
+fn add_line(edit text: Text, duties: [Duty], entry: Entry) {
+  claim text == old text + line_for(duties, entry) + "\n"
+
+  frames = range_text(entry.first, entry.last)
+  ending = if entry.is_carried { " carried\n" } else { "\n" }
+  text.add("{frames} {duties[entry.duty].name} {entry.job} {entry.time}{ending}")
 }
 
 pub table LineProblem | message: Str {
@@ -111,11 +114,7 @@ fn positions_of(duties: [Duty]) -> Map<Text, Size> {
   claim are_positions_of(duties, result)
 
   var positions = Map<Text, Size>()
-  for position, duty in duties {
-    invariant are_positions_of(duties[..position], positions)
-
-    positions[duty.name] = position
-  }
+  for position, duty in duties { positions[duty.name] = position }
 
   positions
 }

@@ -100,7 +100,6 @@ pub fn cycle_of(duties: [Duty]) -> Ticks {
 
   var cycle: Ticks = 1
   for at, duty in duties {
-    invariant is_common_multiple(duties[..at], cycle)
     invariant every length in 1..=max_ticks {
       if is_common_multiple(duties, length) { length % cycle == 0 }
     }

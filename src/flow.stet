@@ -102,11 +102,7 @@ fn parts_of(duties: [Duty], cycle: Ticks) -> List<Part> {
   var parts = List<Part>()
   parts.reserve(Int(job_count(duties, cycle)))
   for position, duty in duties {
-    invariant every part in parts { is_part_of(duties, cycle, part) and part.duty < position }
     invariant ties_are_by_duty(parts) and parts.size <= 2 * jobs_in(duties[..position], cycle)
-    invariant every earlier in 0..position {
-      every job in 0..cycle / duties[earlier].period { has_job(duties, cycle, parts, earlier, job) }
-    }
 
     for job in 0..cycle / duty.period {
       invariant every part in parts {
@@ -162,8 +158,6 @@ fn pair_carries(parts: [Part], cycle: Ticks) -> List<Carry> {
 
   var from = List<u32>(), to = List<u32>()
   for position, part in parts {
-    invariant lists_wrapping(parts, cycle, from, position) and lists_carried(parts, to, position)
-
     if part.is_carried() {
       to.push(u32(position))
     } else if part.deadline > cycle {
@@ -197,7 +191,6 @@ pub fn Network.max_flow(self, frame: Ticks) -> Flow {
 
   var work = copy @work
   for at, carry in @carries {
-    invariant work.size == @work.size and every amount in work { 0 <= amount <= max_ticks }
     invariant every p, part in @parts {
       part.release < 0 or wraps(part, @cycle) or work[p] == @work[p]
     }

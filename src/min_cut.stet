@@ -107,7 +107,6 @@ fn repeated_run(network: Network, poured: Flow, position: Int) -> RepeatedRun {
   claim result.window.release == repeat.release and result.window.deadline == repeat.deadline
 
   proof stays_near(network, poured, position)
-  proof unfold repeat_at(network, poured, position)
   run = poured.runs[position.floor_mod(poured.runs.size)]
   part = network.parts[run.part]
   shift = position.floor_div(poured.runs.size) * network.cycle

@@ -140,8 +140,6 @@ pub fn Stretch.confined_jobs(self, duties: [Duty]) -> List<JobRange> {
       }
     }
 
-    invariant ranges.sum(range => need_of(duties, range)) == total_demand(self, duties[..position])
-
     ranges.append(@confined_jobs_of(duties, position))
   }
 

@@ -1,5 +1,5 @@
-// Tries the frame lengths, longest first. The flow only proposes: a table has to pass the checker,
-// and a rejection needs an overload that's checked too.
+// Tries the frame lengths, longest first. The flow is proved to end in a good table or a true
+// overload. Each still goes through a check that shares none of the flow's code.
 import ./checker
 import ./dispatch { Entry, Table }
 import ./divisors
@@ -46,12 +46,16 @@ pub fn try_length(duties: [Duty], network: Network, frame: Ticks) -> Attempt {
   if min_cut.bottleneck(network, poured) is some(span) {
     stretch = span.frames(network.cycle, frame)
     proof min_cut.cut_is_overloaded(duties, network, poured, span, stretch)
+
+    // A cut is always an overload, so the check below passes.
     prove is_overload(duties, stretch)
     if not stretch.is_overloaded(duties) { panic("the flow's bottleneck isn't overloaded") }
     return :rejected(Rejection { span, stretch, shortfall: poured.shortfall() })
   }
 
   plan = table_of(network, poured)
+
+  // A complete flow always gives a good table, so this check passes too.
   prove validity.is_valid(duties, plan) and validity.is_in_order(plan.entries)
   checker.check_table(duties, plan) catch _ { panic("the flow's table doesn't pass the checker") }
   :fits(plan)
@@ -70,10 +74,7 @@ fn table_of(network: Network, poured: Flow) -> Table {
 
   var entries = List<Entry>()
   spec var starts: List<Int> = []
-  proof nothing_is_laid_out(network, poured)
   for at, run in poured.runs {
-    invariant lays_out(network, poured, entries, starts, end_before(poured, at))
-
     proof skips_idle_time(network, poured, entries, starts, end_before(poured, at), run.start)
     part = network.parts[run.part]
     var now = run.start

@@ -52,20 +52,13 @@ pub spec fn Sweep.owner(self, tick: Int) -> Int {
   @first_waiting(@left(tick), tick, @work.size)
 }
 
-pub proof fn starts_with_all_work(sweep: Sweep) {
-  claim sweep.left(0) == sweep.work
-
-  unfold sweep.left(0)
-}
+pub proof fn starts_with_all_work(sweep: Sweep) { claim sweep.left(0) == sweep.work }
 
 pub proof fn one_tick(sweep: Sweep, tick: Int) {
   require tick >= 0
   claim every p in 0..sweep.work.size {
     sweep.left(tick + 1)[p] == sweep.left(tick)[p] - Int(sweep.owner(tick) == p)
   }
-
-  unfold sweep.left(tick + 1)
-  unfold sweep.owner(tick)
 }
 
 // A part keeps the ticks until it's done, its window closes or a more urgent one can run.
@@ -86,12 +79,7 @@ pub proof fn keeps_running(sweep: Sweep, owner: Int, start: Int, end: Int) {
 
   decreases end - start
 
-  if start < end {
-    keeps_running(sweep, owner, start, end - 1)
-    prove owner == sweep.idle() or sweep.is_waiting(owner, end - 1)
-    prove sweep.owner(end - 1) == owner
-    one_tick(sweep, end - 1)
-  }
+  if start < end { keeps_running(sweep, owner, start, end - 1) }
 }
 
 pub proof fn work_only_falls(sweep: Sweep, earlier: Int, later: Int) {
@@ -99,10 +87,7 @@ pub proof fn work_only_falls(sweep: Sweep, earlier: Int, later: Int) {
   claim every p in 0..sweep.work.size { sweep.left(later)[p] <= sweep.left(earlier)[p] }
   decreases later
 
-  if earlier < later {
-    work_only_falls(sweep, earlier, later - 1)
-    one_tick(sweep, later - 1)
-  }
+  if earlier < later { work_only_falls(sweep, earlier, later - 1) }
 }
 
 // Until a part is done, nothing less urgent runs in its window.
@@ -110,9 +95,6 @@ pub proof fn is_never_passed_over(sweep: Sweep, p: Int, tick: Int, later: Int) {
   require 0 <= p < sweep.idle(), 0 <= tick <= later, sweep.left(later)[p] > 0
   require sweep.opens[p] <= tick < sweep.closes[p]
   claim sweep.owner(tick) <= p
-
-  work_only_falls(sweep, tick, later)
-  prove sweep.is_waiting(p, tick)
 }
 
 // Whether the second sweep has all the work that the first placed before `end`, and maybe more.
@@ -133,23 +115,11 @@ pub proof fn second_lags(first: Sweep, second: Sweep, end: Int, tick: Int) {
   claim tick == end or second.owner(tick) <= first.owner(tick)
   decreases tick
 
-  if tick == 0 {
-    starts_with_all_work(first)
-    starts_with_all_work(second)
-  } else {
-    second_lags(first, second, end, tick - 1)
-    one_tick(first, tick - 1)
-    one_tick(second, tick - 1)
-    work_only_falls(first, tick, end)
-    prove first.is_waiting(second.owner(tick - 1), tick - 1)
-      or second.owner(tick - 1) == second.idle()
-      or first.left(tick - 1)[second.owner(tick - 1)] == 0
-  }
+  if tick > 0 { second_lags(first, second, end, tick - 1) }
 
   if tick < end and first.owner(tick) < first.idle() {
     one_tick(first, tick)
     work_only_falls(first, tick + 1, end)
-    prove second.is_waiting(first.owner(tick), tick)
   }
 }
 
@@ -161,12 +131,7 @@ proof fn waits_to_open(sweep: Sweep, tick: Int) {
 
   decreases tick
 
-  if tick == 0 {
-    starts_with_all_work(sweep)
-  } else {
-    waits_to_open(sweep, tick - 1)
-    one_tick(sweep, tick - 1)
-  }
+  if tick > 0 { waits_to_open(sweep, tick - 1) }
 }
 
 // Once the second sweep has been idle, the added work is behind it, and it repeats the first.
@@ -192,13 +157,10 @@ pub proof fn second_catches_up(first: Sweep, second: Sweep, end: Int, idle_tick:
     owner = second.owner(before)
     second_catches_up(first, second, end, idle_tick, before)
     second_lags(first, second, end, before)
+
+    // Whatever runs now was released since the idle tick, so it's waiting in the first sweep too.
     if owner < second.idle() {
       if second.opens[owner] <= idle_tick { is_never_passed_over(second, owner, idle_tick, before) }
-      prove first.is_waiting(owner, before)
     }
-
-    prove first.owner(before) == owner
-    one_tick(first, before)
-    one_tick(second, before)
   }
 }

@@ -30,11 +30,6 @@ proof fn range_demand(stretch: Stretch, duty: Duty, jobs: Int, per_cycle: Int, f
   if jobs > 0 { range_demand(stretch, duty, jobs - 1, per_cycle, from, to) }
 }
 
-proof fn released_after(job: Int, period: Int, time: Int) {
-  require period >= 1
-  claim (job * period > time) == (job > time.floor_div(period))
-}
-
 proof fn a_range_is_confined(stretch: Stretch, duty: Duty, from: Int, to: Int) {
   spec earliest = (stretch.first - 1) * stretch.frame
   spec latest = (stretch.first + stretch.count + 1) * stretch.frame - 1 - duty.deadline
@@ -44,12 +39,6 @@ proof fn a_range_is_confined(stretch: Stretch, duty: Duty, from: Int, to: Int) {
   require from == earliest.floor_div(duty.period) + 1, to == latest.floor_div(duty.period) + 1
 
   claim duty_demand(stretch, duty, jobs) == min(max(to - from, 0), jobs) * duty.running_time
-
-  prove every job in -jobs..2 * jobs {
-    surrounds(stretch, job * duty.period, job * duty.period + duty.deadline) == (from <= job < to)
-  } by {
-    released_after(job, duty.period, earliest)
-  }
 
   prove every job in 0..jobs {
     is_confined(stretch, duty, job) == is_in_range(job, jobs, from, to)

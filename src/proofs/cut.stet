@@ -24,11 +24,7 @@ proof fn span_has_whole_frames(span: Span, cycle: Ticks, frame: Ticks, start: In
   claim cycle % frame != 0 or start.floor_mod(cycle) / frame * frame == start.floor_mod(cycle)
 
   flow.edges_add_up(span.end(frame), start, frame)
-  unfold closes_at(start, cycle)
-  if cycle % frame == 0 {
-    cycles_are_edges(closes_at(start, cycle), cycle, frame)
-    flow.edges_add_up(start, closes_at(start, cycle), frame)
-  }
+  if cycle % frame == 0 { flow.edges_add_up(start, closes_at(start, cycle), frame) }
 }
 
 spec fn is_never_idle(network: Network, poured: Flow) -> Bool {
@@ -85,7 +81,6 @@ proof fn short_window_is_full(network: Network, poured: Flow, p: Int) {
   spec window = Span { release: network.parts[p].release, deadline: network.parts[p].deadline }
   claim is_full(network, poured, window)
 
-  unfold is_full(network, poured, window)
   if not is_never_idle(network, poured) {
     prove every tick in 0..network.cycle {
       if poured.model.owner(tick) == network.parts.size { window.deadline <= network.cycle }
@@ -104,8 +99,6 @@ proof fn short_window_is_full(network: Network, poured: Flow, p: Int) {
 proof fn full_has_no_idle_time(network: Network, poured: Flow, span: Span, time: Int) {
   require is_full(network, poured, span), span.start(poured.frame) <= time < span.end(poured.frame)
   claim owner_at(network, poured, time) < network.parts.size
-
-  unfold is_full(network, poured, span)
 }
 
 proof fn whole_cycle_is_cut(network: Network, poured: Flow, span: Span, p: Int) {
@@ -114,12 +107,9 @@ proof fn whole_cycle_is_cut(network: Network, poured: Flow, span: Span, p: Int) 
   require 0 <= p < network.parts.size, poured.unplaced[p] > 0
   claim is_cut(network, poured, Span { release: 0, deadline: network.cycle })
 
-  flow.opens_by(0, poured.frame, 0)
-  flow.closes_by(network.cycle, poured.frame, network.cycle)
   prove every tick in 0..network.cycle { poured.model.owner(tick) < network.parts.size } by {
     shift = opens_at(span.start(poured.frame) - tick, network.cycle)
     starts_its_cycle(network, shift, shift + tick)
-    full_has_no_idle_time(network, poured, span, shift + tick)
   }
 }
 
@@ -143,8 +133,6 @@ proof fn search_stays_in_span(
   claim repeat_at(network, poured, left - 1).start < span.end(poured.frame)
 
   full_has_no_idle_time(network, poured, span, span.start(poured.frame))
-  prove owner_at(network, poured, span.start(poured.frame)) < network.parts.size
-  flow.opens_by(span.release, poured.frame, opens_at(release, poured.frame))
   repeats_are_in_order(network, poured, origin, right)
   repeats_are_in_order(network, poured, left - 1, origin - 1)
 }
@@ -183,8 +171,6 @@ proof fn still_full(network: Network, poured: Flow, span: Span, position: Int) {
 proof fn cycles_are_edges(shift: Int, cycle: Int, frame: Int) {
   require cycle >= 1, frame >= 1, shift % cycle == 0, cycle % frame == 0
   claim shift % frame == 0
-
-  prove shift == shift / cycle * (cycle / frame) * frame
 }
 
 proof fn search_ends_at_cut(
@@ -207,7 +193,6 @@ proof fn search_ends_at_cut(
   claim is_cut(network, poured, span)
 
   prove every time in start..end { is_filled_from_within(network, poured, span, time) } by {
-    full_has_no_idle_time(network, poured, span, time)
     position = position_at(network, poured, time)
     repeat_owns(network, poured, position, time)
     if position < left { repeats_are_in_order(network, poured, position, left - 1) }

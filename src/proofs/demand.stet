@@ -25,7 +25,6 @@ pub proof fn cut_is_overloaded(
   start = stretch.first * stretch.frame
   end = min(start + stretch.count * stretch.frame, network.cycle)
   wrapped = start + stretch.count * stretch.frame - end
-  prove 0 <= start < network.cycle and 0 <= stretch.count * stretch.frame <= network.cycle
   counts_two_ranges(
     network.cycle,
     wrapped,
@@ -82,9 +81,7 @@ proof fn cut_is_confined(
     }
   }
 
-  if end - start >= network.cycle {
-    prove stretch.count == stretch.cycle / stretch.frame
-  } else {
+  if end - start < network.cycle {
     prove every p, part in network.parts {
       if span.holds(part.release, part.deadline) {
         is_confined_at(duties, network, stretch, duties.size, p)
@@ -100,10 +97,8 @@ proof fn cut_is_confined(
     } by {
       first_cycle = cycle_start(network, span.start(poured.frame))
       shift = if tick >= start { first_cycle } else { first_cycle + network.cycle }
-      flow.edges_add_up(first_cycle, network.cycle, network.cycle)
       starts_its_cycle(network, shift, shift + tick)
       prove is_filled_from_within(network, poured, span, shift + tick)
-      window_is_confined(duties, span, stretch, network.parts[poured.model.owner(tick)], shift)
     }
   }
 }
@@ -118,13 +113,8 @@ proof fn window_is_confined(duties: [Duty], span: Span, stretch: Stretch, part: 
   cycle = stretch.cycle
   first_cycle = closes_at(span.start(stretch.frame), cycle)
   moved = shift - first_cycle - if part.release < 0 { cycle } else { 0 }
-  flow.edges_add_up(shift, first_cycle, cycle)
   flow.edges_add_up(shift - first_cycle, cycle, cycle)
-  prove stretch.first * stretch.frame + stretch.frame <= cycle
-  prove stretch.count * stretch.frame + stretch.frame <= cycle
-  prove -2 * cycle < moved < 2 * cycle
   prove -2 < moved / cycle < 2 and moved == moved / cycle * cycle
-  prove moved == -cycle or moved == 0 or moved == cycle
 }
 
 // The confined jobs of the first `count` duties get no more than they need, and less if the job

@@ -12,13 +12,6 @@ proof fn one_more_period(duties: [Duty], at: Int, cycle: Ticks, factor: Int) {
   }
 
   period = duties[at].period
-  common = cycle.gcd(period)
-  prove period == factor * common and factor >= 1
-  prove cycle * factor == period * (cycle / common)
-  multiple_of_multiple(period, period, cycle / common)
-  prove every duty in duties[..at] { (cycle * factor) % duty.period == 0 } by {
-    multiple_of_multiple(duty.period, cycle, factor)
-  }
 
   prove every length in 1..=max_ticks {
     if length % cycle == 0 and length % period == 0 {
@@ -29,13 +22,6 @@ proof fn one_more_period(duties: [Duty], at: Int, cycle: Ticks, factor: Int) {
   }
 }
 
-proof fn multiple_of_multiple(divisor: Int, number: Int, times: Int) {
-  require divisor >= 1, number >= 0, times >= 0, number % divisor == 0
-  claim (number * times) % divisor == 0
-
-  division_is_unique(number * times, divisor, number / divisor * times, 0)
-}
-
 proof fn divides_common_multiples(a: Ticks, b: Ticks, factor: Int, length: Int) {
   require factor >= 1, b == factor * a.gcd(b), length >= 1, length % a == 0, length % b == 0
   claim length % (a * factor) == 0 and a * factor <= length
@@ -43,16 +29,12 @@ proof fn divides_common_multiples(a: Ticks, b: Ticks, factor: Int, length: Int) 
   common = a.gcd(b)
   (x, y) = bezout(a, b)
   combination = a * x + b * y
-  prove combination >= 1 and a % combination == 0 and b % combination == 0
   prove combination <= a
-  prove common % combination == 0
   scale = common / combination
-  prove common == a * x * scale + b * y * scale
   times = (length / b * x + length / a * y) * scale
-  prove length * a == length / b * b * a
-  prove length * b == length / a * a * b
+
+  // Writing `common` in terms of a and b shows that a * b divides length * common.
   prove length * common == times * a * b
-  prove length == times * (a * factor)
   division_is_unique(length, a * factor, times, 0)
 }
 

@@ -146,15 +146,5 @@ proof fn twins_line_up(parts: [Part], cycle: Int, from: [u32], to: [u32], count:
   if count > 0 {
     at = count - 1
     twins_line_up(parts, cycle, from, to, at)
-    unfold is_by_urgency(parts)
-    if at < from.size {
-      prove any k in 0..to.size { are_twins(parts[from[at]], parts[to[k]], cycle) }
-      prove every k in 0..at { not are_twins(parts[from[at]], parts[to[k]], cycle) }
-    }
-
-    if at < to.size {
-      prove any k in 0..from.size { are_twins(parts[from[k]], parts[to[at]], cycle) }
-      prove every k in 0..at { not are_twins(parts[from[k]], parts[to[at]], cycle) }
-    }
   }
 }

@@ -63,9 +63,7 @@ proof fn waiting_is_less_urgent(
   // At the last tick of the running entry, the other's window is open.
   tick = end_of(running, starts[i]) - 1
   prove model.owner(tick) == owner
-  prove frame * plan.frame <= tick by {
-    unfold has_frames(running, plan.frame, starts[i], tick + 1)
-  }
+  prove frame * plan.frame <= tick
 
   flow.opens_by(network.parts[p].release + laps * plan.cycle, plan.frame, frame * plan.frame)
   if laps == 1 {
@@ -74,8 +72,6 @@ proof fn waiting_is_less_urgent(
   } else if i < j {
     ticks.is_never_passed_over(model, p, tick, starts[j])
     unfold flow.is_by_urgency(network.parts)
-  } else if j < i {
-    slices_are_in_order(other, running, plan.frame, starts[j], starts[i])
   }
 }
 

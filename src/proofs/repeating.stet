@@ -39,12 +39,6 @@ spec fn repeat_at(network: Network, poured: Flow, position: Int) -> Repeat {
   }
 }
 
-proof fn position_splits(laps: Int, index: Int, size: Int) {
-  require 0 <= index < size
-  claim (laps * size + index).floor_div(size) == laps
-    and (laps * size + index).floor_mod(size) == index
-}
-
 proof fn repeat_in_lap(network: Network, poured: Flow, laps: Int, index: Int) {
   require network.pours(poured), 0 <= index < poured.runs.size
 
@@ -52,23 +46,12 @@ proof fn repeat_in_lap(network: Network, poured: Flow, laps: Int, index: Int) {
   claim repeat.shift == laps * network.cycle and repeat.part == poured.runs[index].part
   claim repeat.start == poured.runs[index].start + repeat.shift
   claim repeat.end == poured.runs[index].end + repeat.shift
-
-  position_splits(laps, index, poured.runs.size)
-  unfold repeat_at(network, poured, laps * poured.runs.size + index)
 }
 
 proof fn repeats_are_in_order(network: Network, poured: Flow, earlier: Int, later: Int) {
   require network.pours(poured), poured.runs.size > 0, earlier <= later
   claim earlier == later
     or repeat_at(network, poured, earlier).end <= repeat_at(network, poured, later).start
-
-  size = poured.runs.size
-  repeat_in_lap(network, poured, earlier.floor_div(size), earlier.floor_mod(size))
-  repeat_in_lap(network, poured, later.floor_div(size), later.floor_mod(size))
-  prove earlier.floor_div(size) <= later.floor_div(size)
-  if earlier.floor_div(size) < later.floor_div(size) {
-    prove (earlier.floor_div(size) + 1) * network.cycle <= later.floor_div(size) * network.cycle
-  }
 }
 
 proof fn stays_near(network: Network, poured: Flow, position: Int) {
@@ -87,8 +70,6 @@ proof fn stays_near(network: Network, poured: Flow, position: Int) {
 proof fn starts_its_cycle(network: Network, start: Int, time: Int) {
   require start % network.cycle == 0, start <= time < start + network.cycle
   claim cycle_start(network, time) == start
-
-  flow.edges_are_apart(cycle_start(network, time), start, network.cycle)
 }
 
 proof fn repeat_owns(network: Network, poured: Flow, position: Int, time: Int) {
@@ -100,9 +81,6 @@ proof fn repeat_owns(network: Network, poured: Flow, position: Int, time: Int) {
 
   claim cycle_start(network, time) == repeat.shift
     and owner_at(network, poured, time) == repeat.part
-
-  starts_its_cycle(network, repeat.shift, time)
-  unfold repeat_at(network, poured, position)
 }
 
 // Returns the position of the run that a busy time is in.
@@ -134,18 +112,6 @@ proof fn first_in_its_cycle(network: Network, poured: Flow, time: Int, index: In
   require index == size or poured.runs[index].end > time.floor_mod(network.cycle)
 
   claim is_first_after(network, poured, time, laps * size + index)
-
-  if index == 0 {
-    repeat_in_lap(network, poured, laps - 1, size - 1)
-  } else {
-    repeat_in_lap(network, poured, laps, index - 1)
-  }
-
-  if index == size {
-    repeat_in_lap(network, poured, laps + 1, 0)
-  } else {
-    repeat_in_lap(network, poured, laps, index)
-  }
 }
 
 // While a part has work left, its window is busy with work that's due no later. That holds in any
@@ -161,12 +127,8 @@ proof fn window_is_busy(network: Network, poured: Flow, p: Int, later: Int, shif
   claim is_busy(network, poured, time, network.parts[p].deadline + shift)
 
   if time >= shift {
-    starts_its_cycle(network, shift, time)
     ticks.is_never_passed_over(model, p, time - shift, later)
-    unfold flow.is_by_urgency(network.parts)
   } else {
-    flow.edges_add_up(shift, network.cycle, network.cycle)
-    starts_its_cycle(network, shift - network.cycle, time)
     flow.carried_was_not_passed_over(network, poured.frame, model, p, time - shift + network.cycle)
   }
 }

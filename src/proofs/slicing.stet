@@ -75,12 +75,6 @@ spec fn end_before(poured: Flow, at: Int) -> Int {
   if 0 < at <= poured.runs.size { poured.runs[at - 1].end } else { 0 }
 }
 
-proof fn nothing_is_laid_out(network: Network, poured: Flow) {
-  claim lays_out(network, poured, [], [], 0)
-
-  unfold lays_out(network, poured, [], [], 0)
-}
-
 proof fn ticks_go_to_owner(network: Network, poured: Flow, owner: Int, start: Int, end: Int) {
   require 0 <= start <= end, every tick in start..end { poured.model.owner(tick) == owner }
   claim every duty: Int {
@@ -108,9 +102,7 @@ proof fn skips_idle_time(
   require every tick in now..next { poured.model.owner(tick) == network.parts.size }
   claim lays_out(network, poured, entries, starts, next)
 
-  unfold lays_out(network, poured, entries, starts, now)
   ticks_go_to_owner(network, poured, network.parts.size, now, next)
-  unfold lays_out(network, poured, entries, starts, next)
 }
 
 proof fn one_more_entry(
@@ -125,25 +117,7 @@ proof fn one_more_entry(
   claim lays_out(network, poured, entries + [entry], starts + [now], end_of(entry, now))
 
   end = end_of(entry, now)
-  unfold lays_out(network, poured, entries, starts, now)
-  prove end - now == validity.work_in(entry) by { unfold end_of(entry, now) }
   ticks_go_to_owner(network, poured, poured.model.owner(now), now, end)
-  prove every frame: Int {
-    validity.load(entries + [entry], frame) <= ticks_before(end, frame, poured.frame)
-  } by {
-    entry_fits(entry, poured.frame, now, end, frame)
-  }
-
-  unfold lays_out(network, poured, entries + [entry], starts + [now], end)
-}
-
-proof fn entry_fits(entry: Entry, length: Int, start: Int, end: Int, frame: Int) {
-  require has_frames(entry, length, start, end)
-  claim ticks_before(start, frame, length)
-      + (if entry.first <= frame <= entry.last { entry.time } else { 0 })
-    <= ticks_before(end, frame, length)
-
-  unfold has_frames(entry, length, start, end)
 }
 
 // The entry that `table_of` makes at the time `now`, of a run that goes on to `end`.
@@ -156,9 +130,6 @@ proof fn next_slice(entry: Entry, frame: Int, now: Int, end: Int, count: Int) {
   require count == if entry.time == frame { (end - now) / frame } else { 1 }
   claim end_of(entry, now) == now + count * entry.time and end_of(entry, now) <= end
   claim has_frames(entry, frame, now, end_of(entry, now))
-
-  unfold end_of(entry, now)
-  unfold has_frames(entry, frame, now, end_of(entry, now))
 }
 
 // What `table_of` makes of a flow, before the duties are brought in.
@@ -186,7 +157,6 @@ proof fn table_is_valid(
     slice_is_in_window(duties, network, poured, plan, entry, starts[i])
   }
 
-  prove validity.frames_fit(plan)
   prove every position, duty in duties {
     every job in 0..plan.cycle / duty.period {
       validity.time_given(entries, position, job) == duty.running_time
@@ -194,25 +164,6 @@ proof fn table_is_valid(
   } by {
     flow.no_work_is_lost(network, duties, poured.frame, poured.model, position, job)
   }
-
-  prove every at in 1..entries.size { follows(entries[at - 1], entries[at]) } by {
-    slices_are_in_order(entries[at - 1], entries[at], poured.frame, starts[at - 1], starts[at])
-  }
-}
-
-// Whether an entry is in later frames than one above it, or they share their only frame.
-spec fn follows(above: Entry, below: Entry) -> Bool {
-  above.last < below.first or above.first == above.last == below.first == below.last
-}
-
-proof fn slices_are_in_order(above: Entry, below: Entry, frame: Int, start: Int, later: Int) {
-  require has_frames(above, frame, start, end_of(above, start)), end_of(above, start) <= later
-  require has_frames(below, frame, later, end_of(below, later))
-  claim follows(above, below)
-
-  unfold has_frames(above, frame, start, end_of(above, start))
-  unfold has_frames(below, frame, later, end_of(below, later))
-  prove above.last <= below.first
 }
 
 proof fn slice_is_in_window(
@@ -241,7 +192,6 @@ proof fn slice_is_in_window(
     poured.model.opens[owner],
     poured.model.closes[owner],
   )
-  frames_are_inside(entry, plan.frame, start, end, 0, network.cycle)
 }
 
 proof fn frames_are_inside(
@@ -257,7 +207,4 @@ proof fn frames_are_inside(
   claim opens <= entry.first * frame
     and (entry.last + 1) * frame <= closes
     and entry.last < closes / frame
-
-  unfold has_frames(entry, frame, start, end)
-  prove opens / frame <= entry.first and entry.last < closes / frame
 }

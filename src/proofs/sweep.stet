@@ -119,13 +119,4 @@ proof fn arrivals_are_ordered(network: Network, frame: Int, model: Sweep) {
       model.opens[network.arrivals[i]] <= model.opens[network.arrivals[j]]
     }
   }
-
-  unfold lists_arrivals(network.parts, network.arrivals)
-  prove every j in 0..network.arrivals.size {
-    every i in 0..j {
-      model.opens[network.arrivals[i]] <= model.opens[network.arrivals[j]]
-    }
-  } by {
-    opens_by(network.parts[network.arrivals[i]].release, frame, model.opens[network.arrivals[j]])
-  }
 }

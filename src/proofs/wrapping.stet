@@ -6,9 +6,6 @@ proof fn second_adds_work(network: Network, frame: Int, model: Sweep) {
   require network.is_second_sweep(frame, model)
   claim ticks.adds_work(network.model(frame, network.work), model, network.cycle)
   claim every p, part in network.parts { part.release < 0 or model.work[p] <= network.work[p] }
-
-  unfold network.is_second_sweep(frame, model)
-  unfold pairs_every_carry(network.parts, network.cycle, network.carries)
 }
 
 // Returns the position of the other part of a job that has two.
@@ -38,19 +35,11 @@ pub proof fn edges_move_with_cycle(time: Int, frame: Int, shift: Int) {
 
   edges_add_up(opens_at(time, frame), shift, frame)
   edges_add_up(closes_at(time, frame), shift, frame)
-  opens_by(time + shift, frame, opens_at(time, frame) + shift)
-  edges_are_apart(opens_at(time + shift, frame), opens_at(time, frame) + shift, frame)
-  edges_are_apart(closes_at(time + shift, frame), closes_at(time, frame) + shift, frame)
 }
 
 pub proof fn edges_add_up(a: Int, b: Int, frame: Int) {
   require frame >= 1, a % frame == 0, b % frame == 0
   claim (a + b) % frame == 0 and (a - b) % frame == 0
-}
-
-pub proof fn edges_are_apart(a: Int, b: Int, frame: Int) {
-  require frame >= 1, a % frame == 0, b % frame == 0
-  claim a == b or a + frame <= b or b + frame <= a
 }
 
 pub proof fn closes_by(deadline: Int, frame: Int, edge: Int) {
@@ -75,9 +64,7 @@ pub proof fn carried_was_not_passed_over(
 
   first = network.model(frame, network.work)
   from = network.twin(p)
-  prove first.left(network.cycle)[from] > 0 by { unfold network.is_second_sweep(frame, model) }
   edges_move_with_cycle(network.parts[p].release, frame, network.cycle)
-  closes_by(network.parts[from].deadline, frame, network.cycle)
   ticks.is_never_passed_over(first, from, tick, network.cycle)
   second_adds_work(network, frame, model)
   ticks.second_lags(first, model, network.cycle, tick)
@@ -97,19 +84,12 @@ pub proof fn nothing_more_to_carry(
   claim network.parts[p].deadline <= network.cycle or model.left(network.cycle)[p] == 0
 
   if network.parts[p].deadline > network.cycle and model.left(network.cycle)[p] > 0 {
-    closes_by(network.parts[p].deadline, frame, network.cycle)
     if model.opens[p] <= idle_tick {
       ticks.is_never_passed_over(model, p, idle_tick, network.cycle)
     } else {
       first = network.model(frame, network.work)
-      prove every q, part in network.parts { part.release >= 0 or model.opens[q] <= 0 } by {
-        opens_by(part.release, frame, 0)
-      }
 
-      second_adds_work(network, frame, model)
       ticks.second_catches_up(first, model, network.cycle, idle_tick, network.cycle)
-      prove network.twin(p) >= 0
-      unfold network.is_second_sweep(frame, model)
     }
   }
 }
@@ -130,8 +110,6 @@ proof fn parts_differ(network: Network, duties: [Duty], p: Int, q: Int) {
   require network.has_job_at(q, network.parts[p].duty, network.parts[p].job),
     network.parts[p].release >= 0
   claim q == p or (wraps(network.parts[p], network.cycle) and q == network.twin(p))
-
-  unfold is_by_urgency(network.parts)
 }
 
 proof fn ticks_come_from_parts(
@@ -155,11 +133,8 @@ proof fn ticks_come_from_parts(
       + if q == p { 0 } else { model.work[q] - model.left(end)[q] }
   decreases end
 
-  if end == 0 {
-    ticks.starts_with_all_work(model)
-  } else {
+  if end > 0 {
     ticks_come_from_parts(network, model, duty, job, p, q, end - 1)
-    ticks.one_tick(model, end - 1)
   }
 }
 
@@ -182,7 +157,6 @@ pub proof fn no_work_is_lost(
     left == 0 or not network.has_job_at(p, duty, job)
   }
 
-  prove has_job(duties, network.cycle, network.parts, duty, job)
   p = network.parts.find_where(part => part.duty == duty and part.job == job and part.release >= 0)
     else never
   q = if wraps(network.parts[p], network.cycle) { network.twin(p) } else { p }

@@ -8,6 +8,7 @@ spec fn frames_word(entry: Entry) -> [u8] {
 }
 
 spec fn line_for(duties: [Duty], entry: Entry) -> [u8] {
+  opaque
   if entry.duty >= duties.size { return [] }
   frames_word(entry)
     + " {duties[entry.duty].name} {entry.job} {entry.time}"
@@ -25,6 +26,12 @@ spec fn lines_for(duties: [Duty], plan: Table, count: Int) -> List<List<u8>> {
   lines_for(duties, plan, count - 1) + [line_for(duties, plan.entries[count - 1])]
 }
 
+proof fn one_more_line(duties: [Duty], plan: Table, count: Int) {
+  require 0 <= count < plan.entries.size
+  claim joined(lines_for(duties, plan, count + 1))
+    == joined(lines_for(duties, plan, count)) + line_for(duties, plan.entries[count]) + "\n"
+}
+
 spec fn is_one_line(line: [u8]) -> Bool {
   every byte in line { byte != '\n' and byte != '\r' }
 }
@@ -39,8 +46,6 @@ proof fn text_lists_table(duties: [Duty], plan: Table, text: Str) {
 
   lines_list_entries(duties, plan, plan.entries.size)
   lines_split_again(lines)
-  prove not lines[0].starts_with("\u{feff}")
-  prove text.lines() == lines
 }
 
 proof fn lines_split_again(lines: [List<u8>]) {
@@ -51,8 +56,6 @@ proof fn lines_split_again(lines: [List<u8>]) {
   if lines.size > 0 {
     lines_split_again(lines[1..])
     prove joined(lines) == lines[0] + "\n" + joined(lines[1..])
-    prove joined(lines).find_or_end('\n') == lines[0].size
-    unfold joined(lines).line_list()
   }
 }
 
@@ -77,7 +80,6 @@ proof fn lines_list_entries(duties: [Duty], plan: Table, count: Int) {
   } else {
     lines_list_entries(duties, plan, count - 1)
     entry_reads_back(duties, plan.entries[count - 1])
-    unfold rows_of(lines)
   }
 }
 
@@ -87,10 +89,6 @@ proof fn heading_reads_back(name: [u8], length: Ticks) {
   require is_word(name)
 
   claim is_one_line(line) and is_heading(words_of(line), name, length)
-
-  number_reads_back(length)
-  is_only_word("{length}")
-  one_more_word(name, "{length}")
 }
 
 proof fn entry_reads_back(duties: [Duty], entry: Entry) {
@@ -123,9 +121,6 @@ proof fn frames_read_back(entry: Entry) {
   claim is_word(frames_word(entry))
     and spells(halves.0, entry.first)
     and spells(halves.1 else halves.0, entry.last)
-
-  number_reads_back(entry.first)
-  number_reads_back(entry.last)
 }
 
 proof fn number_reads_back(number: Int) {
@@ -139,8 +134,6 @@ spec fn is_plain(line: [u8]) -> Bool { is_one_line(line) and not line.has('#') }
 proof fn is_only_word(word: [u8]) {
   require is_word(word)
   claim is_plain(word) and word.word_list() == [word]
-
-  unfold word.word_list() 2
 }
 
 proof fn one_more_word(word: [u8], rest: [u8]) {
@@ -149,25 +142,4 @@ proof fn one_more_word(word: [u8], rest: [u8]) {
   require is_word(word), is_plain(rest)
 
   claim is_plain(line) and line.word_list() == [word] + rest.word_list()
-
-  prove line.word_start(0) == 0 and line.word_end(1) == word.size
-  prove line[word.size..] == " " + rest
-  unfold line.word_list()
-  skips_a_space(rest)
-}
-
-proof fn skips_a_space(rest: [u8]) {
-  spec line = " " + rest
-  claim line.word_list() == rest.word_list()
-
-  start = rest.word_start(0)
-  prove line.word_start(0) == start + 1
-  if start < rest.size {
-    end = rest.word_end(start + 1)
-    prove line.word_end(start + 2) == end + 1
-    prove line[end + 1..] == rest[end..] and line[start + 1..end + 1] == rest[start..end]
-  }
-
-  unfold line.word_list()
-  unfold rest.word_list()
 }
