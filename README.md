@@ -51,18 +51,29 @@ If no length works, standard error shows the overload at length 1, where any sli
 A job's frames are consecutive, so the maximum flow takes one or two sweeps in order of deadline (src/flow.stet), however many frames there are. 400 duties with 77,000 jobs take 0.02 s. 1.5 million jobs take under a second and 230 MB, and 19 million take 21 s and 2.4 GB. A cycle near 10^18 adds 2 s, to find its divisors.
 
 ## What's proved, checked and tested
-src/validity.stet defines a valid table: every job gets exactly its running time, only in frames that lie wholly inside its window, and no frame holds more than fits.
+The claims rest on a few short definitions, which are the part to read. src/validity.stet defines a valid table: every job gets exactly its running time, only in frames that lie wholly inside its window, and no frame holds more than fits. src/urgency.stet defines the order of jobs, and src/formats.stet what the two files say.
 
 **Proved, for every input**
-- The checker passes a table exactly when it's valid and its lines are in order. It sees only the table and the duties.
-- If the jobs that can run only in some frames need more than those frames hold, no valid table has that cycle and frame length, however it slices the jobs.
-- The search skips no length that divides the cycle. So when it returns a table, no valid table for that cycle has longer frames, and when it returns none, there is none.
+- **What `plan` prints** is the text of a valid table for the duties that the file lists. Its cycle is the least common multiple of the periods, and no valid table for that cycle has longer frames. With `--frame`, it has the length that was asked for.
+- **The order.** In that table no job runs while one that's due sooner is waiting, and a tie goes to the duty that's listed first. A job finishes before the next job of its duty starts. Both hold across the end of the cycle too.
+- **The flow always gives an answer.** For any duties within the limits, the search ends, without a panic, in a table or a true overload. That includes windows that wrap into the next cycle.
+- **A rejection is right.** A length is rejected only if no valid table has it, however the jobs are sliced. An overload is shown in place of a table only if that's so of every length that divides the cycle, or of the one that was asked for.
+- **An overload's report.** Each job that it lists is listed once, and can run nowhere but in the overloaded frames. Each row has its jobs' own release, deadline and need. The needs add up to the figure in the first line, which is more than the room that it gives.
+- **The checker** passes a table exactly when it's valid and its lines are in order. It sees only the table and the duties, and `check` reports a pass only if that's so of what the two files say.
+- **The table's text.** The writer and the reader are each proved against the format, and not against each other. The reader accepts every text in that format, and no other.
 
-**Checked on every run**
-- The flow itself isn't proved. Each table that it makes goes through the checker, and each rejection through the overload test above. It's proved that the search can't skip either check, and a failed check would end the program with a panic.
-- A table's text is read back, and compared with the checked table, before it's printed.
+**Where the proofs stop**
+- They start from a file's text, and end at the text that's handed over to be printed. For a report's rows, they end at the cells.
+- They take Stet's library on trust, such as its sort, its heap and its splitting of lines, and assume that memory doesn't run out.
+- That nothing panics is proved of building the network and searching it, and not of reading the files, of `check` or of writing the output.
+
+**Also checked on every run**
+
+Each table goes through the checker, each rejection through a test of its overload, and a table's text is read back before it's printed. A failed check would end the program with a panic. It's proved that none of them fails.
 
 **Only tested**
-- That those checks never fail. On thousands of small mills, the flow is compared with a general maximum flow on the full network, and the tables are run a tick at a time.
-- Reading the two files, that the cycle is the *least* common multiple, and that a duty's jobs run in their order.
-- The reports, including their lists of jobs and the total work that doesn't fit.
+- That the definitions say what's meant. On small mills, the tables are run a tick at a time, and a controller with a reader of its own has to agree with `plan` and with the checker.
+- That a good file of duties is accepted, and which message and exit code a bad file or a bad table gets.
+- In a report: the frame numbers and times in its first line, the layout of its columns, and the total work that doesn't fit, which is compared with a general maximum flow on the full network.
+- That a report leaves out no job whose frames are all among the overloaded ones.
+- The command line, reading and writing files, and the speed.
