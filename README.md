@@ -75,5 +75,5 @@ Each table goes through the checker, each rejection through a test of its overlo
 - That the definitions say what's meant. On small mills, the tables are run a tick at a time, and a controller with a reader of its own has to agree with `plan` and with the checker.
 - That a good file of duties is accepted, and which message and exit code a bad file or a bad table gets.
 - In a report: the frame numbers and times in its first line, the layout of its columns, and the total work that doesn't fit, which is compared with a general maximum flow on the full network.
-- That a report leaves out no job whose frames are all among the overloaded ones.
+- That a report leaves out no job that may use some of the overloaded frames and no others.
 - The command line, reading and writing files, and the speed.

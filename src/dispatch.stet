@@ -40,6 +40,7 @@ pub fn Table.render(self, duties: [Duty]) -> Text {
   claim lists_table(rows_of(result.lines()), duties, self)
 
   var text = "cycle {@cycle}\nframe {@frame}\n# frames duty job time\n"
+  proof headings_are_joined(duties, self)
   for at, entry in @entries {
     invariant text == joined(lines_for(duties, self, at))
 

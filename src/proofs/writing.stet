@@ -1,7 +1,10 @@
 // Why a table's text, split into lines and words, says just that table.
 part of dispatch
 
-spec fn joined(lines: [List<u8>]) -> [u8] { lines.flat_map(line => line + "\n") }
+spec fn joined(lines: [List<u8>]) -> [u8] {
+  opaque
+  lines.flat_map(line => line + "\n")
+}
 
 spec fn frames_word(entry: Entry) -> [u8] {
   if entry.first == entry.last { "{entry.first}" } else { "{entry.first}-{entry.last}" }
@@ -24,6 +27,18 @@ spec fn lines_for(duties: [Duty], plan: Table, count: Int) -> List<List<u8>> {
   }
 
   lines_for(duties, plan, count - 1) + [line_for(duties, plan.entries[count - 1])]
+}
+
+proof fn headings_are_joined(duties: [Duty], plan: Table) {
+  spec cycle = "cycle {plan.cycle}"
+  spec frame = "frame {plan.frame}"
+  claim joined(lines_for(duties, plan, 0)) == "{cycle}\n{frame}\n# frames duty job time\n"
+
+  joins_three(cycle, frame, "# frames duty job time")
+}
+
+proof fn joins_three(a: [u8], b: [u8], c: [u8]) {
+  claim joined([a, b, c]) == a + "\n" + b + "\n" + c + "\n"
 }
 
 proof fn one_more_line(duties: [Duty], plan: Table, count: Int) {
