@@ -58,6 +58,16 @@ test "input that can't be read exits with 2" with scenarios {
   })
 }
 
+const stray_break = "it has a line break that isn't LF or CR LF"
+
+test "a duty isn't lost in a comment that ends with a lone CR" with scenarios {
+  with_duties("tension 4 4 1 # fast\rsteam 4 4 4\r", () => {
+    expect run_command("plan duties") == stopped(2, "duties: line 1: {stray_break}")
+    expect run_command("check duties -", input: "cycle 4\nframe 4\n0 tension 0 1\n")
+      == stopped(2, "duties: line 1: {stray_break}")
+  })
+}
+
 const textbook = "tension 4 4 1\ntrim 5 7 2\nsteam 20 20 5\n"
 
 test "plan prints a table, which check passes" with scenarios {
