@@ -68,6 +68,50 @@ test "a duty isn't lost in a comment that ends with a lone CR" with scenarios {
   })
 }
 
+// All that Unicode counts as the end of a line, so an editor or a terminal may show it as one.
+table LineEnd         | text: Str {
+  lf                  | "\n"
+  cr_lf               | "\r\n"
+  cr                  | "\r"
+  vertical_tab        | "\u{b}"
+  form_feed           | "\u{c}"
+  next_line           | "\u{85}"
+  line_separator      | "\u{2028}"
+  paragraph_separator | "\u{2029}"
+}
+
+// What comes after the words of one line, and before those of the next.
+data Gap { has_comment: Bool, end: LineEnd }
+type Gaps = List<Gap> where it.size <= 2
+
+fn Gap.text(self) -> Text {
+  (if @has_comment { " # a note" } else { "" }) + @end.text
+}
+
+test "every line that a person sees is read, or else the file is refused" (more: Gaps)
+    with scenarios {
+  gaps = [Gap { has_comment: each(true, false), end: each(LineEnd.all) }] + more
+  var mill = "first 4 4 1", expected = "cycle 4\nframe 4\n# frames duty job time\n0 first 0 1\n"
+  var overfull = "cycle 4\nframe 4\n0 first 0 1"
+  for at, gap in gaps {
+    mill.add("{gap.text()}d{at} 4 4 1")
+    expected.add("0 d{at} 0 1\n")
+    overfull.add("{gap.text()}0 first 0 4")
+  }
+
+  with_duties("first 4 4 1", () => {
+    planned = run_command("plan -", input: mill)
+    checked = run_command("check duties -", input: overfull)
+    if gaps.find_where(gap => gap.end is not :lf | :cr_lf) is some(at) {
+      expect planned == stopped(2, "-: line {at + 1}: {stray_break}")
+      expect checked == stopped(2, "-: line {at + 3}: {stray_break}")
+    } else {
+      expect planned == CommandResult { stdout: expected }
+      expect checked == stopped(1, "frame 0 holds more work than its length, 4")
+    }
+  })
+}
+
 const textbook = "tension 4 4 1\ntrim 5 7 2\nsteam 20 20 5\n"
 
 test "plan prints a table, which check passes" with scenarios {
