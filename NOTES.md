@@ -19,5 +19,6 @@
 - In a planned table, a job finishes before the next job of its duty starts. The checker doesn't ask that of other tables.
 - A duty whose running time is longer than its deadline is shown as an overload, and isn't an error in the file.
 - A name is one word that can be printed, and no two duties share one. A file with no duties is refused.
+- Either file is refused if it has a line break other than LF or CR LF, such as a lone CR, in the middle of a line, since a comment could hide what follows it.
 - `plan` refuses a cycle that's longer than 10^18 or has more than 2^31 - 1 jobs, since its times and job numbers wouldn't fit. Below that, only memory limits it, at about 130 bytes a job.
 - `check` accepts any common multiple of the periods as a table's cycle, and any frame length that works. It reports the first fault that it finds.

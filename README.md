@@ -9,7 +9,7 @@
     tmp/mill plan examples/mill.txt --frame 2500   # tries just this length, which doesn't work
     tmp/mill plan examples/overloaded.txt
 
-A file may be `-`, for standard input. The exit code is 0 for a good table, 1 if there's no table or the checker refuses it, 2 for input that can't be read, and 3 if the output couldn't be written.
+A file may be `-`, for standard input. It has to be UTF-8, with lines that end in LF or CR LF. The exit code is 0 for a good table, 1 if there's no table or the checker refuses it, 2 for input that can't be read, and 3 if the output couldn't be written.
 
 ## Duties
 Each line has a name, a period, a deadline and a worst-case running time. Times are whole numbers from 1 to 10^18, all in one unit of your choice, and `#` begins a comment.

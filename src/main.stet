@@ -47,7 +47,17 @@ fn read_text(file: cli.FileOrDash) -> Text {
     fail Stop { outcome: :bad_input, message: "{e.unquoted()}" }
   }
 
-  bytes.into_text() else fail bad_input(file, "it isn't UTF-8 text")
+  text = bytes.into_text() else fail bad_input(file, "it isn't UTF-8 text")
+  if text.lines().find_where(has_stray_break) is some(index) {
+    fail bad_input(file, "line {index + 1}: it has a line break that isn't LF or CR LF")
+  }
+
+  text
+}
+
+// Whether an editor may show this as several lines. A comment would swallow all but the first.
+fn has_stray_break(line: Str) -> Bool {
+  line.trim().chars.any(c => c is '\r' | '\u{b}' | '\u{c}' | '\u{85}' | '\u{2028}' | '\u{2029}')
 }
 
 fn read_duties(file: cli.FileOrDash) -> List<Duty> {

@@ -112,6 +112,14 @@ test "every line that a person sees is read, or else the file is refused" (more:
   })
 }
 
+test "a byte order mark, a page break and a doubled CR hide nothing, and are allowed"
+    with scenarios {
+  with_duties("\u{feff}a 4 4 1 # fast\r\r\n\u{c}\nb 4 4 1\r", () => {
+    expect run_command("plan duties")
+      == CommandResult { stdout: "cycle 4\nframe 4\n# frames duty job time\n0 a 0 1\n0 b 0 1\n" }
+  })
+}
+
 const textbook = "tension 4 4 1\ntrim 5 7 2\nsteam 20 20 5\n"
 
 test "plan prints a table, which check passes" with scenarios {
