@@ -1,6 +1,6 @@
 #!/bin/sh
 # Plans and checks mills at least as large as the spec's: hundreds of duties, and tens of thousands
-# of jobs. Each takes from 0.02 to 2 seconds, and is allowed far more for a slow machine's sake.
+# of jobs. Each takes from 0.02 to 3 seconds, and is allowed far more for a slow machine's sake.
 set -eu
 
 # Prints 400 duties with periods from 10 ms to 10 s, in nanoseconds, and deadlines from half to one
@@ -28,6 +28,20 @@ divisible_mill() {
   done
 }
 
+# Prints 300 stages that run one after another, each with less time to spare than the one before.
+# So the first deadline that's missed keeps changing as the frames get shorter.
+staged_mill() {
+  cycle=897612484786617600
+  period=$((cycle / 200))
+  time=$((period / 400))
+  spare=1000000000000
+  echo "report $cycle $cycle 1"
+  for stage in $(seq 300); do
+    echo "stage-$stage $period $((stage * time + spare)) $time"
+    spare=$((spare * 955 / 1000))
+  done
+}
+
 expect_text() {
   grep -qF -- "$2" "$1" || { echo "expected '$2' in $1, but got: $(tail -n 3 "$1")"; exit 1; }
 }
@@ -49,3 +63,6 @@ expect_text err "in the whole cycle, 20000000 of the work doesn't fit"
 
 divisible_mill > duties
 expect_plan '45,058 jobs in 897,612,484,786,617,600 frames of length 1'
+
+staged_mill > duties
+expect_plan '60,001 jobs in 104,499,040,800 frames of length 8589672'
