@@ -146,3 +146,58 @@ test "on larger mills, each length's verdict and shortfall are the library's" {
 
   expect fitted >= 5 and refused >= 5
 }
+
+// This has 6,720 divisors.
+const divisible_cycle = 963_761_198_400
+
+// Mills in which thousands of lengths fail, and no one overload explains them all.
+type NarrowMill = staged(shrink: Thousandths) | sliding(pair: Neighbors, lateness: Lateness)
+type Thousandths = Int where 800 <= it <= 1000
+type Neighbors = Int where it is 714 | 1728 | 2079  // It divides the cycle, and so does the next.
+type Lateness = Int where -8 <= it <= 8
+
+fn NarrowMill.duties(self) -> List<Duty> {
+  match self {
+    // Each stage is due just after the one before, with `shrink` thousandths of its time to spare.
+    :staged(shrink) => {
+      period = divisible_cycle / 40
+      running_time = period / 100
+      var spare = running_time
+      var stages: List<Duty> = [
+        Duty { name: "report", period: divisible_cycle, deadline: period, running_time: 1 },
+      ]
+      for stage in 1..=60 {
+        deadline = stage * running_time + spare
+        stages.push(Duty { name: "d{stage}", period, deadline, running_time })
+        spare = spare * shrink / 1000
+      }
+
+      stages
+    }
+
+    // Two duties fill the cycle. Their deadlines draw together with each job, and may collide.
+    :sliding(pair, lateness) => {
+      (a, b) = (divisible_cycle / pair, divisible_cycle / (pair + 1))
+      [
+        Duty {
+          name: "a",
+          period: a,
+          deadline: a + a / 4 + lateness * (a - b),
+          running_time: a / 2,
+        },
+        Duty { name: "b", period: b, deadline: b - b / 4, running_time: b / 2 },
+      ]
+    }
+  }
+}
+
+// A flow takes several steps for each job, so their number decides how long a search takes.
+fn search_with_few_flows(mill: [Duty]) -> Search {
+  tested claim Network.max_flow.calls.size <= 100
+
+  search(mill, Network(mill, divisible_cycle))
+}
+
+test "thousands of lengths are rejected by a few flows" (mill: NarrowMill) {
+  expect search_with_few_flows(mill.duties()).rejected.size >= 500
+}
