@@ -17,6 +17,7 @@
 - Every duty's first job is released at time 0. There are no offsets.
 - A job waits from the first frame that starts at or after its release, until it's done. Among jobs that are waiting, the one that's due first runs first. A tie goes to the duty that's listed first, so the same duties always give the same table.
 - In a planned table, a job finishes before the next job of its duty starts. The checker doesn't ask that of other tables.
+- `--explain` gives one true overload for each longer length. It may be one that was found at another length, and so needn't be the one that `--frame` shows.
 - A duty whose running time is longer than its deadline is shown as an overload, and isn't an error in the file.
 - A name is one word that can be printed, and no two duties share one. A file with no duties is refused.
 - Either file is refused if it has a line break other than LF or CR LF, such as a lone CR, in the middle of a line, since a comment could hide what follows it.

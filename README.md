@@ -48,7 +48,7 @@ If no length works, standard error shows the overload at length 1, where any sli
     mill: no frame length works
 
 ## Speed
-A job's frames are consecutive, so the maximum flow takes one or two sweeps in order of deadline (src/flow.stet), however many frames there are. 400 duties with 77,000 jobs take 0.02 s. 1.5 million jobs take under a second and 230 MB, and 19 million take 21 s and 2.4 GB. A cycle near 10^18 adds 2 s, to find its divisors.
+A job's frames are consecutive, so the maximum flow takes one or two sweeps in order of deadline (src/flow.stet), however many frames there are. 400 duties with 77,000 jobs take 0.02 s. 1.5 million jobs take under a second and 230 MB, and 19 million take 21 s and 2.4 GB. A cycle near 10^18 adds 2 s, to find its divisors. It may have 100,000, but most are rejected without a flow, by an overload that was found at another length.
 
 ## What's proved, checked and tested
 The claims rest on a few short definitions, which are the part to read. src/validity.stet defines a valid table: every job gets exactly its running time, only in frames that lie wholly inside its window, and no frame holds more than fits. src/urgency.stet defines the order of jobs, and src/formats.stet what the two files say.

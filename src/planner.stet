@@ -149,27 +149,50 @@ pub fn search(duties: [Duty], network: Network) -> Search {
   }
 
   lengths = divisors.largest_first(network.cycle)
-  var rejected = List<Stretch>(), suspect: Span? = none
+  var rejected = List<Stretch>(), suspects = List<Span>()
+  var fits_at = lengths.size  // the position of a length that's known to work, if there's one yet
   for at, length in lengths {
     invariant every tried in lengths[..at] { is_impossible(duties, network.cycle, tried) }
 
     if length == 1 { break }
 
-    // A cycle can have 100,000 divisors. The jobs that ruled out one length usually rule out the
-    // next, and seeing that takes a step for each duty, where a flow takes several for each job.
-    if suspect is some(span) {
-      stretch = span.frames(network.cycle, length)
-      if stretch.is_overloaded(duties) {
-        rejected.push(stretch)
-        continue
-      }
+    // A cycle can have 100,000 divisors. The jobs that ruled out one length often rule out others,
+    // and seeing that takes a step for each duty, where a flow takes several for each job.
+    if known_overload(duties, suspects, network.cycle, length) is some(stretch) {
+      rejected.push(stretch)
+      continue
     }
 
     attempt = try_length(duties, network, length)
     :rejected(rejection) = attempt else return Search { last: attempt, rejected }
     rejected.push(rejection.stretch)
-    suspect = rejection.span
+    suspects.push(rejection.span)
+
+    // Those jobs may only just overload this length, so look ahead for another suspect. Jobs that
+    // overload a much shorter one have less time to spare, and rule out most lengths in between.
+    ahead = (at + fits_at) / 2
+    if ahead > at {
+      match min_cut.bottleneck(network, network.max_flow(lengths[ahead])) {
+        some(span) => suspects.push(span)
+        none => fits_at = ahead
+      }
+    }
   }
 
   Search { last: try_length(duties, network, 1), rejected }
+}
+
+// Returns the frames of the newest suspect that's overloaded at this length too.
+fn known_overload(duties: [Duty], suspects: [Span], cycle: Ticks, frame: Ticks) -> Stretch? {
+  proved require cycle % frame == 0, overload.can_add_up(duties, cycle)
+  claim if result is some(stretch) {
+    stretch.cycle == cycle and is_overload(duties, stretch) and is_impossible(duties, cycle, frame)
+  }
+
+  for _, span in reverse suspects {
+    stretch = span.frames(cycle, frame)
+    if stretch.is_overloaded(duties) { return stretch }
+  }
+
+  none
 }
