@@ -170,13 +170,14 @@ fn print_table(mill: [Duty], plan: Table) {
 }
 
 fn run_check(duties_file: cli.FileOrDash, table_file: cli.FileOrDash) {
-  // It passes only a valid table, going by what the two files say.
+  // It passes only a valid table whose lines are in order, going by what the two files say.
   claim before print(_) {
     any read_duties(from) returned mill {
       from == duties_file and any dispatch.parse(text, _) returned plan {
         read_text(table_file) returned text
           and lists_table(rows_of(text.lines()), mill, plan)
           and validity.is_valid(mill, plan)
+          and validity.is_in_order(plan.entries)
       }
     }
   }
