@@ -9,7 +9,7 @@
     tmp/mill plan examples/mill.txt --frame 2500   # tries just this length, which doesn't work
     tmp/mill plan examples/overloaded.txt
 
-A file may be `-`, for standard input. It has to be UTF-8, with lines that end in LF or CR LF. The exit code is 0 for a good table, 1 if there's no table or the checker refuses it, 2 for input that can't be read, 3 if the output couldn't be written, and 102 if memory ran out.
+A file may be `-`, for standard input. It has to be UTF-8, with lines that end in LF or CR LF. The exit code is 0 for a good table, 1 if there's no table or the checker refuses it, 2 for input that can't be read, 3 if the output couldn't be written, and 102 if it asked for more memory than it could get.
 
 ## Duties
 Each line has a name, a period, a deadline and a worst-case running time. Times are whole numbers from 1 to 10^18, all in one unit of your choice, and `#` begins a comment.
@@ -73,7 +73,7 @@ Each table goes through the checker, each rejection through a test of its overlo
 
 **Only tested**
 - That the definitions say what's meant. On small mills, the tables are run a tick at a time, and a controller with a reader of its own has to agree with `plan` and with the checker.
-- That a file with another kind of line break is refused, so that no comment hides a line.
+- That a file with a lone CR or another stray line break is refused, so that no comment hides a line.
 - That a good file of duties is accepted, and which message and exit code a bad file or a bad table gets.
 - In a report: the frame numbers and times in its first line, the layout of its columns, and the total work that doesn't fit, which is compared with a general maximum flow on the full network.
 - That a report leaves out no job that may use some of the overloaded frames and no others.
