@@ -1,12 +1,8 @@
 # Notes
 
 ## Open questions about the spec
-- **May a deadline be longer than its period?** The spec doesn't say, so it may. The window of a job near the end of the cycle then reaches into the next cycle, and the job may use the first frames of the table there.
-- **Does "slicing jobs where needed" ask for the fewest slices?** It's taken not to, since that is bin packing. A job is sliced wherever a frame fills up before the job is done, even if another packing would have kept it whole. Switching between jobs takes no time.
-- **Which overload is shown when there are several?** One: the frames around the earliest deadline that's missed. The report also says how much work doesn't fit in the whole cycle.
 - **Should `check` refuse a table that runs a duty's jobs out of order?** The spec asks only for windows and loads, so it doesn't. With deadlines longer than periods, a hand-made table may run job 1 before job 0 and pass. A planned table never does.
 - **Should `plan` refuse far fewer jobs?** The spec gives no limit. Three periods such as 9973, 10007 and 10009 make 300 million jobs, which need about 40 GB, so the program runs out of memory without saying that the cycle is the cause.
-- **Should a file of duties have an end marker?** It has none. One that's cut short, even in the middle of its last running time, is planned and checked as it stands.
 
 ## Rules that must always hold
 1. Every job gets exactly its running time in each cycle, no more and no less.
@@ -18,11 +14,15 @@
 
 ## Other rules
 - Every duty's first job is released at time 0. There are no offsets.
+- A deadline may be longer than its period. The window of a job near the end of the cycle then reaches into the next cycle, and the job may use the first frames of the table there.
+- The fewest slices aren't promised. A job is sliced wherever a frame fills up before the job is done, even if another packing would have kept it whole. Switching between jobs takes no time.
 - A job waits from the first frame that starts at or after its release, until it's done. Among jobs that are waiting, the one that's due first runs first. A tie goes to the duty that's listed first, so the same duties always give the same table.
 - In a planned table, a job finishes before the next job of its duty starts. The checker doesn't ask that of other tables.
+- One overload is shown when there are several: the frames around the earliest deadline that's missed. The report also says how much work doesn't fit in the whole cycle.
 - `--explain` gives one true overload for each longer length. It may be one that was found at another length, and so needn't be the one that `--frame` shows.
 - A duty whose running time is longer than its deadline is shown as an overload, and isn't an error in the file.
 - A name is one word that can be printed, and no two duties share one. A file with no duties is refused.
+- A file of duties has no end marker. One that's cut short, even in the middle of its last running time, is planned and checked as it stands.
 - Either file is refused if it has a line break other than LF or CR LF, such as a lone CR, in the middle of a line, since a comment could hide what follows it.
 - `plan` refuses a cycle that's longer than 10^18 or has more than 2^31 - 1 jobs, since its times and job numbers wouldn't fit. Below that, only memory limits it, at about 150 bytes a job, and more if names are long.
 - `check` accepts any common multiple of the periods as a table's cycle, and any frame length that works. It reports the first fault that it finds.
