@@ -198,6 +198,31 @@ test "a cycle that's too long or has too many jobs is refused" with scenarios {
   })
 }
 
+// The duties of examples/mill.txt, with one at 60 Hz and one that runs every second.
+const mill_with_odd_period = """
+  web-tension 2000 2000 300
+  sheet-break 4000 3000 250
+  wire-speed 5000 5000 400
+  press-speed 5000 5000 400
+  reel-speed 5000 7000 350
+  headbox-pressure 10000 10000 900
+  dryer-steam 20000 20000 3500
+  moisture-scan 20000 30000 2600
+  operator-panel 20000 20000 1200
+  mains-sync 16667 16667 50
+  logger 1000000 1000000 500
+  """
+
+test "one odd period gets a refusal, and doesn't use up the memory" with scenarios {
+  with_duties(mill_with_odd_period, () => {
+    refused = run_command("plan duties")
+    expect refused.exit_code == 2 and refused.stdout == ""
+    expect refused.stderr.starts_with(
+      "mill: duties: the cycle, 16667000000, has 27683867 jobs, and the most is 10000000"
+    )
+  })
+}
+
 test "a table that can't be written exits with 3" with scenarios {
   with_duties(textbook, () => {
     process = start_command("plan duties")
