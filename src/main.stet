@@ -16,6 +16,14 @@ claim never uses Stdout except [print, cli.read, cli.report]
 claim never uses print except [print_table, run_check]
 claim never uses print_table except [run_plan]
 
+// All planning needs a Network, so no work starts on a cycle that's too big.
+claim before Network.new(mill, cycle) { is_plannable(mill, cycle) }
+
+// The figure is the owner's. It's spelled out here so that a slip in flow.max_jobs can't change it.
+spec fn is_plannable(mill: [Duty], cycle: Int) -> Bool {
+  duties.is_cycle(mill, cycle) and duties.jobs_in(mill, cycle) <= 10_000_000
+}
+
 // Fits periodic duties into the frames of one constant dispatch table.
 type Command =
   | plan(duties: cli.FileOrDash, PlanOptions)  // print the table with the longest frames
@@ -79,6 +87,9 @@ fn print(text: Str) {
 
 fn network_for(file: cli.FileOrDash, mill: [Duty]) -> Network {
   claim if succeeds { duties.is_cycle(mill, result.cycle) and result.is_for(mill) }
+  claim if fails {
+    every length in 1..=duties.max_ticks { not is_plannable(mill, length) }
+  }
 
   cycle = duties.cycle_of(mill) catch e { fail bad_input(file, e.text()) }
   jobs = flow.job_count(mill, cycle)
