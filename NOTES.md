@@ -2,7 +2,6 @@
 
 ## Open questions about the spec
 - **Should `check` refuse a table that runs a duty's jobs out of order?** The spec asks only for windows and loads, so it doesn't. With deadlines longer than periods, a hand-made table may run job 1 before job 0 and pass. A planned table never does.
-- **Should `plan` refuse far fewer jobs?** The spec gives no limit. Three periods such as 9973, 10007 and 10009 make 300 million jobs, which need about 40 GB, so the program runs out of memory without saying that the cycle is the cause.
 
 ## Rules that must always hold
 1. Every job gets exactly its running time in each cycle, no more and no less.
@@ -11,6 +10,7 @@
 4. A frame length is rejected only when no slicing could work with it, so my table has the longest frames that can work.
 5. When I'm told that some jobs overload some frames, those jobs can run nowhere else, and need more time than those frames hold.
 6. The checker passes no table that breaks rules 1 to 3, whoever made it. It goes by the table and my duties alone.
+7. `plan` never starts work on a cycle of more than 10,000,000 jobs, and what it tells me about that cycle is true.
 
 ## Other rules
 - Every duty's first job is released at time 0. There are no offsets.
@@ -24,5 +24,5 @@
 - A name is one word that can be printed, and no two duties share one. A file with no duties is refused.
 - A file of duties has no end marker. One that's cut short, even in the middle of its last running time, is planned and checked as it stands.
 - Either file is refused if it has a line break other than LF or CR LF, such as a lone CR, in the middle of a line, since a comment could hide what follows it.
-- `plan` refuses a cycle that's longer than 10^18 or has more than 2^31 - 1 jobs, since its times and job numbers wouldn't fit. Below that, only memory limits it, at about 150 bytes a job, and more if names are long.
+- `plan` refuses a cycle that's longer than 10^18, since its times wouldn't fit. That refusal comes before the one for too many jobs.
 - `check` accepts any common multiple of the periods as a table's cycle, and any frame length that works. It reports the first fault that it finds.

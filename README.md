@@ -9,7 +9,7 @@
     tmp/mill plan examples/mill.txt --frame 2500   # tries just this length, which doesn't work
     tmp/mill plan examples/overloaded.txt
 
-A file may be `-`, for standard input. It has to be UTF-8, with lines that end in LF or CR LF. The exit code is 0 for a good table, 1 if there's no table or the checker refuses it, 2 for input that can't be read, 3 if the output couldn't be written, and 102 if it asked for more memory than it could get.
+A file may be `-`, for standard input. It has to be UTF-8, with lines that end in LF or CR LF. The exit code is 0 for a good table, 1 if there's no table or the checker refuses it, 2 for input that can't be read or a cycle that's too big, 3 if the output couldn't be written, and 102 if it asked for more memory than it could get.
 
 ## Duties
 Each line has a name, a period, a deadline and a worst-case running time. Times are whole numbers from 1 to 10^18, all in one unit of your choice, and `#` begins a comment.
@@ -19,6 +19,8 @@ Each line has a name, a period, a deadline and a worst-case running time. Times 
     steam    20  20  5
 
 Job n of a duty is released at n × period, counting from 0, and is due `deadline` later. The cycle is the least common multiple of the periods.
+
+`plan` takes a cycle of up to 10,000,000 jobs, and refuses one with more at once, with exit code 2. `check` has no such limit.
 
 ## Tables
 The table for the two duties `trim 6 15 2` and `steam 20 20 13` begins:
@@ -48,7 +50,7 @@ If no length works, standard error shows the overload at length 1, where any sli
     mill: no frame length works
 
 ## Speed
-A job's frames are consecutive, so the maximum flow takes one or two sweeps in order of deadline (src/flow.stet), however many frames there are. 400 duties with 77,000 jobs take 0.02 s. 1.5 million jobs take under a second and 230 MB, and 19 million take 21 s and 2.4 GB. A cycle near 10^18 adds 2 s, to find its divisors. It may have 100,000, but most are rejected without a flow, by an overload that was found at another length.
+A job's frames are consecutive, so the maximum flow takes one or two sweeps in order of deadline (src/flow.stet), however many frames there are. 400 duties with 77,000 jobs take 0.02 s. 1.5 million jobs take under a second and 230 MB, and the full 10 million take 4 s and 1.3 GB. That grows with long names and sliced jobs: a table of 20 million lines took 11 s and 2.9 GB. A cycle near 10^18 adds 2 s, to find its divisors. It may have 100,000, but most are rejected without a flow, by an overload that was found at another length.
 
 ## What's proved, checked and tested
 The claims rest on a few short definitions, which are the part to read. src/validity.stet defines a valid table: every job gets exactly its running time, only in frames that lie wholly inside its window, and no frame holds more than fits. src/urgency.stet defines the order of jobs, and src/formats.stet what the two files say.
@@ -57,6 +59,7 @@ The claims rest on a few short definitions, which are the part to read. src/vali
 - **What `plan` prints** is the text of a valid table for the duties that the file lists. Its cycle is the least common multiple of the periods, and no valid table for that cycle has longer frames. With `--frame`, it has the length that was asked for.
 - **The order.** In that table no job runs while one that's due sooner is waiting, and a tie goes to the duty that's listed first. A job finishes before the next job of its duty starts. Both hold across the end of the cycle too.
 - **The flow always gives an answer.** For any duties within the limits, the search ends, without a panic, in a table or a true overload. That includes windows that wrap into the next cycle.
+- **The limit on jobs.** No network is built for a cycle of more than 10,000,000 jobs, and a cycle within the limits isn't refused for its size.
 - **A rejection is right.** A length is rejected only if no valid table has it, however the jobs are sliced. An overload is shown in place of a table only if that's so of every length that divides the cycle, or of the one that was asked for.
 - **An overload's report.** Each job that it lists is listed once, and can run nowhere but in the overloaded frames. Each row has its jobs' own release, deadline and need. The needs add up to the figure in the first line, which is more than the room that it gives.
 - **The checker** passes a table exactly when it's valid and its lines are in order. It sees only the table and the duties, and `check` reports a pass only if that's so of what the two files say.

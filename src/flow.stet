@@ -17,8 +17,9 @@ import ./ticks { Sweep }
 
 part proofs/network, proofs/sweep, proofs/wrapping
 
-// A job has at most two parts, and a part's position has to fit a u32.
-pub const max_jobs = (1 << 31) - 1
+// No controller could hold a table for more jobs. A job has at most two parts, so a part's position
+// fits a u32.
+pub const max_jobs = 10_000_000
 
 // A job, or the part of one that's carried into the next cycle. Times are from the start of the
 // cycle in which the part runs, so a carried part was released before 0.

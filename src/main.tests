@@ -189,10 +189,8 @@ test "when no length works, plan shows the overload and prints no table" with sc
 
 test "a cycle that's too long or has too many jobs is refused" with scenarios {
   with_duties("a 1 1 1\nb 2147483647 9 1", () => {
-    expect run_command("plan duties") == stopped(
-      2,
-      "duties: the cycle, 2147483647, has 2147483648 jobs, and the most is 2147483647",
-    )
+    expect run_command("plan duties")
+      == stopped(2, "duties: the cycle, 2147483647, has 2147483648 jobs, and the most is 10000000")
     expect run_command("plan -", input: "a 1000000000000000000 1 1\nb 3 3 1")
       == stopped(2, "-: the period of b makes the cycle longer than 10^18")
   })
@@ -220,6 +218,13 @@ test "one odd period gets a refusal, and doesn't use up the memory" with scenari
     expect refused.stderr.starts_with(
       "mill: duties: the cycle, 16667000000, has 27683867 jobs, and the most is 10000000"
     )
+  })
+}
+
+test "check has no limit on jobs" with scenarios {
+  with_duties(mill_with_odd_period, () => {
+    expect run_command("check duties -", input: "cycle 16667000000\nframe 1000")
+      == stopped(1, "job 0 of web-tension gets 0 of its running time, 300")
   })
 }
 

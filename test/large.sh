@@ -1,6 +1,6 @@
 #!/bin/sh
 # Plans and checks mills at least as large as the spec's: hundreds of duties, and tens of thousands
-# of jobs. Each takes from 0.02 to 3 seconds, and is allowed far more for a slow machine's sake.
+# of jobs. Each takes from 0.02 to 5 seconds, and is allowed far more for a slow machine's sake.
 set -eu
 
 # Prints 400 duties with periods from 10 ms to 10 s, in nanoseconds, and deadlines from half to one
@@ -46,23 +46,35 @@ expect_text() {
   grep -qF -- "$2" "$1" || { echo "expected '$2' in $1, but got: $(tail -n 3 "$1")"; exit 1; }
 }
 
+# Each command has $2 seconds, or else 30.
 expect_plan() {
-  timeout 30 "$PROGRAM" plan duties > table
-  timeout 30 "$PROGRAM" check duties table > out
+  timeout "${2:-30}" "$PROGRAM" plan duties > table
+  timeout "${2:-30}" "$PROGRAM" check duties table > out
   expect_text out "$1"
+}
+
+expect_refusal() {
+  code=0
+  timeout 30 "$PROGRAM" plan duties > table 2> err || code=$?
+  test "$code" = "$1" || { echo "expected exit code $1, but got $code"; exit 1; }
+  expect_text err "$2"
 }
 
 large_mill 1000 > duties
 expect_plan '70,200 jobs in 2,000 frames of length 5000000'
 
 large_mill 1002 > duties
-code=0
-timeout 30 "$PROGRAM" plan duties > table 2> err || code=$?
-test "$code" = 1 || { echo "expected exit code 1, but got $code"; exit 1; }
-expect_text err "in the whole cycle, 20000000 of the work doesn't fit"
+expect_refusal 1 "in the whole cycle, 20000000 of the work doesn't fit"
 
 divisible_mill > duties
 expect_plan '45,058 jobs in 897,612,484,786,617,600 frames of length 1'
 
 staged_mill > duties
 expect_plan '60,001 jobs in 104,499,040,800 frames of length 8589672'
+
+# The most jobs that plan takes, and then one more.
+printf 'tension 2 2 1\nreport 19999998 19999998 1\n' > duties
+expect_plan '10,000,000 jobs in 9,999,999 frames of length 2' 120
+
+printf 'tension 2 2 1\nreport 20000000 20000000 1\n' > duties
+expect_refusal 2 'has 10000001 jobs, and the most is 10000000'
