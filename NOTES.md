@@ -25,4 +25,5 @@
 - A file of duties has no end marker. One that's cut short, even in the middle of its last running time, is planned and checked as it stands.
 - Either file is refused if it has a line break other than LF or CR LF, such as a lone CR, in the middle of a line, since a comment could hide what follows it.
 - `plan` refuses a cycle that's longer than 10^18, since its times wouldn't fit. That refusal comes before the one for too many jobs.
+- The refusal for too many jobs names no period if all the duties have the same one, since without it there would be no duties and no cycle.
 - `check` accepts any common multiple of the periods as a table's cycle, and any frame length that works. It reports the first fault that it finds.

@@ -20,7 +20,9 @@ Each line has a name, a period, a deadline and a worst-case running time. Times 
 
 Job n of a duty is released at n × period, counting from 0, and is due `deadline` later. The cycle is the least common multiple of the periods.
 
-`plan` takes a cycle of up to 10,000,000 jobs, and refuses one with more at once, with exit code 2. `check` has no such limit.
+`plan` takes a cycle of up to 10,000,000 jobs, and refuses one with more at once, with exit code 2. `check` has no such limit. The refusal names the period whose removal, with every duty that has it, leaves the shortest cycle, and the first of those duties. If no one period shortens the cycle, the line ends before the semicolon.
+
+    mill: duties.txt: the cycle, 16667000000, has 27683867 jobs, and the most is 10000000; without the period 16667 (mains-sync), the cycle would be 1000000
 
 ## Tables
 The table for the two duties `trim 6 15 2` and `steam 20 20 13` begins:
@@ -59,7 +61,7 @@ The claims rest on a few short definitions, which are the part to read. src/vali
 - **What `plan` prints** is the text of a valid table for the duties that the file lists. Its cycle is the least common multiple of the periods, and no valid table for that cycle has longer frames. With `--frame`, it has the length that was asked for.
 - **The order.** In that table no job runs while one that's due sooner is waiting, and a tie goes to the duty that's listed first. A job finishes before the next job of its duty starts. Both hold across the end of the cycle too.
 - **The flow always gives an answer.** For any duties within the limits, the search ends, without a panic, in a table or a true overload. That includes windows that wrap into the next cycle.
-- **The limit on jobs.** No network is built for a cycle of more than 10,000,000 jobs, and a cycle within the limits isn't refused for its size.
+- **The limit on jobs.** No network is built for a cycle of more than 10,000,000 jobs, and a cycle within the limits isn't refused for its size. The refusal's words have the true cycle and number of jobs, the right period and duty, and the true cycle without them. They name no period only if none shortens the cycle.
 - **A rejection is right.** A length is rejected only if no valid table has it, however the jobs are sliced. An overload is shown in place of a table only if that's so of every length that divides the cycle, or of the one that was asked for.
 - **An overload's report.** Each job that it lists is listed once, and can run nowhere but in the overloaded frames. Each row has its jobs' own release, deadline and need. The needs add up to the figure in the first line, which is more than the room that it gives.
 - **The checker** passes a table exactly when it's valid and its lines are in order. It sees only the table and the duties, and `check` reports a pass only if that's so of what the two files say.

@@ -94,6 +94,12 @@ pub spec fn is_cycle(duties: [Duty], cycle: Int) -> Bool {
 
 pub fn cycle_of(duties: [Duty]) -> Ticks {
   claim if succeeds { is_cycle(duties, result) }
+  claim if succeeds {
+    every length in 1..=max_ticks {
+      if is_common_multiple(duties, length) { length % result == 0 }
+    }
+  }
+
   claim if fails {
     every length in 1..=max_ticks { not is_common_multiple(duties, length) }
   }

@@ -92,9 +92,8 @@ fn network_for(file: cli.FileOrDash, mill: [Duty]) -> Network {
   }
 
   cycle = duties.cycle_of(mill) catch e { fail bad_input(file, e.text()) }
-  jobs = flow.job_count(mill, cycle)
-  if jobs > flow.max_jobs {
-    fail bad_input(file, "the cycle, {cycle}, has {jobs} jobs, and the most is {flow.max_jobs}")
+  if flow.job_count(mill, cycle) > flow.max_jobs {
+    fail bad_input(file, report.too_many_jobs(mill, cycle))
   }
 
   Network(mill, cycle)
@@ -144,6 +143,9 @@ fn run_plan(file: cli.FileOrDash, options: PlanOptions) {
       and duties.is_cycle(mill, rejection.stretch.cycle)
       and rules_out_longer(mill, rejection.stretch.cycle, options, 0)
   }
+
+  // A cycle that's said to have too many jobs is that of the duties that were read.
+  claim before report.too_many_jobs(mill, _) { read_duties(file) returned mill }
 
   mill = read_duties(file)
   match attempt(mill, network_for(file, mill), options) {

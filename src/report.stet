@@ -2,7 +2,9 @@
 import unicode
 import ./checker { Fault }
 import ./dispatch { Entry, Table, range_text }
-import ./duties { Duty }
+import ./duties { Duty, Ticks, is_cycle, jobs_in }
+import ./flow
+import ./odd_period { OddPeriod, has_no_odd_period, is_oddest }
 import ./overload { JobRange, Stretch, can_add_up, is_overload, need_of, total_demand }
 import ./planner { Rejection }
 
@@ -45,6 +47,24 @@ fn outside_window(duty: Duty, plan: Table, entry: Entry) -> Text {
   end = (entry.last + 1) * plan.frame + shift
   "{job_name(duty, entry.job)} may run from {release} to {release + duty.deadline}, "
     + "but is in {frames_of(entry)}, from {start} to {end}"
+}
+
+// Says that the cycle is too big to plan, and which period does most to make it so.
+pub fn too_many_jobs(duties: [Duty], cycle: Ticks) -> Text {
+  proved require is_cycle(duties, cycle), jobs_in(duties, cycle) > flow.max_jobs
+  spec start = "the cycle, {cycle}, has {jobs_in(duties, cycle)} jobs, and the most is 10000000"
+  claim (has_no_odd_period(duties, cycle) and result == start) or any odd: OddPeriod {
+    is_oddest(duties, cycle, odd)
+      and result
+        == "{start}; without the period {duties[odd.duty].period} "
+          + "({duties[odd.duty].name}), the cycle would be {odd.cycle_without}"
+  }
+
+  jobs = flow.job_count(duties, cycle)
+  problem = "the cycle, {cycle}, has {jobs} jobs, and the most is {flow.max_jobs}"
+  odd = odd_period.find(duties, cycle) else return problem
+  duty = duties[odd.duty]
+  "{problem}; without the period {duty.period} ({duty.name}), the cycle would be {odd.cycle_without}"
 }
 
 // Says in one line why a frame length was rejected.

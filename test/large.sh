@@ -42,6 +42,17 @@ staged_mill() {
   done
 }
 
+# Prints 24,576 duties with different periods, all of which divide the last, and then an odd one.
+varied_mill() {
+  periods=1
+  for prime in 2 2 2 3 3 5 7 11 13 17 19 23 29 31 37 41; do
+    periods=$(for period in $periods; do printf '%s\n' $period $((period * prime)); done | sort -nu)
+  done
+
+  for period in $periods; do echo "duty-$period $period $period 1"; done
+  echo "odd 43 43 1"
+}
+
 expect_text() {
   grep -qF -- "$2" "$1" || { echo "expected '$2' in $1, but got: $(tail -n 3 "$1")"; exit 1; }
 }
@@ -78,3 +89,6 @@ expect_plan '10,000,000 jobs in 9,999,999 frames of length 2' 120
 
 printf 'tension 2 2 1\nreport 20000000 20000000 1\n' > duties
 expect_refusal 2 'has 10000001 jobs, and the most is 10000000'
+
+varied_mill > duties
+expect_refusal 2 'without the period 43 (odd), the cycle would be 3651003162326520'
