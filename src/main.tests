@@ -46,6 +46,48 @@ test "check says what's wrong with a table" with scenarios {
   })
 }
 
+// Checks a table with two frames of length 4.
+fn check_two_frames(lines: Str) -> CommandResult {
+  run_command("check duties -", input: "cycle 8\nframe 4\n{lines}")
+}
+
+test "check refuses a job that runs before the one that was released before it" with scenarios {
+  with_duties("trim 4 8 2\nsteam 8 8 2\n", () => {
+    expect check_two_frames("0 steam 0 2\n1 trim 1 2\n1 trim 0 2\n")
+      == stopped(1, "job 1 of trim is out of order: it runs in frame 1, before job 0 has finished")
+    expect check_two_frames("0 trim 1 2 carried\n0 trim 0 1\n1 steam 0 2\n1 trim 0 1\n")
+      == CommandResult { stdout: "every deadline is met: 3 jobs in 2 frames of length 4\n" }
+  })
+}
+
+test "the order of jobs holds across the end of the cycle" with scenarios {
+  with_duties("trim 4 16 2\nsteam 8 8 2\n", () => {
+    expect check_two_frames("0 trim 0 2 carried\n0 steam 0 2\n1 trim 1 2\n")
+      == stopped(1, "job 1 of trim is out of order: it runs in frame 1, before job 0 has finished")
+  })
+}
+
+test "a duty's only job can't take turns with that of the cycle before" with scenarios {
+  with_duties("scan 8 16 4\n", () => {
+    expect check_two_frames("0-1 scan 0 1 carried\n0-1 scan 0 1\n") == stopped(
+      1,
+      "job 0 of scan is out of order: it runs in frame 0, "
+        + "before job 0 of the cycle before has finished",
+    )
+    expect check_two_frames("0 scan 0 2 carried\n0 scan 0 1\n1 scan 0 1\n")
+      == CommandResult { stdout: "every deadline is met: 1 job in 2 frames of length 4\n" }
+  })
+}
+
+test "any other fault is reported before jobs that are out of order" with scenarios {
+  with_duties("trim 4 8 2\nsteam 8 8 2\n", () => {
+    expect check_two_frames("1 trim 1 2\n1 trim 0 2\n")
+      == stopped(1, "job 0 of steam gets 0 of its running time, 2")
+    expect check_two_frames("1 trim 1 2\n1 trim 0 2\n1 steam 0 2\n")
+      == stopped(1, "frame 1 holds more work than its length, 4")
+  })
+}
+
 test "input that can't be read exits with 2" with scenarios {
   with_duties(two_duties, () => {
     write_file("binary", [u8(0xff)])
