@@ -4,6 +4,7 @@ must only panic explicitly
 
 import ./dispatch { Entry, Table }
 import ./duties { Duty }
+import ./urgency
 import ./validity
 
 // A duty is a position in the list of duties.
@@ -19,7 +20,10 @@ pub type Fault =
   | too_little_time(duty: Size, job: Int, given: Int)
 
 pub fn check_table(duties: [Duty], plan: Table) fails Fault {
-  claim succeeds == (validity.is_valid(duties, plan) and validity.is_in_order(plan.entries))
+  claim succeeds
+    == (validity.is_valid(duties, plan)
+      and validity.is_in_order(plan.entries)
+      and urgency.keeps_job_order(duties, plan))
 
   if plan.cycle % plan.frame != 0 { fail Fault.frame_splits_cycle }
   for position, duty in duties {

@@ -1,8 +1,10 @@
+import random
 import ./dispatch
 import ./duties { parse }
 import ./flow { Network }
 import ./plain
 import ./planner
+import ./report
 
 // Job 0 of steam may run from 0 to 14, which is 2 ticks into the next cycle.
 fn check_text(text: Str) {
@@ -107,4 +109,69 @@ test "a table with a slip passes exactly when a controller could still run it" {
   }
 
   expect good >= 50 and bad >= 50
+}
+
+// Returns duties with long windows, and a table that puts each half of each job anywhere in its
+// window. Some frames are paired in ranges, whose lines give a job both halves.
+fn scattered(seed: Int) -> (List<Duty>, Table) {
+  var rng = random.new(seed)
+  mill = List.filled_by(1 + rng.below(2), i => {
+    period = [32, 64, 64, 128, 128][rng.below(5)]
+    Duty { name: "d{i}", period, deadline: period + 32 * (1 + rng.below(4)), running_time: 2 }
+  })
+
+  is_paired = List.filled_by(4, _ => rng.below(2) == 0)
+  var entries = List<Entry>()
+  for position, duty in mill {
+    for job in 0..128 / duty.period {
+      var left = 2
+      while left > 0 {
+        frame = (job * duty.period + rng.below(duty.deadline)) / 16
+        width = if is_paired[frame % 8 / 2] { 2 } else { 1 }
+        if frame >= 16 or width > left { continue }
+        first = (frame % 8).round_down(width)
+        entry = Entry {
+          first,
+          last: first + width - 1,
+          duty: position,
+          job,
+          time: 1,
+          is_carried: frame >= 8,
+        }
+
+        entries.push(entry)
+        left -= width
+      }
+    }
+  }
+
+  rng.shuffle(edit entries)
+  (mill, Table { cycle: 128, frame: 16, entries: entries.sorted_by(entry => entry.first) })
+}
+
+fn message_for(early: plain.EarlyStart) -> Text {
+  "job {early.job} of {early.name} is out of order: it runs in frame {early.frame}, before job "
+    + "{early.unfinished}{" of the cycle before".repeat(early.cycles_back)} has finished"
+}
+
+test "a table that meets its deadlines is refused just if a job starts early, and names one" {
+  var good = 0, bad = 0
+  for seed in 0..3000 {
+    (mill, plan) = scattered(seed)
+    text = plan.render(mill)
+    expect plain.meets_deadlines(mill, text)
+
+    var refusal: Text? = none
+    check_table(mill, plan) catch fault { refusal = report.fault(mill, plan, fault) }
+    true_messages = plain.early_starts(mill, text).map(message_for)
+    if refusal is some(message) {
+      expect true_messages.has(message)
+      bad += 1
+    } else {
+      expect true_messages.is_empty()
+      good += 1
+    }
+  }
+
+  expect good >= 500 and bad >= 500
 }

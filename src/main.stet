@@ -9,6 +9,7 @@ import ./formats { are_well_named, lists_duties, lists_table, rows_of }
 import ./overload { is_impossible }
 import ./planner
 import ./report
+import ./urgency
 import ./validity
 
 // Only `print` writes to standard output, apart from the text for --help.
@@ -183,7 +184,7 @@ fn print_table(mill: [Duty], plan: Table) {
 }
 
 fn run_check(duties_file: cli.FileOrDash, table_file: cli.FileOrDash) {
-  // It passes only a valid table whose lines are in order, going by what the two files say.
+  // It passes only a valid table whose lines and jobs are in order, going by what the files say.
   claim before print(_) {
     any read_duties(from) returned mill {
       from == duties_file and any dispatch.parse(text, _) returned plan {
@@ -191,6 +192,7 @@ fn run_check(duties_file: cli.FileOrDash, table_file: cli.FileOrDash) {
           and lists_table(rows_of(text.lines()), mill, plan)
           and validity.is_valid(mill, plan)
           and validity.is_in_order(plan.entries)
+          and urgency.keeps_job_order(mill, plan)
       }
     }
   }

@@ -93,10 +93,19 @@ pub fn shortfall(duties: [Duty], cycle: Int, length: Int) -> Int {
   work - network.max_flow(source, sink, capacities).total
 }
 
-// Whether a controller that follows a table's text gives every job its time inside its window. It
-// goes by README.md, a frame at a time, and uses neither the program's reader nor its checker.
+// Whether a controller can follow a table's text. It goes by README.md, a frame at a time, and uses
+// neither the program's reader nor its checker.
 pub fn works(duties: [Duty], text: Str) -> Bool {
-  rows = text.lines().filter(line => not line.starts_with("#")).map(line => line.words().list())
+  meets_deadlines(duties, text) and early_starts(duties, text).is_empty()
+}
+
+fn rows_in(text: Str) -> List<List<Str>> {
+  text.lines().filter(line => not line.starts_with("#")).map(line => line.words().list())
+}
+
+// Whether every job gets its time inside its window.
+pub fn meets_deadlines(duties: [Duty], text: Str) -> Bool {
+  rows = rows_in(text)
   [["cycle", cycle_word], ["frame", frame_word], ..] = rows else return false
   (cycle, length) = (number(cycle_word), number(frame_word))
   var loads = List.filled(cycle / length, 0)
@@ -118,6 +127,36 @@ pub fn works(duties: [Duty], text: Str) -> Bool {
 
   loads.all(load => load <= length)
     and every position, duty in duties { given[position].all(time => time == duty.running_time) }
+}
+
+// A job ran in this frame while another was unfinished, which was released `cycles_back` before.
+pub data EarlyStart { name: Text, job: Int, frame: Int, unfinished: Int, cycles_back: Int }
+
+// Runs a table that meets its deadlines for four cycles, and notes each time that a job runs before
+// an earlier job of its duty has finished.
+pub fn early_starts(duties: [Duty], text: Str) -> List<EarlyStart> {
+  rows = rows_in(text)
+  (cycle, length) = (number(rows[0][1]), number(rows[1][1]))
+  var left = duties.map(duty => List.filled(4 * cycle / duty.period, Int(duty.running_time)))
+  var found = List<EarlyStart>()
+  for step in 0..4 * cycle / length {
+    (lap, frame) = (step / (cycle / length), step % (cycle / length))
+    for row in rows[2..] {
+      released_in = if row.get(4) == "carried" { lap - 1 } else { lap }
+      if released_in < 0 or not numbers(row[0]).has(frame) { continue }
+      position = duties.find_where(duty => duty.name == row[1]) else panic("there's no such duty")
+      (jobs, job) = (cycle / duties[position].period, number(row[2]))
+      for earlier in 0..released_in * jobs + job {
+        if left[position][earlier] == 0 { continue }
+        (unfinished, cycles_back) = (earlier % jobs, released_in - earlier / jobs)
+        found.push(EarlyStart { name: row[1], job, frame, unfinished, cycles_back })
+      }
+
+      left[position][released_in * jobs + job] -= number(row[3])
+    }
+  }
+
+  found
 }
 
 pub fn number(word: Str) -> Int { word.to_int() else panic("{word} isn't a number") }

@@ -1,4 +1,4 @@
-// The order in which a planned table runs its jobs. These definitions are only for claims.
+// The order in which a table runs its jobs. These definitions are only for claims.
 //
 // They compare an entry of one cycle with an entry of that cycle or the next. That's all there is
 // to compare, since a job that runs two cycles later hasn't been released yet.
