@@ -39,6 +39,8 @@ The table for the two duties `trim 6 15 2` and `steam 20 20 13` begins:
 
 Each line gives a frame, counted from 0, and a job that runs in it for that time. A frame's lines run from top to bottom, and the rest of it is idle. A range such as `1-2` gives the job that time in each of those frames. `carried` marks a job that was released in the cycle before, so a controller skips that line in its very first cycle. Each line has the same frames as the one above it, or later ones.
 
+A job has to finish before the next job of its duty starts, and `check` refuses a table where one doesn't as "out of order". That goes by how the controller runs the table, so it holds across the end of the cycle, and for lines that take turns in a range. Different duties may run in any order.
+
 ## Overloads
 If no length works, standard error shows the overload at length 1, where any slicing is allowed:
 
@@ -55,7 +57,7 @@ If no length works, standard error shows the overload at length 1, where any sli
 A job's frames are consecutive, so the maximum flow takes one or two sweeps in order of deadline (src/flow.stet), however many frames there are. 400 duties with 77,000 jobs take 0.02 s. 1.5 million jobs take under a second and 230 MB, and the full 10 million take 4 s and 1.3 GB. That grows with long names and sliced jobs: a table of 20 million lines took 11 s and 2.9 GB. A cycle near 10^18 adds 2 s, to find its divisors. It may have 100,000, but most are rejected without a flow, by an overload that was found at another length.
 
 ## What's proved, checked and tested
-The claims rest on a few short definitions, which are the part to read. src/validity.stet defines a valid table: every job gets exactly its running time, only in frames that lie wholly inside its window, and no frame holds more than fits. src/urgency.stet defines the order of jobs, and src/formats.stet what the two files say.
+The claims rest on a few short definitions, which are the part to read. src/validity.stet defines a valid table: every job gets exactly its running time, only in frames that lie wholly inside its window, and no frame holds more than fits. src/urgency.stet defines the order of jobs, src/formats.stet what the two files say, and the top of src/odd_period.stet which period is named when a cycle is too big.
 
 **Proved, for every input**
 - **What `plan` prints** is the text of a valid table for the duties that the file lists. Its cycle is the least common multiple of the periods, and no valid table for that cycle has longer frames. With `--frame`, it has the length that was asked for.
@@ -64,7 +66,7 @@ The claims rest on a few short definitions, which are the part to read. src/vali
 - **The limit on jobs.** No network is built for a cycle of more than 10,000,000 jobs, and a cycle within the limits isn't refused for its size. The refusal's words have the true cycle and number of jobs, the right period and duty, and the true cycle without them. They name no period only if none shortens the cycle.
 - **A rejection is right.** A length is rejected only if no valid table has it, however the jobs are sliced. An overload is shown in place of a table only if that's so of every length that divides the cycle, or of the one that was asked for.
 - **An overload's report.** Each job that it lists is listed once, and can run nowhere but in the overloaded frames. Each row has its jobs' own release, deadline and need. The needs add up to the figure in the first line, which is more than the room that it gives.
-- **The checker** passes a table exactly when it's valid and its lines are in order. It sees only the table and the duties, and `check` reports a pass only if that's so of what the two files say.
+- **The checker** passes a table exactly when it's valid, its lines are in order, and no job runs before an earlier job of its duty has finished. It sees only the table and the duties, and `check` reports a pass only if that's so of what the two files say.
 - **The table's text.** The writer and the reader are each proved against the format, and not against each other. The reader accepts every text in that format, and no other.
 
 **Where the proofs stop**
@@ -80,6 +82,7 @@ Each table goes through the checker, each rejection through a test of its overlo
 - That the definitions say what's meant. On small mills, the tables are run a tick at a time, and a controller with a reader of its own has to agree with `plan` and with the checker.
 - That a file with a lone CR or another stray line break is refused, so that no comment hides a line.
 - That a good file of duties is accepted, and which message and exit code a bad file or a bad table gets.
+- That the jobs and the frame in an "out of order" message are the right ones, which is compared with the tests' controller.
 - In a report: the frame numbers and times in its first line, the layout of its columns, and the total work that doesn't fit, which is compared with a general maximum flow on the full network.
 - That a report leaves out no job that may use some of the overloaded frames and no others.
 - The command line, reading and writing files, and the speed. Nothing proves that a search needs only a few flows.

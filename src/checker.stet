@@ -7,6 +7,8 @@ import ./duties { Duty }
 import ./urgency
 import ./validity
 
+part proofs/job_order
+
 // A duty is a position in the list of duties.
 pub type Fault =
   | frame_splits_cycle
@@ -18,6 +20,7 @@ pub type Fault =
   | overfull(Entry)
   | too_much_time(duty: Size, job: Int)
   | too_little_time(duty: Size, job: Int, given: Int)
+  | starts_early(Entry, unfinished_job: Int)
 
 pub fn check_table(duties: [Duty], plan: Table) fails Fault {
   claim succeeds
@@ -34,6 +37,12 @@ pub fn check_table(duties: [Duty], plan: Table) fails Fault {
   check_order(plan.entries)
   check_loads(plan)
   check_times(duties, plan)
+  check_job_order(duties, plan)
+}
+
+// From the start of the cycle in which the entry runs.
+fn release_of(duty: Duty, plan: Table, entry: Entry) -> i128 {
+  i128(entry.job) * duty.period - if entry.is_carried { plan.cycle } else { 0 }
 }
 
 fn check_window(duties: [Duty], plan: Table, entry: Entry) fails Fault {
@@ -43,7 +52,7 @@ fn check_window(duties: [Duty], plan: Table, entry: Entry) fails Fault {
   if entry.job >= plan.cycle / duty.period { fail Fault.no_such_job(entry) }
   if not (entry.first <= entry.last < plan.cycle / plan.frame) { fail Fault.no_such_frames(entry) }
 
-  release = i128(entry.job) * duty.period - if entry.is_carried { plan.cycle } else { 0 }
+  release = release_of(duty, plan, entry)
   start = i128(entry.first) * plan.frame
   end = i128(entry.last + 1) * plan.frame
   if start < release or end > release + duty.deadline { fail Fault.outside_window(entry) }
@@ -118,6 +127,53 @@ fn check_times(duties: [Duty], plan: Table) fails Fault {
     for job in 0..plan.cycle / duty.period {
       given = totals.get((position, job)) else 0
       if given != duty.running_time { fail Fault.too_little_time(position, job, given) }
+    }
+  }
+}
+
+fn check_job_order(duties: [Duty], plan: Table) fails Fault {
+  proved require validity.is_in_order(plan.entries)
+  proved require every entry in plan.entries {
+    entry.duty < duties.size and entry.first <= entry.last
+  }
+
+  claim succeeds == urgency.keeps_job_order(duties, plan)
+
+  // The position of each duty's last entry so far, which has its newest job.
+  var newest: List<Size?> = List.filled(duties.size, none)
+  for at, entry in plan.entries {
+    invariant newest.size == duties.size
+    invariant every duty, found in newest {
+      if found is some(position) { position < at and plan.entries[position].duty == duty }
+    }
+
+    invariant every i, earlier in plan.entries[..at] {
+      newest[earlier.duty] is some(position) and i <= position
+    }
+
+    invariant are_ordered_up_to(duties, plan, at)
+
+    proof frames_only_advance(plan.entries, at)
+    if newest[entry.duty] is some(position) {
+      above = plan.entries[position]
+      gap = release_of(duties[entry.duty], plan, entry)
+        - release_of(duties[entry.duty], plan, above)
+      if gap < 0 { fail Fault.starts_early(above, entry.job) }
+
+      // In a range, the line above runs again after this one.
+      if gap > 0 and entry.first < above.last { fail Fault.starts_early(entry, above.job) }
+    }
+
+    newest[entry.duty] = at
+  }
+
+  // Every line runs again in the next cycle, after its duty's newest job has run in this one.
+  for at, entry in plan.entries {
+    position = newest[entry.duty] else panic("a duty that has an entry has a last one")
+    last = plan.entries[position]
+    duty = duties[entry.duty]
+    if release_of(duty, plan, entry) + plan.cycle < release_of(duty, plan, last) {
+      fail Fault.starts_early(last, entry.job)
     }
   }
 }

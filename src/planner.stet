@@ -56,7 +56,7 @@ pub fn try_length(duties: [Duty], network: Network, frame: Ticks) -> Attempt {
   plan = table_of(network, poured)
 
   // A complete flow always gives a good table, so this check passes too.
-  prove validity.is_valid(duties, plan) and validity.is_in_order(plan.entries)
+  prove is_well_planned(duties, plan)
   checker.check_table(duties, plan) catch _ { panic("the flow's table doesn't pass the checker") }
   :fits(plan)
 }

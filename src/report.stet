@@ -37,7 +37,15 @@ pub fn fault(duties: [Duty], plan: Table, found: Fault) -> Text {
       "{job_name(duties[duty], job)} gets more than its running time, {duties[duty].running_time}"
     :too_little_time(duty, job, given) =>
       "{job_name(duties[duty], job)} gets {given} of its running time, {duties[duty].running_time}"
+    :starts_early(entry, unfinished_job) => starts_early(duties[entry.duty], entry, unfinished_job)
   }
+}
+
+fn starts_early(duty: Duty, entry: Entry, unfinished_job: Int) -> Text {
+  // The unfinished job was released first, so within one cycle it would have a lower number.
+  cycle = if unfinished_job < entry.job { "" } else { " of the cycle before" }
+  "{job_name(duty, entry.job)} is out of order: it runs in frame {entry.first}, "
+    + "before job {unfinished_job}{cycle} has finished"
 }
 
 fn outside_window(duty: Duty, plan: Table, entry: Entry) -> Text {
