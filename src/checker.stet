@@ -142,7 +142,6 @@ fn check_job_order(duties: [Duty], plan: Table) fails Fault {
   // The position of each duty's last entry so far, which has its newest job.
   var newest: List<Size?> = List.filled(duties.size, none)
   for at, entry in plan.entries {
-    invariant newest.size == duties.size
     invariant every duty, found in newest {
       if found is some(position) { position < at and plan.entries[position].duty == duty }
     }

@@ -84,7 +84,7 @@ fn cycle_of_some(duties: [Duty], whole_cycle: Ticks) -> Ticks {
   }
 
   cycle_of(duties) catch _ {
-    prove false
+    prove false  // The whole cycle is within the limit, so this is never reached.
     panic("some duties have a longer cycle than {whole_cycle}")
   }
 }
