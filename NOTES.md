@@ -11,7 +11,7 @@ None.
 5. When I'm told that some jobs overload some frames, those jobs can run nowhere else, and need more time than those frames hold.
 6. The checker passes no table that breaks rules 1 to 3, whoever made it. It goes by the table and my duties alone.
 7. `plan` never starts work on a cycle of more than 10,000,000 jobs, and what it tells me about that cycle is true.
-8. The checker passes no table in which a job runs before the previous job of its duty has finished, as the controller runs it cycle after cycle. It refuses a table only for that, for rules 1 to 3, or for lines that don't follow the table's format.
+8. The checker passes no table in which a job runs before the previous job of its duty has finished, as the controller runs it cycle after cycle. It refuses no other table that's valid and has its lines in order.
 
 ## Other rules
 - Every duty's first job is released at time 0. There are no offsets.

@@ -54,7 +54,7 @@ If no length works, standard error shows the overload at length 1, where any sli
     mill: no frame length works
 
 ## Speed
-A job's frames are consecutive, so the maximum flow takes one or two sweeps in order of deadline (src/flow.stet), however many frames there are. 400 duties with 77,000 jobs take 0.02 s. 1.5 million jobs take under a second and 230 MB, and the full 10 million take 4 s and 1.3 GB. That grows with long names and sliced jobs: a table of 20 million lines took 11 s and 2.9 GB. A cycle near 10^18 adds 2 s, to find its divisors. It may have 100,000, but most are rejected without a flow, by an overload that was found at another length.
+A job's frames are consecutive, so the maximum flow takes one or two sweeps in order of deadline (src/flow.stet), however many frames there are. 400 duties with 77,000 jobs take 0.02 s. 1.5 million jobs take under a second and 230 MB, and the full 10 million take 5 s and 1.3 GB. That grows with long names and sliced jobs: a table of 20 million lines took 14 s and 2.9 GB. A cycle near 10^18 adds 2 s, to find its divisors. It may have 100,000, but most are rejected without a flow, by an overload that was found at another length.
 
 ## What's proved, checked and tested
 The claims rest on a few short definitions, which are the part to read. src/validity.stet defines a valid table: every job gets exactly its running time, only in frames that lie wholly inside its window, and no frame holds more than fits. src/urgency.stet defines the order of jobs, src/formats.stet what the two files say, and the top of src/odd_period.stet which period is named when a cycle is too big.
@@ -63,7 +63,7 @@ The claims rest on a few short definitions, which are the part to read. src/vali
 - **What `plan` prints** is the text of a valid table for the duties that the file lists. Its cycle is the least common multiple of the periods, and no valid table for that cycle has longer frames. With `--frame`, it has the length that was asked for.
 - **The order.** In that table no job runs while one that's due sooner is waiting, and a tie goes to the duty that's listed first. A job finishes before the next job of its duty starts. Both hold across the end of the cycle too.
 - **The flow always gives an answer.** For any duties within the limits, the search ends, without a panic, in a table or a true overload. That includes windows that wrap into the next cycle.
-- **The limit on jobs.** No network is built for a cycle of more than 10,000,000 jobs, and a cycle within the limits isn't refused for its size. The refusal's words have the true cycle and number of jobs, the right period and duty, and the true cycle without them. They name no period only if none shortens the cycle.
+- **The limit on jobs.** Planning never starts on a cycle of more than 10,000,000 jobs, and a cycle within the limits isn't refused for its size. The refusal's words have the true cycle and number of jobs, the right period and duty, and the true cycle without them. They name no period only if none shortens the cycle.
 - **A rejection is right.** A length is rejected only if no valid table has it, however the jobs are sliced. An overload is shown in place of a table only if that's so of every length that divides the cycle, or of the one that was asked for.
 - **An overload's report.** Each job that it lists is listed once, and can run nowhere but in the overloaded frames. Each row has its jobs' own release, deadline and need. The needs add up to the figure in the first line, which is more than the room that it gives.
 - **The checker** passes a table exactly when it's valid, its lines are in order, and no job runs before an earlier job of its duty has finished. It sees only the table and the duties, and `check` reports a pass only if that's so of what the two files say.
@@ -81,7 +81,7 @@ Each table goes through the checker, each rejection through a test of its overlo
 **Only tested**
 - That the definitions say what's meant. On small mills, the tables are run a tick at a time, and a controller with a reader of its own has to agree with `plan` and with the checker.
 - That a file with a lone CR or another stray line break is refused, so that no comment hides a line.
-- That a good file of duties is accepted, and which message and exit code a bad file or a bad table gets.
+- That a good file of duties is accepted, and which message and exit code a bad file, a bad table or a cycle that's too big gets.
 - That the jobs and the frame in an "out of order" message are the right ones, which is compared with the tests' controller.
 - In a report: the frame numbers and times in its first line, the layout of its columns, and the total work that doesn't fit, which is compared with a general maximum flow on the full network.
 - That a report leaves out no job that may use some of the overloaded frames and no others.
