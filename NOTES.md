@@ -5,25 +5,29 @@ None.
 
 ## Rules that must always hold
 1. Every job gets exactly its running time in each cycle, no more and no less.
-2. A job runs only in frames that lie wholly between its release and its deadline.
+2. A job runs only in frames that lie wholly between its release and its deadline. Its release includes its duty's offset.
 3. No frame holds more work than fits in it.
-4. A frame length is rejected only when no slicing could work with it, so my table has the longest frames that can work.
-5. When I'm told that some jobs overload some frames, those jobs can run nowhere else, and need more time than those frames hold.
+4. A frame length is rejected only when no slicing could keep my offsets and my order with it, so my table has the longest frames that can work.
+5. When I'm told that some jobs overload some frames, those jobs can run nowhere else without breaking a deadline or my order, and need more time than those frames hold.
 6. The checker passes no table that breaks rules 1 to 3, whoever made it. It goes by the table and my duties alone.
 7. `plan` never starts work on a cycle of more than 10,000,000 jobs, and what it tells me about that cycle is true.
-8. The checker passes no table in which a job runs before the previous job of its duty has finished, as the controller runs it cycle after cycle. It refuses no other table that's valid and has its lines in order.
+8. The checker passes no table in which a job runs before the previous job of its duty has finished, as the controller runs it cycle after cycle. It refuses no other table that's valid, has its lines in order and keeps rule 9.
+9. In every table that `plan` prints or `check` passes, no job starts before the jobs that it follows have finished, directly or through others.
+10. Duties with neither `offset` nor `after` get the tables, reports and verdicts that they got before those words existed, and as fast.
 
 ## Other rules
-- Every duty's first job is released at time 0. There are no offsets.
 - A deadline may be longer than its period. The window of a job near the end of the cycle then reaches into the next cycle, and the job may use the first frames of the table there.
 - The fewest slices aren't promised. A job is sliced wherever a frame fills up before the job is done, even if another packing would have kept it whole. Switching between jobs takes no time.
-- A job waits from the first frame that starts at or after its release, until it's done. Among jobs that are waiting, the one that's due first runs first. A tie goes to the duty that's listed first, so the same duties always give the same table.
+- A job waits from the first frame that starts at or after its narrowed release, until it's done. Among jobs that are waiting, the one whose narrowed deadline is first runs first. A tie goes to the duty that's ranked first, so the same duties always give the same table.
 - One overload is shown when there are several: the frames around the earliest deadline that's missed. The report also says how much work doesn't fit in the whole cycle.
 - `--explain` gives one true overload for each longer length. It may be one that was found at another length, and so needn't be the one that `--frame` shows.
-- A duty whose running time is longer than its deadline is shown as an overload, and isn't an error in the file.
+- A duty whose running time is longer than its window, narrowed or not, is shown as an overload, and isn't an error in the file.
 - A name is one word that can be printed, and no two duties share one. A file with no duties is refused.
+- A duty may be named `offset` or `after`, and a line may name the same duty in two `after`s.
+- Of several mistakes in a file of duties, one that a line shows by itself or a repeated name is reported first, then the first `after` with an unknown name or another period, and then a duty that follows itself.
+- A `--frame` that doesn't divide the cycle is a refusal with exit code 2, so it comes before a duty that's due too soon to follow another.
 - A file of duties has no end marker. One that's cut short, even in the middle of its last running time, is planned and checked as it stands.
 - Either file is refused if it has a line break other than LF or CR LF, such as a lone CR, in the middle of a line, since a comment could hide what follows it.
 - `plan` refuses a cycle that's longer than 10^18, since its times wouldn't fit. That refusal comes before the one for too many jobs.
 - The refusal for too many jobs names no period if all the duties have the same one, since without it there would be no duties and no cycle.
-- `check` accepts any common multiple of the periods as a table's cycle, and any frame length that works. It reports the first fault that it finds, and looks at the order of jobs last.
+- `check` accepts any common multiple of the periods as a table's cycle, and any frame length that works. It reports the first fault that it finds, and looks at the order of a duty's own jobs and then at the `after`s last. The first line that's too early is the highest in the table, whether or not it's carried.
