@@ -42,7 +42,7 @@ pub fn check_table(duties: [Duty], plan: Table) fails Fault {
 
 // From the start of the cycle in which the entry runs.
 fn release_of(duty: Duty, plan: Table, entry: Entry) -> i128 {
-  i128(entry.job) * duty.period - if entry.is_carried { plan.cycle } else { 0 }
+  i128(entry.job) * duty.period + duty.offset - if entry.is_carried { plan.cycle } else { 0 }
 }
 
 fn check_window(duties: [Duty], plan: Table, entry: Entry) fails Fault {

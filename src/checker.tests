@@ -95,8 +95,8 @@ fn slips(plan: Table, at: Int) -> List<Table> {
 // The claims can't tell if validity.stet itself is wrong.
 test "a table with a slip passes exactly when a controller could still run it" {
   var good = 0, bad = 0
-  for seed in 0..120 {
-    mill = if seed % 2 == 0 { plain.tight_duties(seed) } else { plain.wrapping_duties(seed) }
+  for seed in 0..180 {
+    mill = plain.mixed_duties(seed)
     :fits(plan) = planner.search(mill, Network(mill, 24)).last else continue
     for at in 0..plan.entries.size {
       for slipped in slips(plan, at) {

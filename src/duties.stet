@@ -1,6 +1,7 @@
 // The controller's periodic duties, and the file that lists them.
 //
-// Each line has a duty's name, period, deadline and worst-case running time. A # begins a comment.
+// Each line has a duty's name, period, deadline and worst-case running time, and may go on with
+// `offset TIME`. A # begins a comment.
 import ./formats { are_well_named, is_duty, is_word, lists_duties, rows_of, spells, words_of }
 
 part proofs/multiples
@@ -11,14 +12,27 @@ pub const max_ticks = 1_000_000_000_000_000_000
 
 pub type Ticks = Int where 1 <= it <= max_ticks
 
-// Job n of a duty is released at n * period, and has to be done `deadline` ticks after that.
-pub data Duty { name: Text, period: Ticks, deadline: Ticks, running_time: Ticks }
+pub type Offset = Int where 0 <= it < max_ticks
+
+// Job n of a duty is released at offset + n * period, and has to be done `deadline` ticks after
+// that.
+pub data Duty {
+  name: Text,
+  period: Ticks,
+  deadline: Ticks,
+  running_time: Ticks,
+  offset: Offset = 0,
+} where offset < period
 
 pub table LineProblem | message: Str {
   wrong_fields        | "expected a name, a period, a deadline and a running time"
   bad_time            | "a time has to be a whole number from 1 to 10^18"
   unprintable_name    | "the name has a character that can't be printed"
   repeated_name       | "an earlier duty has the same name"
+  unknown_word        | "expected a name, a period, a deadline and a running time, and then only `offset TIME`"
+  missing_time        | "expected a time after `offset`"
+  bad_offset          | "an offset has to be a whole number from 0 to one less than the period"
+  repeated_offset     | "a duty can have only one offset"
 }
 
 pub type DutiesError = bad_line(line_number: Int, LineProblem) | no_duties | cycle_too_long(Text)
@@ -43,17 +57,38 @@ pub fn fields_of(line: Str) -> List<Str> {
 
 pub fn parse_ticks(word: Str) -> Ticks? { Ticks.of(try word.parse_digits(10)) }
 
+// Returns the word that gives the offset, if there is one. `words` come after the running time.
+fn parse_clauses(words: [Str]) -> Str? {
+  var offset: Str? = none
+  for at in 0..words.size by 2 {
+    if words[at] != "offset" { fail LineProblem.unknown_word }
+    if offset is not none { fail LineProblem.repeated_offset }
+    offset = words.get(at + 1) else fail LineProblem.missing_time
+  }
+
+  offset
+}
+
+fn parse_offset(word: Str, period: Ticks) -> Offset {
+  offset = word.parse_digits(10) else fail LineProblem.bad_offset
+  if offset >= period { fail LineProblem.bad_offset }
+  Int(offset)
+}
+
 fn parse_duty(fields: [Str]) -> Duty {
   claim if succeeds { is_duty(fields, result) }
 
-  [name, period, deadline, running_time] = fields else fail LineProblem.wrong_fields
+  [name, period_word, deadline, running_time, ..] = fields else fail LineProblem.wrong_fields
+  offset = parse_clauses(fields[4..])
   if name.char_list().any(c => c.is_unsafe_to_print()) { fail LineProblem.unprintable_name }
 
+  period = parse_ticks(period_word) else fail LineProblem.bad_time
   Duty {
     name,
-    period: parse_ticks(period) else fail LineProblem.bad_time,
+    period,
     deadline: parse_ticks(deadline) else fail LineProblem.bad_time,
     running_time: parse_ticks(running_time) else fail LineProblem.bad_time,
+    offset: if offset is some(word) { parse_offset(word, period) } else { 0 },
   }
 }
 

@@ -16,7 +16,8 @@ test "a file with any times in range is accepted" (times: List<(Ticks, Ticks, Ti
 }
 
 test "a bad line is refused, with its number" {
-  expect parse(each("\na 1 1", "\na 1 1 1 1")) fails :bad_line(2, :wrong_fields)
+  expect parse("\na 1 1") fails :bad_line(2, :wrong_fields)
+  expect parse(each("\na 1 1 1 1", "\na web 1 1 1")) fails :bad_line(2, :unknown_word)
   expect parse("a\u{1b}b 1 1 1") fails :bad_line(1, :unprintable_name)
   expect parse("a 1 1 1\nb 1 1 1\na 2 2 1") fails :bad_line(3, :repeated_name)
   expect parse(each("", "# nothing\n")) fails :no_duties
@@ -26,6 +27,15 @@ test "each time is a whole number from 1 to 10^18" {
   bad = each("0", "-1", "1.5", "2ms", "1000000000000000001", "99999999999999999999")
   expect parse(each("a {bad} 1 1", "a 1 {bad} 1", "a 1 1 {bad}")) fails :bad_line(1, :bad_time)
   expect parse("a 1000000000000000000 1 1")[0].period == max_ticks
+}
+
+test "an offset is a whole number from 0 to one less than the period, and is given once" {
+  expect parse("a 8 1 1 offset 0\noffset 8 1 1 offset 7").map(duty => duty.offset) == [0, 7]
+  bad = each("8", "-1", "+1", "1.5", "offset", "9999999999999999999", "99999999999999999999")
+  expect parse("a 8 9 1 offset {bad}") fails :bad_line(1, :bad_offset)
+  expect parse("a 8 1 1 offset 0 offset 0") fails :bad_line(1, :repeated_offset)
+  expect parse("a 8 1 1 offset # 2") fails :bad_line(1, :missing_time)
+  expect parse(each("a 8 1 1 Offset 1", "a 8 1 1 offset 1 2")) fails :bad_line(1, :unknown_word)
 }
 
 type SmallPeriod = Int where 1 <= it <= 30

@@ -121,7 +121,7 @@ fn parts_of(duties: [Duty], cycle: Ticks) -> List<Part> {
 
       invariant every each in 0..job { has_job(duties, cycle, parts, position, each) }
 
-      release = job * duty.period
+      release = duty.offset + job * duty.period
       deadline = release + duty.deadline
       part = Part { duty: u32(position), job: u32(job), release, deadline }
       parts.push(part)

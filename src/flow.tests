@@ -51,3 +51,7 @@ test "the flow is as large as the library's when the cycle is nearly full" {
 test "the flow is as large as the library's when windows wrap" {
   for seed in 0..600 { expect_maximum_flows(plain.wrapping_duties(seed)) }
 }
+
+test "the flow is as large as the library's with offsets" {
+  for seed in 0..1000 { expect_maximum_flows(plain.staggered_duties(seed)) }
+}

@@ -18,12 +18,26 @@ pub spec fn spells(word: [u8], number: Int) -> Bool {
   word.parse_digits(10) is some(n) and n == number
 }
 
+// The words after the running time are pairs. This is the second word of each that has `keyword`.
+pub spec fn values_of(pairs: [List<u8>], keyword: [u8]) -> Row {
+  if pairs.size < 2 { return [] }
+  before = values_of(pairs[..pairs.size - 2], keyword)
+  if pairs[pairs.size - 2] == keyword { before + [pairs[pairs.size - 1]] } else { before }
+}
+
 pub spec fn is_duty(row: Row, duty: Duty) -> Bool {
-  row.size == 4
+  if row.size < 4 { return false }
+  offsets = values_of(row[4..], "offset")
+  row.size == 4 + 2 * offsets.size
     and row[0] == duty.name
     and spells(row[1], duty.period)
     and spells(row[2], duty.deadline)
     and spells(row[3], duty.running_time)
+    and if offsets.is_empty() {
+      duty.offset == 0
+    } else {
+      offsets.size == 1 and spells(offsets[0], duty.offset)
+    }
 }
 
 pub spec fn lists_duties(rows: [Row], duties: [Duty]) -> Bool {

@@ -331,10 +331,9 @@ test "what plan prints works on a controller that reads it for itself" with scen
   var printed = 0, carried = 0
   with_duties(
     "",
-    () => for seed in 0..120 {
-      mill = if seed % 2 == 0 { plain.tight_duties(seed) } else { plain.wrapping_duties(seed) }
-      lines = mill.map(duty => "{duty.name} {duty.period} {duty.deadline} {duty.running_time}")
-      planned = run_command("plan -", input: lines.join("\n"))
+    () => for seed in 0..180 {
+      mill = plain.mixed_duties(seed)
+      planned = run_command("plan -", input: plain.text_of(mill))
       fits = plain.shortfall(mill, 24, 1) == 0
       expect planned.exit_code == Int(not fits) and plain.works(mill, planned.stdout) == fits
       printed += Int(fits)
@@ -343,4 +342,17 @@ test "what plan prints works on a controller that reads it for itself" with scen
   )
 
   expect printed >= 30 and carried >= 5
+}
+
+fn printed_table(cycle: Int, frame: Int, lines: Str) -> CommandResult {
+  CommandResult { stdout: "cycle {cycle}\nframe {frame}\n# frames duty job time\n{lines}" }
+}
+
+test "an offset staggers two urgent duties" with scenarios {
+  with_duties("scan 8 2 2 offset 4\ntension 8 2 2\nsteam 8 8 3\n", () => {
+    expect run_command("plan duties")
+      == printed_table(8, 2, "0 tension 0 2\n1 steam 0 2\n2 scan 0 2\n3 steam 0 1\n")
+    expect check_two_frames("0 scan 0 2\n")
+      == stopped(1, "job 0 of scan may run from 4 to 6, but is in frame 0, from 0 to 4")
+  })
 }

@@ -40,3 +40,7 @@ test "the same holds when the cycle is nearly full" {
 test "the same holds when windows wrap" {
   for seed in 0..600 { expect_true_bottlenecks(plain.wrapping_duties(seed)) }
 }
+
+test "the same holds with offsets" {
+  for seed in 0..1000 { expect_true_bottlenecks(plain.staggered_duties(seed)) }
+}

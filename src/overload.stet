@@ -25,7 +25,7 @@ spec fn surrounds(stretch: Stretch, release: Int, deadline: Int) -> Bool {
 
 // Whether every frame that a job may use is in the stretch, in its own cycle or one next to it.
 pub spec fn is_confined(stretch: Stretch, duty: Duty, job: Int) -> Bool {
-  release = job * duty.period
+  release = duty.offset + job * duty.period
   deadline = release + duty.deadline
   stretch.count == stretch.cycle / stretch.frame
     or surrounds(stretch, release, deadline)
@@ -61,7 +61,7 @@ pub spec fn is_overload(duties: [Duty], stretch: Stretch) -> Bool {
 pub fn Stretch.confines(self, duty: Duty, job: Int) -> Bool {
   claim result == is_confined(self, duty, job)
 
-  release = job * duty.period
+  release = duty.offset + job * duty.period
   earliest = (@first - 1) * @frame + 1
   latest = (@first + @count + 1) * @frame - 1 - duty.deadline
   @count == @cycle / @frame
@@ -81,8 +81,8 @@ fn Stretch.confined_count(self, duty: Duty) -> Int {
   jobs = @cycle / duty.period
   if @count == @cycle / @frame { return jobs }
 
-  from = ((@first - 1) * @frame).floor_div(duty.period) + 1
-  to = ((@first + @count + 1) * @frame - 1 - duty.deadline).floor_div(duty.period) + 1
+  from = ((@first - 1) * @frame - duty.offset).floor_div(duty.period) + 1
+  to = ((@first + @count + 1) * @frame - 1 - duty.deadline - duty.offset).floor_div(duty.period) + 1
   proof a_range_is_confined(self, duty, from, to)
   min(max(to - from, 0), jobs)
 }

@@ -8,15 +8,15 @@ import ./duties { Duty }
 pub type Period = Int where it is 1 | 2 | 3 | 4 | 6 | 8 | 12 | 24
 pub type Deadline = Int where 1 <= it <= 60
 pub type RunningTime = Int where 1 <= it <= 12
-pub data SmallDuty { period: Period, deadline: Deadline, running_time: RunningTime }
+pub data SmallDuty { period: Period, deadline: Deadline, running_time: RunningTime, offset: u8 }
 pub type SmallMill = List<SmallDuty> where 1 <= it.size <= 5
 
 pub const frame_lengths = [24, 12, 8, 6, 4, 3, 2, 1]
 
 pub fn duties_of(mill: [SmallDuty]) -> List<Duty> {
   List.filled_by(mill.size, i => {
-    SmallDuty { period, deadline, running_time } = mill[i]
-    Duty { name: "d{i}", period, deadline, running_time }
+    SmallDuty { period, deadline, running_time, offset } = mill[i]
+    Duty { name: "d{i}", period, deadline, running_time, offset: Int(offset) % period }
   })
 }
 
@@ -54,9 +54,33 @@ pub fn wrapping_duties(seed: Int) -> List<Duty> {
   duties
 }
 
+// Returns duties of either kind above, with an offset for most of them.
+pub fn staggered_duties(seed: Int) -> List<Duty> {
+  var rng = random.new(-1 - seed)
+  duties = if seed % 2 == 0 { tight_duties(seed) } else { wrapping_duties(seed) }
+  duties.map(duty => Duty { ..duty, offset: rng.below(duty.period) })
+}
+
+// The first 120 seeds give duties with no offsets.
+pub fn mixed_duties(seed: Int) -> List<Duty> {
+  if seed >= 120 { return staggered_duties(seed) }
+  if seed % 2 == 0 { tight_duties(seed) } else { wrapping_duties(seed) }
+}
+
+pub fn text_of(duties: [Duty]) -> Text {
+  var text = ""
+  for duty in duties {
+    text.add("{duty.name} {duty.period} {duty.deadline} {duty.running_time}")
+    if duty.offset > 0 { text.add(" offset {duty.offset}") }
+    text.add("\n")
+  }
+
+  text
+}
+
 // Whether a frame of the table lies wholly in a job's window, in this cycle or any later one.
 pub fn may_use(duty: Duty, job: Int, cycle: Int, length: Int, frame: Int) -> Bool {
-  release = job * duty.period
+  release = duty.offset + job * duty.period
   for start in frame * length..release + duty.deadline by cycle {
     if start >= release and start + length <= release + duty.deadline { return true }
   }
@@ -116,9 +140,8 @@ pub fn meets_deadlines(duties: [Duty], text: Str) -> Bool {
     for frame in numbers(row[0]) {
       start = frame * length + if row.get(4) == "carried" { cycle } else { 0 }
       if frame >= loads.size or job >= given[position].size { return false }
-      if start < job * duty.period or start + length > job * duty.period + duty.deadline {
-        return false
-      }
+      release = duty.offset + job * duty.period
+      if start < release or start + length > release + duty.deadline { return false }
 
       loads[frame] += time
       given[position][job] += time

@@ -45,12 +45,19 @@ test "a trillion frames take only a few entries" {
 test "the largest times don't overflow" {
   times = [1, max_ticks / 2 - 1, max_ticks]
   a = Duty { name: "a", period: max_ticks / 2, deadline: each(times), running_time: each(times) }
-  b = Duty { name: "b", period: max_ticks, deadline: each(times), running_time: each(times) }
+  b = Duty {
+    name: "b",
+    period: max_ticks,
+    deadline: each(times),
+    running_time: each(times),
+    offset: each(0, max_ticks - 1),
+  }
+
   network = Network([a, b], max_ticks)
   for length in [1, max_ticks / 5, max_ticks / 2, max_ticks] {
     attempt = try_length([a, b], network, length)
     if length == 1 and a.running_time + b.running_time == 2 {
-      expect (attempt is :fits(_)) == (a.deadline + b.deadline > 2)
+      expect (attempt is :fits(_)) == (a.deadline + b.deadline > 2 or b.offset > 0)
     }
   }
 }
@@ -67,15 +74,16 @@ fn expect_good_run(duties: [Duty], plan: Table) {
       duty = duties[entry.duty]
       job = (lap - Int(entry.is_carried)) * plan.cycle / duty.period + entry.job
       if job < 0 { continue }
+      released = duty.offset + job * duty.period
       for position, other in duties {
-        release = done[position] / other.running_time * other.period
+        release = other.offset + done[position] / other.running_time * other.period
         expect release > frame * plan.frame
-          or (job * duty.period + duty.deadline, entry.duty) <= (release + other.deadline, position)
+          or (released + duty.deadline, entry.duty) <= (release + other.deadline, position)
       }
 
       for _ in 0..entry.time {
         expect done[entry.duty] / duty.running_time == job
-        expect job * duty.period <= now < job * duty.period + duty.deadline
+        expect released <= now < released + duty.deadline
         done[entry.duty] += 1
         now += 1
       }
@@ -109,6 +117,10 @@ test "the same holds when the cycle is nearly full" {
 
 test "the same holds when windows wrap" {
   for seed in 0..600 { expect_longest_frames(plain.wrapping_duties(seed)) }
+}
+
+test "the same holds with offsets" {
+  for seed in 0..1500 { expect_longest_frames(plain.staggered_duties(seed)) }
 }
 
 // Returns duties that nearly fill a cycle with many divisors, and have a few hundred jobs.

@@ -49,7 +49,7 @@ fn starts_early(duty: Duty, entry: Entry, unfinished_job: Int) -> Text {
 }
 
 fn outside_window(duty: Duty, plan: Table, entry: Entry) -> Text {
-  release = entry.job * duty.period
+  release = duty.offset + entry.job * duty.period
   shift = if entry.is_carried { plan.cycle } else { 0 }
   start = entry.first * plan.frame + shift
   end = (entry.last + 1) * plan.frame + shift
@@ -139,8 +139,8 @@ fn job_rows(duties: [Duty], stretch: Stretch) -> List<List<Text>> {
     rows.push([
       duty.name,
       range_text(range.first, range.last),
-      "{range.first * duty.period}",
-      "{range.last * duty.period + duty.deadline}",
+      "{duty.offset + range.first * duty.period}",
+      "{duty.offset + range.last * duty.period + duty.deadline}",
       "{i128(range.last - range.first + 1) * duty.running_time}",
     ])
   }
@@ -154,7 +154,7 @@ spec fn shows(row: [Text], duties: [Duty], range: JobRange) -> Bool {
   duty = duties[range.duty]
   row[0] == duty.name
     and row[1] == "{range.first}" + (if range.first == range.last { "" } else { "-{range.last}" })
-    and row[2] == "{range.first * duty.period}"
-    and row[3] == "{range.last * duty.period + duty.deadline}"
+    and row[2] == "{duty.offset + range.first * duty.period}"
+    and row[3] == "{duty.offset + range.last * duty.period + duty.deadline}"
     and row[4] == "{need_of(duties, range)}"
 }

@@ -77,8 +77,8 @@ fn expect_true_report(duties: [Duty], length: Int, text: Str) {
   for row in lines[2..lines.size - 1] {
     duty = duties.first_where(each => each.name == row[0]) else panic("there's no such duty")
     jobs = numbers(row[1])
-    expect number(row[2]) == jobs[0] * duty.period
-    expect number(row[3]) == jobs[jobs.size - 1] * duty.period + duty.deadline
+    expect number(row[2]) == duty.offset + jobs[0] * duty.period
+    expect number(row[3]) == duty.offset + jobs[jobs.size - 1] * duty.period + duty.deadline
     expect number(row[4]) == jobs.size * duty.running_time
     total += number(row[4])
     for job in jobs {
@@ -95,8 +95,15 @@ fn expect_true_report(duties: [Duty], length: Int, text: Str) {
 
 test "every figure in a printed report is true of the duties" {
   var wrapped = 0, frameless = 0
-  for seed in 0..1200 {
-    mill = if seed < 600 { plain.tight_duties(seed) } else { plain.wrapping_duties(seed) }
+  for seed in 0..1800 {
+    mill = if seed < 600 {
+      plain.tight_duties(seed)
+    } else if seed < 1200 {
+      plain.wrapping_duties(seed)
+    } else {
+      plain.staggered_duties(seed)
+    }
+
     for length in plain.frame_lengths {
       :rejected(rejected) = planner.try_length(mill, Network(mill, 24), length) else continue
       text = overload_details(mill, rejected)

@@ -8,7 +8,8 @@ import ./duties { Duty }
 // From the start of the cycle in which the entry runs.
 pub spec fn release_of(duties: [Duty], plan: Table, entry: Entry) -> Int {
   if entry.duty >= duties.size { return 0 }
-  entry.job * duties[entry.duty].period - if entry.is_carried { plan.cycle } else { 0 }
+  duty = duties[entry.duty]
+  duty.offset + entry.job * duty.period - if entry.is_carried { plan.cycle } else { 0 }
 }
 
 pub spec fn deadline_of(duties: [Duty], plan: Table, entry: Entry) -> Int {

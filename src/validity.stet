@@ -19,7 +19,7 @@ pub spec fn repeats(duties: [Duty], plan: Table) -> Bool {
 pub spec fn is_in_window(duties: [Duty], plan: Table, entry: Entry) -> Bool {
   if entry.duty >= duties.size { return false }
   duty = duties[entry.duty]
-  release = entry.job * duty.period - if entry.is_carried { plan.cycle } else { 0 }
+  release = duty.offset + entry.job * duty.period - if entry.is_carried { plan.cycle } else { 0 }
 
   entry.job < plan.cycle / duty.period
     and entry.first <= entry.last < plan.cycle / plan.frame

@@ -31,8 +31,9 @@ proof fn range_demand(stretch: Stretch, duty: Duty, jobs: Int, per_cycle: Int, f
 }
 
 proof fn a_range_is_confined(stretch: Stretch, duty: Duty, from: Int, to: Int) {
-  spec earliest = (stretch.first - 1) * stretch.frame
-  spec latest = (stretch.first + stretch.count + 1) * stretch.frame - 1 - duty.deadline
+  spec earliest = (stretch.first - 1) * stretch.frame - duty.offset
+  spec latest =
+    (stretch.first + stretch.count + 1) * stretch.frame - 1 - duty.deadline - duty.offset
   spec jobs = stretch.cycle / duty.period
 
   require stretch.cycle % duty.period == 0, stretch.count < stretch.cycle / stretch.frame
@@ -44,7 +45,7 @@ proof fn a_range_is_confined(stretch: Stretch, duty: Duty, from: Int, to: Int) {
     is_confined(stretch, duty, job) == is_in_range(job, jobs, from, to)
   } by {
     // Moving a job's window by a cycle is the same as moving its number by a cycle's jobs.
-    spec release = job * duty.period
+    spec release = duty.offset + job * duty.period
     spec (next, previous) = (release + stretch.cycle, release - stretch.cycle)
 
     // In its own cycle.

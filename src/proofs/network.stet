@@ -6,7 +6,9 @@ pub spec fn is_part_of(duties: [Duty], cycle: Int, part: Part) -> Bool {
   part.duty < duties.size
     and part.job < cycle / duties[part.duty].period
     and part.release
-      == part.job * duties[part.duty].period - (if part.release < 0 { cycle } else { 0 })
+      == duties[part.duty].offset
+        + part.job * duties[part.duty].period
+        - (if part.release < 0 { cycle } else { 0 })
     and part.deadline == part.release + duties[part.duty].deadline
     and -cycle <= part.release < cycle
     and part.deadline > 0
@@ -22,7 +24,7 @@ spec fn has_job(duties: [Duty], cycle: Int, parts: [Part], duty: Int, job: Int) 
   require 0 <= duty < duties.size
 
   has_part(parts, duty, job, false)
-    and (job * duties[duty].period + duties[duty].deadline <= cycle
+    and (duties[duty].offset + job * duties[duty].period + duties[duty].deadline <= cycle
       or has_part(parts, duty, job, true))
 }
 
