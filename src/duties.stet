@@ -1,8 +1,10 @@
 // The controller's periodic duties, and the file that lists them.
 //
 // Each line has a duty's name, period, deadline and worst-case running time, and may go on with
-// `offset TIME`. A # begins a comment.
-import ./formats { are_well_named, is_duty, is_word, lists_duties, rows_of, spells, words_of }
+// one `offset TIME` and any number of `after NAME`. A # begins a comment.
+import ./formats {
+  are_well_named, is_duty, is_word, leader_names, lists_duties, rows_of, spells, words_of,
+}
 
 part proofs/multiples
 
@@ -15,13 +17,14 @@ pub type Ticks = Int where 1 <= it <= max_ticks
 pub type Offset = Int where 0 <= it < max_ticks
 
 // Job n of a duty is released at offset + n * period, and has to be done `deadline` ticks after
-// that.
+// that. It starts only once job n of each of its leaders has finished.
 pub data Duty {
   name: Text,
   period: Ticks,
   deadline: Ticks,
   running_time: Ticks,
   offset: Offset = 0,
+  after: List<Size> = [],  // its leaders, as positions in the list of duties
 } where offset < period
 
 pub table LineProblem | message: Str {
@@ -29,18 +32,27 @@ pub table LineProblem | message: Str {
   bad_time            | "a time has to be a whole number from 1 to 10^18"
   unprintable_name    | "the name has a character that can't be printed"
   repeated_name       | "an earlier duty has the same name"
-  unknown_word        | "expected a name, a period, a deadline and a running time, and then only `offset TIME`"
+  unknown_word        | "expected a name, a period, a deadline and a running time, and then only `offset TIME` or `after NAME`"
   missing_time        | "expected a time after `offset`"
+  missing_name        | "expected a duty's name after `after`"
   bad_offset          | "an offset has to be a whole number from 0 to one less than the period"
   repeated_offset     | "a duty can have only one offset"
 }
 
-pub type DutiesError = bad_line(line_number: Int, LineProblem) | no_duties | cycle_too_long(Text)
+pub type DutiesError =
+  | bad_line(line_number: Int, LineProblem)
+  | unknown_leader(line_number: Int, name: Text)
+  | other_period(line_number: Int, name: Text)
+  | no_duties
+  | cycle_too_long(Text)
 
 DutiesError is Shown {
   fn text(self) -> Text {
     match self {
       :bad_line(line_number, problem) => "line {line_number}: {problem.message}"
+      :unknown_leader(line_number, name) => "line {line_number}: there's no duty named {name}"
+      :other_period(line_number, name) =>
+        "line {line_number}: {name} has a different period, so this duty can't follow it"
       :no_duties => "there are no duties"
       :cycle_too_long(name) => "the period of {name} makes the cycle longer than 10^18"
     }
@@ -57,16 +69,23 @@ pub fn fields_of(line: Str) -> List<Str> {
 
 pub fn parse_ticks(word: Str) -> Ticks? { Ticks.of(try word.parse_digits(10)) }
 
-// Returns the word that gives the offset, if there is one. `words` come after the running time.
-fn parse_clauses(words: [Str]) -> Str? {
-  var offset: Str? = none
+// What a line says after the running time.
+data Clauses { offset: Str? = none, after: List<Str> = [] }
+
+fn parse_clauses(words: [Str]) -> Clauses {
+  var clauses = Clauses {}
   for at in 0..words.size by 2 {
-    if words[at] != "offset" { fail LineProblem.unknown_word }
-    if offset is not none { fail LineProblem.repeated_offset }
-    offset = words.get(at + 1) else fail LineProblem.missing_time
+    if words[at] == "after" {
+      clauses.after.push(words.get(at + 1) else fail LineProblem.missing_name)
+    } else if words[at] == "offset" {
+      if clauses.offset is not none { fail LineProblem.repeated_offset }
+      clauses.offset = words.get(at + 1) else fail LineProblem.missing_time
+    } else {
+      fail LineProblem.unknown_word
+    }
   }
 
-  offset
+  clauses
 }
 
 fn parse_offset(word: Str, period: Ticks) -> Offset {
@@ -75,43 +94,81 @@ fn parse_offset(word: Str, period: Ticks) -> Offset {
   Int(offset)
 }
 
-fn parse_duty(fields: [Str]) -> Duty {
-  claim if succeeds { is_duty(fields, result) }
+// Returns a duty that follows nothing yet, and the names in its `after`s.
+fn parse_duty(fields: [Str]) -> (Duty, List<Str>) {
+  claim if succeeds {
+    is_duty(fields, result.0) and result.0.after.is_empty() and result.1 == leader_names(fields)
+  }
 
   [name, period_word, deadline, running_time, ..] = fields else fail LineProblem.wrong_fields
-  offset = parse_clauses(fields[4..])
+  Clauses { offset, after } = parse_clauses(fields[4..])
   if name.char_list().any(c => c.is_unsafe_to_print()) { fail LineProblem.unprintable_name }
 
   period = parse_ticks(period_word) else fail LineProblem.bad_time
-  Duty {
+  duty = Duty {
     name,
     period,
     deadline: parse_ticks(deadline) else fail LineProblem.bad_time,
     running_time: parse_ticks(running_time) else fail LineProblem.bad_time,
     offset: if offset is some(word) { parse_offset(word, period) } else { 0 },
   }
+
+  (duty, after)
 }
+
+// Where a duty is listed, and the names in its `after`s, which may be listed further down.
+data Listing { line_number: Int, after: List<Str> }
 
 pub fn parse(text: Str) -> List<Duty> {
   claim if succeeds {
-    lists_duties(rows_of(text.lines()), result) and are_well_named(result)
+    lists_duties(rows_of(text.lines()), result) and are_well_named(result) and are_linked(result)
   }
 
-  var duties = List<Duty>(), names = Set<Text>()
+  var duties = List<Duty>(), listings = List<Listing>(), positions = Map<Text, Size>()
   for index, line in text.lines() {
-    invariant lists_duties(rows_of(text.lines()[..index]), duties) and are_well_named(duties)
-    invariant every duty in duties { names.has(duty.name) }
-
     fields = fields_of(line)
     if fields.is_empty() { continue }
-    duty = parse_duty(fields) catch problem { fail DutiesError.bad_line(index + 1, problem) }
-    if names.has(duty.name) { fail DutiesError.bad_line(index + 1, :repeated_name) }
-    names.add(duty.name)
+    (duty, after) = parse_duty(fields) catch problem {
+      fail DutiesError.bad_line(index + 1, problem)
+    }
+
+    if positions.has(duty.name) { fail DutiesError.bad_line(index + 1, :repeated_name) }
+    positions[duty.name] = duties.size
     duties.push(duty)
+    listings.push(Listing { line_number: index + 1, after })
   }
 
   if duties.is_empty() { fail DutiesError.no_duties }
+  for position, listing in listings {
+    duties[position].after = find_leaders(duties, positions, listing, duties[position].period)
+  }
+
   duties
+}
+
+fn find_leaders(
+  duties: [Duty],
+  positions: Map<Text, Size>,
+  listing: Listing,
+  period: Ticks,
+) -> List<Size> {
+  var leaders = List<Size>()
+  for name in listing.after {
+    leader = positions.get(name) else fail DutiesError.unknown_leader(listing.line_number, name)
+    if duties[leader].period != period { fail DutiesError.other_period(listing.line_number, name) }
+    leaders.push(leader)
+  }
+
+  leaders
+}
+
+// Each `after` names a duty with the same period.
+pub spec fn are_linked(duties: [Duty]) -> Bool {
+  every duty in duties {
+    every leader in duty.after {
+      leader < duties.size and duties[leader].period == duty.period
+    }
+  }
 }
 
 pub spec fn is_common_multiple(duties: [Duty], length: Int) -> Bool {

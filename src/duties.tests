@@ -38,6 +38,20 @@ test "an offset is a whole number from 0 to one less than the period, and is giv
   expect parse(each("a 8 1 1 Offset 1", "a 8 1 1 offset 1 2")) fails :bad_line(1, :unknown_word)
 }
 
+test "clauses come in any order, and may name a duty that's listed anywhere" {
+  duties =
+    parse("after 8 1 1\npid 8 1 1 after offset offset 3 after after after offset\noffset 8 1 1")
+  expect duties.map(duty => duty.after) == [[], [2, 0, 2], []]
+  expect duties[1].offset == 3
+}
+
+test "an `after` has to name a duty with the same period" {
+  expect parse("a 8 1 1\nb 8 1 1 after a after") fails :bad_line(2, :missing_name)
+  expect parse("a 8 1 1\nb 8 1 1 after a a") fails :bad_line(2, :unknown_word)
+  expect parse("a 8 1 1\n\nb 8 1 1 after a after c") fails :unknown_leader(3, "c")
+  expect parse("#\nb 8 1 1 after a\na {each(4, 16)} 1 1") fails :other_period(2, "a")
+}
+
 type SmallPeriod = Int where 1 <= it <= 30
 
 test "the cycle is the first time at which every period ends" (periods: [SmallPeriod; 3]) {

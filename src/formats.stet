@@ -25,10 +25,15 @@ pub spec fn values_of(pairs: [List<u8>], keyword: [u8]) -> Row {
   if pairs[pairs.size - 2] == keyword { before + [pairs[pairs.size - 1]] } else { before }
 }
 
+pub spec fn leader_names(row: Row) -> Row {
+  if row.size < 4 { [] } else { values_of(row[4..], "after") }
+}
+
+// All that a row says of a duty, apart from whom it follows.
 pub spec fn is_duty(row: Row, duty: Duty) -> Bool {
   if row.size < 4 { return false }
   offsets = values_of(row[4..], "offset")
-  row.size == 4 + 2 * offsets.size
+  row.size == 4 + 2 * (offsets.size + leader_names(row).size)
     and row[0] == duty.name
     and spells(row[1], duty.period)
     and spells(row[2], duty.deadline)
@@ -40,8 +45,16 @@ pub spec fn is_duty(row: Row, duty: Duty) -> Bool {
     }
 }
 
+pub spec fn names_duties(names: Row, duties: [Duty], positions: [Size]) -> Bool {
+  names.size == positions.size and every at, position in positions {
+    position < duties.size and duties[position].name == names[at]
+  }
+}
+
 pub spec fn lists_duties(rows: [Row], duties: [Duty]) -> Bool {
-  rows.size == duties.size and every at, duty in duties { is_duty(rows[at], duty) }
+  rows.size == duties.size and every at, duty in duties {
+    is_duty(rows[at], duty) and names_duties(leader_names(rows[at]), duties, duty.after)
+  }
 }
 
 pub spec fn is_word(word: [u8]) -> Bool {

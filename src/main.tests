@@ -356,3 +356,31 @@ test "an offset staggers two urgent duties" with scenarios {
       == stopped(1, "job 0 of scan may run from 4 to 6, but is in frame 0, from 0 to 4")
   })
 }
+
+fn expect_both_refuse(text: Str, message: Str) {
+  for command in ["plan -", "check - duties"] {
+    expect run_command(command, input: text) == stopped(2, "-: {message}")
+  }
+}
+
+test "both commands refuse a bad offset or `after`, with the line and the reason" with scenarios {
+  with_duties("", () => {
+    expect_both_refuse(
+      "a 8 8 1 offset 8",
+      "line 1: an offset has to be a whole number from 0 to one less than the period",
+    )
+    expect_both_refuse("a 8 8 1 offset 1 offset 1", "line 1: a duty can have only one offset")
+    expect_both_refuse("a 8 8 1 offset", "line 1: expected a time after `offset`")
+    expect_both_refuse("a 8 8 1 after", "line 1: expected a duty's name after `after`")
+    expect_both_refuse("\na 8 8 1 after b", "line 2: there's no duty named b")
+    expect_both_refuse(
+      "a 8 8 1 after b\nb 4 4 1",
+      "line 1: b has a different period, so this duty can't follow it",
+    )
+    expect_both_refuse(
+      "a 8 8 1 before b",
+      "line 1: expected a name, a period, a deadline and a running time, "
+        + "and then only `offset TIME` or `after NAME`",
+    )
+  })
+}
