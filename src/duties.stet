@@ -5,6 +5,7 @@
 import ./formats {
   are_well_named, is_duty, is_word, leader_names, lists_duties, rows_of, spells, words_of,
 }
+import ./ranking
 
 part proofs/multiples
 
@@ -43,6 +44,7 @@ pub type DutiesError =
   | bad_line(line_number: Int, LineProblem)
   | unknown_leader(line_number: Int, name: Text)
   | other_period(line_number: Int, name: Text)
+  | follows_itself(line_number: Int, name: Text)
   | no_duties
   | cycle_too_long(Text)
 
@@ -53,6 +55,7 @@ DutiesError is Shown {
       :unknown_leader(line_number, name) => "line {line_number}: there's no duty named {name}"
       :other_period(line_number, name) =>
         "line {line_number}: {name} has a different period, so this duty can't follow it"
+      :follows_itself(line_number, name) => "line {line_number}: {name} follows itself"
       :no_duties => "there are no duties"
       :cycle_too_long(name) => "the period of {name} makes the cycle longer than 10^18"
     }
@@ -121,7 +124,10 @@ data Listing { line_number: Int, after: List<Str> }
 
 pub fn parse(text: Str) -> List<Duty> {
   claim if succeeds {
-    lists_duties(rows_of(text.lines()), result) and are_well_named(result) and are_linked(result)
+    lists_duties(rows_of(text.lines()), result)
+      and are_well_named(result)
+      and are_linked(result)
+      and ranking.can_be_ranked(result)
   }
 
   var duties = List<Duty>(), listings = List<Listing>(), positions = Map<Text, Size>()
@@ -141,6 +147,11 @@ pub fn parse(text: Str) -> List<Duty> {
   if duties.is_empty() { fail DutiesError.no_duties }
   for position, listing in listings {
     duties[position].after = find_leaders(duties, positions, listing, duties[position].period)
+  }
+
+  if ranking.rank(duties) is none {
+    first = ranking.first_to_follow_itself(duties) else panic("only a circle stops the ranking")
+    fail DutiesError.follows_itself(listings[first].line_number, duties[first].name)
   }
 
   duties

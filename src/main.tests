@@ -384,3 +384,19 @@ test "both commands refuse a bad offset or `after`, with the line and the reason
     )
   })
 }
+
+test "both commands refuse the first-listed duty that follows itself" with scenarios {
+  with_duties("", () => {
+    expect_both_refuse(
+      "log 8 8 1 after trim\npid 8 8 1 after trim\ntrim 8 8 1 after pid\n",
+      "line 2: pid follows itself",
+    )
+    expect_both_refuse("# alone\na 8 8 1 after a", "line 2: a follows itself")
+
+    // The first duty is only between two circles.
+    expect_both_refuse(
+      "a 8 8 1 after c\nb 8 8 1 after a after b\nc 8 8 1 after c",
+      "line 2: b follows itself",
+    )
+  })
+}

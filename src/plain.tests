@@ -78,6 +78,30 @@ pub fn text_of(duties: [Duty]) -> Text {
   text
 }
 
+pub fn positions(duties: [Duty]) -> List<Size> { List.filled_by(duties.size, i => i) }
+
+// The duties that this one follows, directly or through others.
+pub fn followed_by(duties: [Duty], duty: Size) -> Set<Size> {
+  var found = Set.of(duties[duty].after)
+  for _ in duties {
+    for leader in found.keys() { found.extend(duties[leader].after) }
+  }
+
+  found
+}
+
+// Repeatedly takes the first-listed duty that follows no duty still untaken.
+pub fn ranked(duties: [Duty]) -> List<Size> {
+  var taken = List<Size>()
+  while positions(duties).find_where(
+    duty => not taken.has(duty) and followed_by(duties, duty).all(other => taken.has(other))
+  ) is some(next) {
+    taken.push(next)
+  }
+
+  taken
+}
+
 // Whether a frame of the table lies wholly in a job's window, in this cycle or any later one.
 pub fn may_use(duty: Duty, job: Int, cycle: Int, length: Int, frame: Int) -> Bool {
   release = duty.offset + job * duty.period
