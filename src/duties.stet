@@ -28,6 +28,9 @@ pub data Duty {
   after: List<Size> = [],  // its leaders, as positions in the list of duties
 } where offset < period
 
+// When job 0 is due.
+pub fn Duty.first_due(self) -> Int { @offset + @deadline }
+
 pub table LineProblem | message: Str {
   wrong_fields        | "expected a name, a period, a deadline and a running time"
   bad_time            | "a time has to be a whole number from 1 to 10^18"

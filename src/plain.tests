@@ -61,6 +61,36 @@ pub fn staggered_duties(seed: Int) -> List<Duty> {
   duties.map(duty => Duty { ..duty, offset: rng.below(duty.period) })
 }
 
+// Returns a few duties that share two periods, and follow each other in any order of listing.
+pub fn linked_duties(seed: Int) -> List<Duty> {
+  var rng = random.new(seed)
+  periods = [[8, 12, 24][rng.below(3)], 24]
+  var duties = List.filled_by(2 + rng.below(5), i => {
+    period = periods[rng.below(2)]
+    Duty {
+      name: "d{i}",
+      period,
+      deadline: 2 * (1 + rng.below(period)) + rng.below(2) * rng.below(period),
+      running_time: 1 + rng.below(period / 4),
+      offset: rng.below(2) * rng.below(period),
+    }
+  })
+
+  var order = positions(duties)
+  rng.shuffle(edit order)
+  for at, duty in order {
+    for leader in order[..at] {
+      if duties[leader].period == duties[duty].period and rng.below(3) > 0 {
+        duties[duty].after.push(leader)
+      }
+    }
+
+    rng.shuffle(edit duties[duty].after)
+  }
+
+  duties
+}
+
 // The first 120 seeds give duties with no offsets.
 pub fn mixed_duties(seed: Int) -> List<Duty> {
   if seed >= 120 { return staggered_duties(seed) }
@@ -72,6 +102,7 @@ pub fn text_of(duties: [Duty]) -> Text {
   for duty in duties {
     text.add("{duty.name} {duty.period} {duty.deadline} {duty.running_time}")
     if duty.offset > 0 { text.add(" offset {duty.offset}") }
+    for leader in duty.after { text.add(" after {duties[leader].name}") }
     text.add("\n")
   }
 
@@ -100,6 +131,34 @@ pub fn ranked(duties: [Duty]) -> List<Size> {
   }
 
   taken
+}
+
+// The first-listed duty with the latest release, among this one and those that it follows.
+pub fn release_source(duties: [Duty], duty: Size) -> Size {
+  leaders = followed_by(duties, duty)
+  among = positions(duties).filter(other => other == duty or leaders.has(other))
+  among.sorted_by(other => -duties[other].offset)[0]
+}
+
+// The first-listed duty with the earliest deadline, among this one and those that follow it.
+pub fn deadline_source(duties: [Duty], duty: Size) -> Size {
+  among = positions(duties).filter(other => other == duty or followed_by(duties, other).has(duty))
+  among.sorted_by(other => duties[other].offset + duties[other].deadline)[0]
+}
+
+pub fn is_due_too_soon(duties: [Duty], duty: Size) -> Bool {
+  duties[duty].offset + duties[duty].deadline <= duties[release_source(duties, duty)].offset
+}
+
+pub fn narrowed(duties: [Duty]) -> List<Duty> {
+  positions(duties).map(duty => {
+    (first, last) = (duties[release_source(duties, duty)], duties[deadline_source(duties, duty)])
+    Duty {
+      ..duties[duty],
+      offset: first.offset,
+      deadline: last.offset + last.deadline - first.offset,
+    }
+  })
 }
 
 // Whether a frame of the table lies wholly in a job's window, in this cycle or any later one.
