@@ -2,6 +2,7 @@ import random
 import ./dispatch
 import ./duties { parse }
 import ./flow { Network }
+import ./narrowing { Workload }
 import ./plain
 import ./planner
 import ./report
@@ -97,7 +98,8 @@ test "a table with a slip passes exactly when a controller could still run it" {
   var good = 0, bad = 0
   for seed in 0..180 {
     mill = plain.mixed_duties(seed)
-    :fits(plan) = planner.search(mill, Network(mill, 24)).last else continue
+    workload = Workload(mill)
+    :fits(plan) = planner.search(workload, Network(workload, 24)).last else continue
     for at in 0..plan.entries.size {
       for slipped in slips(plan, at) {
         var passes = true

@@ -13,6 +13,8 @@
 // Consecutive frames that one job fills are a single step, so a flow takes O(n log n) for n jobs,
 // however many frames there are.
 import ./duties { Duty, Ticks, is_common_multiple, jobs_in, max_ticks }
+import ./narrowing { Workload }
+import ./ranking { is_order, rank_of }
 import ./ticks { Sweep }
 
 part proofs/network, proofs/sweep, proofs/wrapping
@@ -46,12 +48,13 @@ data Carry { from: u32, to: u32 }
 // Rounding windows to frames keeps their order, so one Network serves for every frame length.
 pub type Network {
   pub readonly cycle: Ticks,
-  pub readonly parts: List<Part>,  // by deadline, so a lower position is more urgent
+  pub readonly parts: List<Part>,  // by deadline and then rank, so a lower position is more urgent
   work: List<Int>,                 // for each part, and 0 for a carried one
   arrivals: List<u32>,             // the positions of the parts, by release
   carries: List<Carry>,
+  pub readonly order: ProofOnly<List<Size>>,  // the duties' positions, by rank
 }
-  claim is_by_urgency(@parts)
+  claim is_by_urgency(@parts, @order)
   claim lists_arrivals(@parts, @arrivals)
   claim pairs_every_carry(@parts, @cycle, @carries)
   claim @work.size == @parts.size
@@ -73,47 +76,59 @@ pub spec fn Network.is_for(self, duties: [Duty]) -> Bool {
     }
 }
 
+// Whether it has a workload's narrowed windows, and breaks ties by its ranks.
+pub spec fn Network.is_of(self, workload: Workload) -> Bool {
+  @is_for(workload.narrowed) and @order == workload.order
+}
+
 pub fn job_count(duties: [Duty], cycle: Ticks) -> i128 {
   claim result == jobs_in(duties, cycle)
 
   duties.sum(duty => i128(cycle / duty.period))
 }
 
-pub fn Network.new(duties: [Duty], cycle: Ticks) -> Network {
-  require duties.all(duty => cycle % duty.period == 0), job_count(duties, cycle) <= max_jobs
+pub fn Network.new(workload: Workload, cycle: Ticks) -> Network {
+  require workload.listed.all(duty => cycle % duty.period == 0),
+    job_count(workload.listed, cycle) <= max_jobs
   claim never panics
   claim terminates
-  claim result.cycle == cycle and result.is_for(duties)
+  claim result.cycle == cycle and result.is_of(workload)
 
-  parts = by_deadline(parts_of(duties, cycle))
+  duties = workload.narrowed
+  order: ProofOnly<List<Size>> = proof_only(workload.order)
+  parts = by_deadline(parts_of(duties, workload.order, cycle), order)
   proof twins_exist(duties, cycle, parts)
   work: List<Int> =
     parts.map(part => if part.is_carried() { 0 } else { duties[part.duty].running_time })
   arrivals = by_release(parts)
-  carries = pair_carries(parts, cycle)
-  Network { cycle, parts, work, arrivals, carries }
+  carries = pair_carries(parts, cycle, order)
+  Network { cycle, parts, work, arrivals, carries, order }
 }
 
-fn parts_of(duties: [Duty], cycle: Ticks) -> List<Part> {
+// Lists the parts by rank, which the stable sort by deadline then keeps among those that tie.
+fn parts_of(duties: [Duty], order: [Size], cycle: Ticks) -> List<Part> {
+  proved require is_order(order, duties.size)
   proved require is_common_multiple(duties, cycle), jobs_in(duties, cycle) <= max_jobs
   claim never panics
   claim result.size <= 2 * max_jobs
-  claim are_parts_of(duties, cycle, result) and ties_are_by_duty(result)
+  claim are_parts_of(duties, cycle, result) and ties_are_by_rank(result, order)
 
   var parts = List<Part>()
   parts.reserve(Int(job_count(duties, cycle)))
-  for position, duty in duties {
-    invariant ties_are_by_duty(parts) and parts.size <= 2 * jobs_in(duties[..position], cycle)
+  for rank, position in order {
+    invariant ties_are_by_rank(parts, order)
+      and parts.size <= 2 * jobs_in_ranks(duties, order[..rank], cycle)
 
+    duty = duties[position]
     for job in 0..cycle / duty.period {
       invariant every part in parts {
         is_part_of(duties, cycle, part)
-          and (part.duty < position or (part.duty == position and part.job < job))
+          and (rank_of(order, part.duty) < rank or (part.duty == position and part.job < job))
       }
 
-      invariant ties_are_by_duty(parts)
-        and parts.size <= 2 * (jobs_in(duties[..position], cycle) + job)
-      invariant every earlier in 0..position {
+      invariant ties_are_by_rank(parts, order)
+        and parts.size <= 2 * (jobs_in_ranks(duties, order[..rank], cycle) + job)
+      invariant every earlier in order[..rank] {
         every each in 0..cycle / duties[earlier].period {
           has_job(duties, cycle, parts, earlier, each)
         }
@@ -134,9 +149,9 @@ fn parts_of(duties: [Duty], cycle: Ticks) -> List<Part> {
   parts
 }
 
-fn by_deadline(take parts: List<Part>) -> List<Part> {
-  proved require ties_are_by_duty(parts)
-  claim is_permutation(result, parts) and is_by_urgency(result)
+fn by_deadline(take parts: List<Part>, order: ProofOnly<List<Size>>) -> List<Part> {
+  proved require ties_are_by_rank(parts, order)
+  claim is_permutation(result, parts) and is_by_urgency(result, order)
 
   var sorted = parts
   sorted.sort_by_int(part => part.deadline)
@@ -152,8 +167,8 @@ fn by_release(parts: [Part]) -> List<u32> {
 }
 
 // The sort by deadline is stable, so the carried parts are in the same order as their jobs.
-fn pair_carries(parts: [Part], cycle: Ticks) -> List<Carry> {
-  proved require is_by_urgency(parts) and has_twins(parts, cycle), parts.size <= 2 * max_jobs
+fn pair_carries(parts: [Part], cycle: Ticks, order: ProofOnly<List<Size>>) -> List<Carry> {
+  proved require is_by_urgency(parts, order) and has_twins(parts, cycle), parts.size <= 2 * max_jobs
   claim never panics
   claim pairs_every_carry(parts, cycle, result)
 
@@ -166,7 +181,7 @@ fn pair_carries(parts: [Part], cycle: Ticks) -> List<Carry> {
     }
   }
 
-  proof twins_line_up(parts, cycle, from, to, max(from.size, to.size))
+  proof twins_line_up(parts, order, cycle, from, to, max(from.size, to.size))
   List.filled_by(from.size, i => Carry { from: from[i], to: to[i] })
 }
 

@@ -2,14 +2,14 @@ import ./duties { parse }
 import ./plain { SmallMill }
 
 test "work goes to the job that's due first, and is sliced where a more urgent one arrives" {
-  network = Network(parse("fast 4 4 1\nslow 8 8 5"), 8)
+  network = Network(Workload(parse("fast 4 4 1\nslow 8 8 5")), 8)
   runs = network.max_flow(2).runs.map(run => (network.parts[run.part].duty, run.start, run.end))
   expect runs == [(0, 0, 1), (1, 1, 4), (0, 4, 5), (1, 5, 7)]
 }
 
 test "work that's left at the end of the cycle is carried to its start" {
   // Job 2 of `late` is released at 8, in the middle of the last frame.
-  network = Network(parse("late 4 10 3"), 12)
+  network = Network(Workload(parse("late 4 10 3")), 12)
   flow = network.max_flow(6)
   expect flow.shortfall() == 0
   expect flow.runs[0] is Run { start: 0, end: 3, .. }
@@ -18,7 +18,7 @@ test "work that's left at the end of the cycle is carried to its start" {
 
 // Checks that the runs are a flow of the spec's network, and that no flow is larger.
 fn expect_maximum_flows(duties: [Duty]) {
-  network = Network(duties, 24)
+  network = Network(Workload(duties), 24)
   for length in plain.frame_lengths {
     flow = network.max_flow(length)
     var given = Map<(u32, u32), Int>(), now = 0

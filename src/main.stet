@@ -6,8 +6,10 @@ import ./dispatch { Table }
 import ./duties { Duty, Ticks }
 import ./flow { Network }
 import ./formats { are_well_named, lists_duties, lists_table, rows_of }
+import ./narrowing { Workload }
 import ./overload { is_impossible }
 import ./planner
+import ./ranking
 import ./report
 import ./urgency
 import ./validity
@@ -18,7 +20,7 @@ claim never uses print except [print_table, run_check]
 claim never uses print_table except [run_plan]
 
 // All planning needs a Network, so no work starts on a cycle that's too big.
-claim before Network.new(mill, cycle) { is_plannable(mill, cycle) }
+claim before Network.new(workload, cycle) { is_plannable(workload.listed, cycle) }
 
 // The figure is the owner's. It's spelled out here so that a slip in flow.max_jobs can't change it.
 spec fn is_plannable(mill: [Duty], cycle: Int) -> Bool {
@@ -71,9 +73,12 @@ fn has_stray_break(line: Str) -> Bool {
 
 fn read_duties(file: cli.FileOrDash) -> List<Duty> {
   claim if succeeds {
-    are_well_named(result) and any read_text(from) returned text {
-      from == file and lists_duties(rows_of(text.lines()), result)
-    }
+    are_well_named(result)
+      and duties.are_linked(result)
+      and ranking.can_be_ranked(result)
+      and any read_text(from) returned text {
+        from == file and lists_duties(rows_of(text.lines()), result)
+      }
   }
 
   text = read_text(file)
@@ -86,8 +91,8 @@ fn print(text: Str) {
   }
 }
 
-fn network_for(file: cli.FileOrDash, mill: [Duty]) -> Network {
-  claim if succeeds { duties.is_cycle(mill, result.cycle) and result.is_for(mill) }
+fn cycle_for(file: cli.FileOrDash, mill: [Duty]) -> Ticks {
+  claim if succeeds { is_plannable(mill, result) }
   claim if fails {
     every length in 1..=duties.max_ticks { not is_plannable(mill, length) }
   }
@@ -97,7 +102,7 @@ fn network_for(file: cli.FileOrDash, mill: [Duty]) -> Network {
     fail bad_input(file, report.too_many_jobs(mill, cycle))
   }
 
-  Network(mill, cycle)
+  cycle
 }
 
 // Whether no length works that's longer than `found`, which is 0 if there's no table. With --frame,
@@ -111,48 +116,56 @@ spec fn rules_out_longer(mill: [Duty], cycle: Int, options: PlanOptions, found: 
 }
 
 // Tries the length that was asked for, or else searches for the longest.
-fn attempt(mill: [Duty], network: Network, options: PlanOptions) -> planner.Attempt {
-  proved require network.is_for(mill)
+fn attempt(workload: Workload, network: Network, options: PlanOptions) -> planner.Attempt {
+  proved require network.is_of(workload)
 
-  if options.frame is some(frame) {
-    if network.cycle % frame != 0 {
-      fail Stop { outcome: :bad_input, message: "--frame has to divide the cycle, {network.cycle}" }
-    }
+  if options.frame is some(frame) { return planner.try_length(workload, network, frame) }
 
-    return planner.try_length(mill, network, frame)
-  }
-
-  search = planner.search(mill, network)
+  search = planner.search(workload, network)
   if options.explain {
-    for stretch in search.rejected { io.print_error(report.rejection(mill, stretch)) }
+    for stretch in search.rejected { io.print_error(report.rejection(workload.narrowed, stretch)) }
   }
 
   search.last
 }
 
+spec fn was_read(file: cli.FileOrDash, mill: [Duty]) -> Bool { read_duties(file) returned mill }
+
 fn run_plan(file: cli.FileOrDash, options: PlanOptions) {
   // A table is for the duties that were read, and has the longest frames that can work.
-  claim before print_table(mill, plan) {
-    read_duties(file) returned mill and rules_out_longer(mill, plan.cycle, options, plan.frame)
+  claim before print_table(workload, plan) {
+    was_read(file, workload.listed)
+      and rules_out_longer(workload.listed, plan.cycle, options, plan.frame)
   }
 
   claim if succeeds { print_table returned _ }
 
   // An overload is shown only if no length can work.
-  claim before report.overload_details(mill, rejection) {
-    read_duties(file) returned mill
-      and duties.is_cycle(mill, rejection.stretch.cycle)
-      and rules_out_longer(mill, rejection.stretch.cycle, options, 0)
+  claim before report.overload_details(_, rejection) {
+    any read_duties(from) returned mill {
+      from == file
+        and duties.is_cycle(mill, rejection.stretch.cycle)
+        and rules_out_longer(mill, rejection.stretch.cycle, options, 0)
+    }
   }
 
   // A cycle that's said to have too many jobs is that of the duties that were read.
   claim before report.too_many_jobs(mill, _) { read_duties(file) returned mill }
 
   mill = read_duties(file)
-  match attempt(mill, network_for(file, mill), options) {
-    :fits(plan) => print_table(mill, plan)
+  cycle = cycle_for(file, mill)
+  if options.frame is some(frame) and cycle % frame != 0 {
+    fail Stop { outcome: :bad_input, message: "--frame has to divide the cycle, {cycle}" }
+  }
+
+  workload = Workload(mill) catch conflict {
+    fail Stop { outcome: :refused, message: report.conflict(mill, conflict) }
+  }
+
+  match attempt(workload, Network(workload, cycle), options) {
+    :fits(plan) => print_table(workload, plan)
     :rejected(rejection) => {
-      io.print_error(report.overload_details(mill, rejection))
+      io.print_error(report.overload_details(workload.narrowed, rejection))
       message = if options.frame is some(frame) {
         "no table has frames of length {frame}"
       } else {
@@ -164,16 +177,17 @@ fn run_plan(file: cli.FileOrDash, options: PlanOptions) {
   }
 }
 
-fn print_table(mill: [Duty], plan: Table) {
-  proved require are_well_named(mill)
-  proved require duties.is_cycle(mill, plan.cycle) and planner.is_well_planned(mill, plan)
-  claim before print(text) { lists_table(rows_of(text.lines()), mill, plan) }
+fn print_table(workload: Workload, plan: Table) {
+  proved require are_well_named(workload.listed)
+  proved require duties.is_cycle(workload.listed, plan.cycle)
+    and planner.is_well_planned(workload, plan)
+  claim before print(text) { lists_table(rows_of(text.lines()), workload.listed, plan) }
 
   claim if succeeds { print returned _ }
 
   // The checker passed the table, so make sure that the text says just the same.
-  text = plan.render(mill)
-  read_back = dispatch.parse(text, mill) catch _ {
+  text = plan.render(workload.listed)
+  read_back = dispatch.parse(text, workload.listed) catch _ {
     prove false  // The writer and the reader are both proved, so this is never reached.
     panic("the table's text can't be read")
   }

@@ -400,3 +400,45 @@ test "both commands refuse the first-listed duty that follows itself" with scena
     )
   })
 }
+
+test "a duty runs after the one that it follows, though it's due sooner" with scenarios {
+  with_duties("trim 8 4 1 after read\nsteam 8 6 2\nread 8 8 2\n", () => {
+    expect run_command("plan duties")
+      == printed_table(8, 2, "0 read 0 2\n1 trim 0 1\n1 steam 0 1\n2 steam 0 1\n")
+  })
+}
+
+test "a follower is carried into the next cycle with its leader" with scenarios {
+  with_duties("trim 8 12 1 after read\nread 8 8 3 offset 6\nsteam 8 8 3\n", () => {
+    expect run_command("plan duties")
+      == printed_table(8, 4, "0 read 0 3 carried\n0 trim 0 1 carried\n1 steam 0 3\n")
+  })
+}
+
+test "ties go by rank" with scenarios {
+  mill = "drive 8 8 1 after pid\npanel 8 8 1\npid 8 8 2 after speed offset 0 after tension\n"
+    + "tension 8 8 1\nlog 8 8 1\nspeed 8 8 1\n"
+  lines = "0 panel 0 1\n0 tension 0 1\n0 log 0 1\n0 speed 0 1\n0 pid 0 2\n0 drive 0 1\n"
+  with_duties(mill, () => {
+    expect run_command("plan duties") == printed_table(8, 8, lines)
+  })
+}
+
+const due_too_soon = "read 8 8 1 offset 6\npid 8 12 1 after read\ntrim 8 4 1 after pid\n"
+
+test "a duty that's due before it could start gets one line, whatever the options" with scenarios {
+  with_duties(due_too_soon, () => {
+    for options in ["", " --explain", " --frame 2"] {
+      expect run_command("plan duties{options}")
+        == stopped(1, "trim is due at 4, but follows read, which is released at 6")
+    }
+  })
+}
+
+test "refusals with exit code 2 come before that line" with scenarios {
+  with_duties(due_too_soon + "fast 1 1 1\nslow 80000000 9 1", () => {
+    expect run_command("plan duties").exit_code == 2
+    expect run_command("plan - --frame 3", input: due_too_soon)
+      == stopped(2, "--frame has to divide the cycle, 8")
+  })
+}

@@ -1,9 +1,10 @@
 import ./duties { Duty, parse }
+import ./narrowing { Workload }
 import ./plain { SmallMill }
 
 // Returns the first frame of the bottleneck, and how many frames it has.
 fn frames_found(text: Str, cycle: Int, length: Int) -> (Int, Int)? {
-  network = Network(parse(text), cycle)
+  network = Network(Workload(parse(text)), cycle)
   stretch = (try bottleneck(network, network.max_flow(length))).frames(cycle, length)
   (stretch.first, stretch.count)
 }
@@ -21,7 +22,7 @@ test "a bottleneck may pass the end of the cycle" {
 }
 
 fn expect_true_bottlenecks(duties: [Duty]) {
-  network = Network(duties, 24)
+  network = Network(Workload(duties), 24)
   for length in plain.frame_lengths {
     found = bottleneck(network, network.max_flow(length))
     expect (found is none) == (plain.shortfall(duties, 24, length) == 0)

@@ -2,6 +2,7 @@
 // can run nowhere else. It's checked here from the duties alone, with none of the flow's code.
 import ./dispatch { Entry, Table }
 import ./duties { Duty, Ticks, is_common_multiple, jobs_in, max_ticks }
+import ./urgency
 import ./validity
 
 part proofs/counting, proofs/overload
@@ -184,10 +185,13 @@ fn Stretch.confined_jobs_of(self, duties: [Duty], position: Size) -> List<JobRan
   ranges
 }
 
-// No table with this cycle and frame length is valid, however it slices the jobs.
+// No table with this cycle and frame length is valid and keeps the `after`s, however it slices the
+// jobs.
 pub spec fn is_impossible(duties: [Duty], cycle: Int, frame: Int) -> Bool {
   every plan: Table {
-    if plan.cycle == cycle and plan.frame == frame { not validity.is_valid(duties, plan) }
+    if plan.cycle == cycle and plan.frame == frame {
+      not (validity.is_valid(duties, plan) and urgency.waits_for_leaders(duties, plan))
+    }
   }
 }
 

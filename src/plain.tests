@@ -150,6 +150,10 @@ pub fn is_due_too_soon(duties: [Duty], duty: Size) -> Bool {
   duties[duty].offset + duties[duty].deadline <= duties[release_source(duties, duty)].offset
 }
 
+pub fn has_conflict(duties: [Duty]) -> Bool {
+  positions(duties).any(duty => is_due_too_soon(duties, duty))
+}
+
 pub fn narrowed(duties: [Duty]) -> List<Duty> {
   positions(duties).map(duty => {
     (first, last) = (duties[release_source(duties, duty)], duties[deadline_source(duties, duty)])

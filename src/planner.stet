@@ -6,7 +6,9 @@ import ./divisors
 import ./duties { Duty, Ticks }
 import ./flow { Flow, Network }
 import ./min_cut { Span }
+import ./narrowing { Workload }
 import ./overload { Stretch, is_impossible, is_overload }
+import ./ranking { rank_of }
 import ./ticks
 import ./urgency
 import ./validity
@@ -19,45 +21,52 @@ pub data Rejection { span: Span, stretch: Stretch, shortfall: i128 }
 pub type Attempt = fits(Table) | rejected(Rejection)
 
 // A planned table is valid, and promises more of its order than the checker asks.
-pub spec fn is_well_planned(duties: [Duty], plan: Table) -> Bool {
-  validity.is_valid(duties, plan)
+pub spec fn is_well_planned(workload: Workload, plan: Table) -> Bool {
+  validity.is_valid(workload.listed, plan)
     and validity.is_in_order(plan.entries)
-    and urgency.runs_due_first(duties, plan)
-    and urgency.keeps_job_order(duties, plan)
+    and urgency.runs_due_first(workload.narrowed, workload.order, plan)
+    and urgency.keeps_job_order(workload.listed, plan)
+    and urgency.waits_for_leaders(workload.listed, plan)
 }
 
-pub fn try_length(duties: [Duty], network: Network, frame: Ticks) -> Attempt {
+pub fn try_length(workload: Workload, network: Network, frame: Ticks) -> Attempt {
   require network.cycle % frame == 0
-  proved require network.is_for(duties)
+  proved require network.is_of(workload)
   claim never panics
   claim terminates
   claim if result is :fits(plan) {
-    plan.cycle == network.cycle and plan.frame == frame and is_well_planned(duties, plan)
+    plan.cycle == network.cycle and plan.frame == frame and is_well_planned(workload, plan)
   }
 
   claim if result is :rejected(rejection) {
     rejection.stretch.cycle == network.cycle
       and rejection.stretch.frame == frame
-      and is_overload(duties, rejection.stretch)
-      and is_impossible(duties, network.cycle, frame)
+      and is_overload(workload.narrowed, rejection.stretch)
+      and is_impossible(workload.listed, network.cycle, frame)
   }
 
   poured = network.max_flow(frame)
   if min_cut.bottleneck(network, poured) is some(span) {
     stretch = span.frames(network.cycle, frame)
-    proof min_cut.cut_is_overloaded(duties, network, poured, span, stretch)
+    proof min_cut.cut_is_overloaded(workload.narrowed, network, poured, span, stretch)
 
     // A cut is always an overload, so the check below passes.
-    prove is_overload(duties, stretch)
-    if not stretch.is_overloaded(duties) { panic("the flow's bottleneck isn't overloaded") }
+    prove is_overload(workload.narrowed, stretch)
+    if not stretch.is_overloaded(workload.narrowed) {
+      panic("the flow's bottleneck isn't overloaded")
+    }
+
     return :rejected(Rejection { span, stretch, shortfall: poured.shortfall() })
   }
 
   plan = table_of(network, poured)
 
   // A complete flow always gives a good table, so this check passes too.
-  prove is_well_planned(duties, plan)
-  checker.check_table(duties, plan) catch _ { panic("the flow's table doesn't pass the checker") }
+  prove is_well_planned(workload, plan)
+  checker.check_table(workload.listed, plan) catch _ {
+    panic("the flow's table doesn't pass the checker")
+  }
+
   :fits(plan)
 }
 
@@ -68,8 +77,8 @@ fn table_of(network: Network, poured: Flow) -> Table {
   claim never panics
   claim terminates
   claim result.cycle == network.cycle and result.frame == poured.frame
-  claim every duties: List<Duty> {
-    if network.is_for(duties) { is_well_planned(duties, result) }
+  claim every workload: Workload {
+    if network.is_of(workload) { is_well_planned(workload, result) }
   }
 
   var entries = List<Entry>()
@@ -110,12 +119,12 @@ fn table_of(network: Network, poured: Flow) -> Table {
     network.cycle,
   )
   plan = Table { cycle: network.cycle, frame: poured.frame, entries }
-  prove every duties: List<Duty> {
-    if network.is_for(duties) { is_well_planned(duties, plan) }
+  prove every workload: Workload {
+    if network.is_of(workload) { is_well_planned(workload, plan) }
   } by {
-    table_is_valid(duties, network, poured, plan, starts)
-    table_runs_due_first(duties, network, poured, plan, starts)
-    due_first_keeps_job_order(duties, plan)
+    table_is_valid(workload.narrowed, network, poured, plan, starts)
+    table_runs_due_first(workload.narrowed, network, poured, plan, starts)
+    due_first_keeps_job_order(workload.narrowed, workload.order, plan)
   }
 
   plan
@@ -125,45 +134,47 @@ fn table_of(network: Network, poured: Flow) -> Table {
 // length before it.
 pub data Search { last: Attempt, rejected: List<Stretch> }
 
-pub fn search(duties: [Duty], network: Network) -> Search {
-  proved require network.is_for(duties)
+pub fn search(workload: Workload, network: Network) -> Search {
+  proved require network.is_of(workload)
   claim never panics
   claim terminates
   claim if result.last is :fits(plan) {
-    plan.cycle == network.cycle and is_well_planned(duties, plan)
+    plan.cycle == network.cycle and is_well_planned(workload, plan)
   }
 
   claim every length in 1..=network.cycle {
     is_rejected = if result.last is :fits(plan) { length > plan.frame } else { true }
-    if is_rejected and network.cycle % length == 0 { is_impossible(duties, network.cycle, length) }
+    if is_rejected and network.cycle % length == 0 {
+      is_impossible(workload.listed, network.cycle, length)
+    }
   }
 
   claim if result.last is :rejected(rejection) {
     rejection.stretch.cycle == network.cycle
       and rejection.stretch.frame == 1
-      and is_overload(duties, rejection.stretch)
+      and is_overload(workload.narrowed, rejection.stretch)
   }
 
   claim every stretch in result.rejected {
-    stretch.cycle == network.cycle and is_overload(duties, stretch)
+    stretch.cycle == network.cycle and is_overload(workload.narrowed, stretch)
   }
 
   lengths = divisors.largest_first(network.cycle)
   var rejected = List<Stretch>(), suspects = List<Span>()
   var fits_at = lengths.size  // the position of a length that's known to work, if there's one yet
   for at, length in lengths {
-    invariant every tried in lengths[..at] { is_impossible(duties, network.cycle, tried) }
+    invariant every tried in lengths[..at] { is_impossible(workload.listed, network.cycle, tried) }
 
     if length == 1 { break }
 
     // A cycle can have 100,000 divisors. The jobs that ruled out one length often rule out others,
     // and seeing that takes a step for each duty, where a flow takes several for each job.
-    if known_overload(duties, suspects, network.cycle, length) is some(stretch) {
+    if known_overload(workload, suspects, network.cycle, length) is some(stretch) {
       rejected.push(stretch)
       continue
     }
 
-    attempt = try_length(duties, network, length)
+    attempt = try_length(workload, network, length)
     :rejected(rejection) = attempt else return Search { last: attempt, rejected }
     rejected.push(rejection.stretch)
     suspects.push(rejection.span)
@@ -179,19 +190,21 @@ pub fn search(duties: [Duty], network: Network) -> Search {
     }
   }
 
-  Search { last: try_length(duties, network, 1), rejected }
+  Search { last: try_length(workload, network, 1), rejected }
 }
 
 // Returns the frames of the newest suspect that's overloaded at this length too.
-fn known_overload(duties: [Duty], suspects: [Span], cycle: Ticks, frame: Ticks) -> Stretch? {
-  proved require cycle % frame == 0, overload.can_add_up(duties, cycle)
+fn known_overload(workload: Workload, suspects: [Span], cycle: Ticks, frame: Ticks) -> Stretch? {
+  proved require cycle % frame == 0, overload.can_add_up(workload.narrowed, cycle)
   claim if result is some(stretch) {
-    stretch.cycle == cycle and is_overload(duties, stretch) and is_impossible(duties, cycle, frame)
+    stretch.cycle == cycle
+      and is_overload(workload.narrowed, stretch)
+      and is_impossible(workload.listed, cycle, frame)
   }
 
   for _, span in reverse suspects {
     stretch = span.frames(cycle, frame)
-    if stretch.is_overloaded(duties) { return stretch }
+    if stretch.is_overloaded(workload.narrowed) { return stretch }
   }
 
   none

@@ -6,10 +6,12 @@ fn Search.found(self) -> Table? {
   if @last is :fits(plan) { plan } else { none }
 }
 
-fn search_for(text: Str) -> Search {
-  mill = parse(text)
-  search(mill, Network(mill, cycle_of(mill)))
+fn search_among(duties: [Duty]) -> Search {
+  workload = Workload(duties)
+  search(workload, Network(workload, cycle_of(duties)))
 }
+
+fn search_for(text: Str) -> Search { search_among(parse(text)) }
 
 test "a textbook case, whose long job has to be sliced" {
   outcome = search_for("a 4 4 1\nb 5 7 2\nc 20 20 5")
@@ -18,7 +20,7 @@ test "a textbook case, whose long job has to be sliced" {
 }
 
 test "a length can work although a shorter one doesn't" {
-  mill = parse("a 6 6 5\nb 12 12 1")
+  mill = Workload(parse("a 6 6 5\nb 12 12 1"))
   network = Network(mill, 12)
   expect try_length(mill, network, 6) is :fits(_)
   expect try_length(mill, network, 4) is :rejected(_)
@@ -53,9 +55,10 @@ test "the largest times don't overflow" {
     offset: each(0, max_ticks - 1),
   }
 
-  network = Network([a, b], max_ticks)
+  workload = Workload([a, b])
+  network = Network(workload, max_ticks)
   for length in [1, max_ticks / 5, max_ticks / 2, max_ticks] {
-    attempt = try_length([a, b], network, length)
+    attempt = try_length(workload, network, length)
     if length == 1 and a.running_time + b.running_time == 2 {
       expect (attempt is :fits(_)) == (a.deadline + b.deadline > 2 or b.offset > 0)
     }
@@ -64,8 +67,9 @@ test "the largest times don't overflow" {
 
 // Runs the table as a controller would, a tick at a time for three cycles. Each job of the first
 // two has to get its time inside its window, and finish before the next job of its duty starts.
-// None may run while a more urgent one is waiting.
+// None may run while a more urgent one is waiting, or before those that it follows have finished.
 fn expect_good_run(duties: [Duty], plan: Table) {
+  (narrowed, order) = (plain.narrowed(duties), plain.ranked(duties))
   var done = List.filled(duties.size, 0)
   for frame in 0..3 * plan.cycle / plan.frame {
     (lap, number) = (frame * plan.frame / plan.cycle, frame % (plan.cycle / plan.frame))
@@ -75,10 +79,17 @@ fn expect_good_run(duties: [Duty], plan: Table) {
       job = (lap - Int(entry.is_carried)) * plan.cycle / duty.period + entry.job
       if job < 0 { continue }
       released = duty.offset + job * duty.period
-      for position, other in duties {
+      for leader in plain.followed_by(duties, entry.duty) {
+        expect done[leader] >= (job + 1) * duties[leader].running_time
+      }
+
+      due = narrowed[entry.duty].offset + job * duty.period + narrowed[entry.duty].deadline
+      for rank, position in order {
+        other = narrowed[position]
         release = other.offset + done[position] / other.running_time * other.period
         expect release > frame * plan.frame
-          or (released + duty.deadline, entry.duty) <= (release + other.deadline, position)
+          or (due, order.find(entry.duty) else panic("it has no rank"))
+            <= (release + other.deadline, rank)
       }
 
       for _ in 0..entry.time {
@@ -100,9 +111,9 @@ fn expect_good_run(duties: [Duty], plan: Table) {
 fn expect_longest_frames(duties: [Duty]) {
   cycle = cycle_of(duties)
   longest = plain.frame_lengths.first_where(
-    length => cycle % length == 0 and plain.shortfall(duties, cycle, length) == 0
+    length => cycle % length == 0 and plain.shortfall(plain.narrowed(duties), cycle, length) == 0
   )
-  found = search(duties, Network(duties, cycle)).found()
+  found = search_among(duties).found()
   expect found?.frame == longest
   if found is some(plan) { expect_good_run(duties, plan) }
 }
@@ -123,6 +134,13 @@ test "the same holds with offsets" {
   for seed in 0..1500 { expect_longest_frames(plain.staggered_duties(seed)) }
 }
 
+test "the same holds when duties follow others" {
+  for seed in 0..1500 {
+    mill = plain.linked_duties(seed)
+    if not plain.has_conflict(mill) { expect_longest_frames(mill) }
+  }
+}
+
 // Returns duties that nearly fill a cycle with many divisors, and have a few hundred jobs.
 fn medium_mill(seed: Int) -> List<Duty> {
   var rng = random.new(seed)
@@ -139,12 +157,13 @@ test "on larger mills, each length's verdict and shortfall are the library's" {
   for seed in 0..40 {
     mill = medium_mill(seed)
     cycle = cycle_of(mill)
-    network = Network(mill, cycle)
+    workload = Workload(mill)
+    network = Network(workload, cycle)
     var longest: Int? = none
     for length in 1..=cycle {
       if cycle % length != 0 { continue }
       shortfall = plain.shortfall(mill, cycle, length)
-      match try_length(mill, network, length) {
+      match try_length(workload, network, length) {
         :fits(_) => expect shortfall == 0
         :rejected(rejection) => expect shortfall == rejection.shortfall
       }
@@ -152,7 +171,7 @@ test "on larger mills, each length's verdict and shortfall are the library's" {
       if shortfall == 0 { longest = length }
     }
 
-    expect search(mill, network).found()?.frame == longest
+    expect search(workload, network).found()?.frame == longest
     if longest is none { refused += 1 } else { fitted += 1 }
   }
 
@@ -207,7 +226,8 @@ fn NarrowMill.duties(self) -> List<Duty> {
 fn search_with_few_flows(mill: [Duty]) -> Search {
   tested claim Network.max_flow.calls.size <= 100
 
-  search(mill, Network(mill, divisible_cycle))
+  workload = Workload(mill)
+  search(workload, Network(workload, divisible_cycle))
 }
 
 test "thousands of lengths are rejected by a few flows" (mill: NarrowMill) {

@@ -4,6 +4,7 @@ import ./checker { Fault }
 import ./dispatch { Entry, Table, range_text }
 import ./duties { Duty, Ticks, is_cycle, jobs_in }
 import ./flow
+import ./narrowing { Conflict }
 import ./odd_period { OddPeriod, has_no_odd_period, is_oddest }
 import ./overload { JobRange, Stretch, can_add_up, is_overload, need_of, total_demand }
 import ./planner { Rejection }
@@ -73,6 +74,15 @@ pub fn too_many_jobs(duties: [Duty], cycle: Ticks) -> Text {
   odd = odd_period.find(duties, cycle) else return problem
   duty = duties[odd.duty]
   "{problem}; without the period {duty.period} ({duty.name}), the cycle would be {odd.cycle_without}"
+}
+
+// Says that a duty is due before it could start.
+pub fn conflict(duties: [Duty], found: Conflict) -> Text {
+  proved require narrowing.is_first_conflict(duties, found)
+
+  (duty, source) = (duties[found.duty], duties[found.source])
+  "{duty.name} is due at {duty.first_due()}, but follows {source.name}, "
+    + "which is released at {source.offset}"
 }
 
 // Says in one line why a frame length was rejected.

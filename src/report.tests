@@ -1,12 +1,16 @@
 import ./duties { Ticks, cycle_of, parse }
 import ./flow { Network }
+import ./narrowing { Workload }
 import ./plain { number, numbers }
 
 fn details_for(text: Str, length: Int) -> Text {
-  mill = parse(text)
-  :rejected(rejected) =
-    planner.try_length(mill, Network(mill, cycle_of(mill)), length) else return "it fits"
-  overload_details(mill, rejected)
+  workload = Workload(parse(text))
+  :rejected(rejected) = planner.try_length(
+    workload,
+    Network(workload, cycle_of(workload.listed)),
+    length,
+  ) else return "it fits"
+  overload_details(workload.narrowed, rejected)
 }
 
 test "an overload lists the jobs that cause it, and no others" {
@@ -104,8 +108,10 @@ test "every figure in a printed report is true of the duties" {
       plain.staggered_duties(seed)
     }
 
+    workload = Workload(mill)
     for length in plain.frame_lengths {
-      :rejected(rejected) = planner.try_length(mill, Network(mill, 24), length) else continue
+      :rejected(rejected) =
+        planner.try_length(workload, Network(workload, 24), length) else continue
       text = overload_details(mill, rejected)
       expect_true_report(mill, length, text)
       wrapped += Int(text.contains(" and 0"))

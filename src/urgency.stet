@@ -4,6 +4,7 @@
 // to compare, since a job that runs two cycles later hasn't been released yet.
 import ./dispatch { Entry, Table }
 import ./duties { Duty }
+import ./ranking { rank_of }
 
 // From the start of the cycle in which the entry runs.
 pub spec fn release_of(duties: [Duty], plan: Table, entry: Entry) -> Int {
@@ -25,8 +26,8 @@ pub spec fn runs_later(plan: Table, i: Int, frame: Int, j: Int, laps: Int) -> Bo
 }
 
 // No job runs while a more urgent one is waiting: one that was released by the start of the frame,
-// and still has work to come. A tie goes to the duty that's listed first.
-pub spec fn runs_due_first(duties: [Duty], plan: Table) -> Bool {
+// and still has work to come. A tie goes to the duty that's first in `order`.
+pub spec fn runs_due_first(duties: [Duty], order: [Size], plan: Table) -> Bool {
   every i, running in plan.entries {
     every j, other in plan.entries {
       every frame in running.first..=running.last {
@@ -34,8 +35,8 @@ pub spec fn runs_due_first(duties: [Duty], plan: Table) -> Bool {
           is_waiting = runs_later(plan, i, frame, j, laps)
             and release_of(duties, plan, other) + laps * plan.cycle <= frame * plan.frame
           not is_waiting
-            or (deadline_of(duties, plan, running), running.duty)
-              <= (deadline_of(duties, plan, other) + laps * plan.cycle, other.duty)
+            or (deadline_of(duties, plan, running), rank_of(order, running.duty))
+              <= (deadline_of(duties, plan, other) + laps * plan.cycle, rank_of(order, other.duty))
         }
       }
     }
@@ -50,6 +51,27 @@ pub spec fn keeps_job_order(duties: [Duty], plan: Table) -> Bool {
         if other.duty == running.duty and runs_later(plan, i, running.first, j, laps) {
           release_of(duties, plan, running) <= release_of(duties, plan, other) + laps * plan.cycle
         }
+      }
+    }
+  }
+}
+
+// Whether entry `j` has work still to come when entry `i` first runs, for a job with the same
+// number that was released in the same cycle.
+pub spec fn is_unfinished(plan: Table, i: Int, j: Int) -> Bool {
+  require 0 <= i < plan.entries.size, 0 <= j < plan.entries.size
+
+  (running, other) = (plan.entries[i], plan.entries[j])
+  laps = Int(other.is_carried) - Int(running.is_carried)
+  other.job == running.job and laps >= 0 and runs_later(plan, i, running.first, j, laps)
+}
+
+// No job runs before one that its `after`s name has finished.
+pub spec fn waits_for_leaders(duties: [Duty], plan: Table) -> Bool {
+  every i, running in plan.entries {
+    every j, other in plan.entries {
+      if running.duty < duties.size and duties[running.duty].after.has(other.duty) {
+        not is_unfinished(plan, i, j)
       }
     }
   }

@@ -34,22 +34,32 @@ pub spec fn are_parts_of(duties: [Duty], cycle: Int, parts: [Part]) -> Bool {
   }
 }
 
-spec fn ties_are_by_duty(parts: [Part]) -> Bool {
+spec fn jobs_in_ranks(duties: [Duty], positions: [Size], cycle: Int) -> Int {
+  positions.sum(position => if position < duties.size {
+    cycle / duties[position].period
+  } else {
+    0
+  })
+}
+
+spec fn ties_are_by_rank(parts: [Part], order: [Size]) -> Bool {
   every j in 0..parts.size {
     every i in 0..j {
-      parts[i].deadline != parts[j].deadline or parts[i].duty < parts[j].duty
+      parts[i].deadline != parts[j].deadline
+        or rank_of(order, parts[i].duty) < rank_of(order, parts[j].duty)
     }
   }
 }
 
-pub spec fn is_more_urgent(a: Part, b: Part) -> Bool {
-  a.deadline < b.deadline or (a.deadline == b.deadline and a.duty < b.duty)
+pub spec fn is_more_urgent(a: Part, b: Part, order: [Size]) -> Bool {
+  a.deadline < b.deadline
+    or (a.deadline == b.deadline and rank_of(order, a.duty) < rank_of(order, b.duty))
 }
 
-pub spec fn is_by_urgency(parts: [Part]) -> Bool {
+pub spec fn is_by_urgency(parts: [Part], order: [Size]) -> Bool {
   opaque
   every j in 0..parts.size {
-    every i in 0..j { is_more_urgent(parts[i], parts[j]) }
+    every i in 0..j { is_more_urgent(parts[i], parts[j], order) }
   }
 }
 
@@ -138,8 +148,17 @@ spec fn lists_carried(parts: [Part], to: [u32], end: Int) -> Bool {
 }
 
 // Moving two jobs by a cycle doesn't change which is more urgent, so the lists match item by item.
-proof fn twins_line_up(parts: [Part], cycle: Int, from: [u32], to: [u32], count: Int) {
-  require is_by_urgency(parts), has_twins(parts, cycle), 0 <= count <= max(from.size, to.size)
+proof fn twins_line_up(
+  parts: [Part],
+  order: [Size],
+  cycle: Int,
+  from: [u32],
+  to: [u32],
+  count: Int,
+) {
+  require is_by_urgency(parts, order),
+    has_twins(parts, cycle),
+    0 <= count <= max(from.size, to.size)
   require lists_wrapping(parts, cycle, from, parts.size), lists_carried(parts, to, parts.size)
   claim count <= from.size and count <= to.size
   claim every i in 0..count { are_twins(parts[from[i]], parts[to[i]], cycle) }
@@ -147,6 +166,6 @@ proof fn twins_line_up(parts: [Part], cycle: Int, from: [u32], to: [u32], count:
 
   if count > 0 {
     at = count - 1
-    twins_line_up(parts, cycle, from, to, at)
+    twins_line_up(parts, order, cycle, from, to, at)
   }
 }

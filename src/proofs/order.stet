@@ -9,7 +9,7 @@ proof fn table_runs_due_first(
   starts: [Int],
 ) {
   require network.is_for(duties), is_table_of(network, poured, plan, starts)
-  claim urgency.runs_due_first(duties, plan)
+  claim urgency.runs_due_first(duties, network.order, plan)
 
   prove every i, running in plan.entries {
     every j, other in plan.entries {
@@ -18,7 +18,7 @@ proof fn table_runs_due_first(
           if urgency.runs_later(plan, i, frame, j, laps)
               and urgency.release_of(duties, plan, other) + laps * plan.cycle
                 <= frame * plan.frame {
-            is_as_urgent(duties, plan, running, other, laps)
+            is_as_urgent(duties, network.order, plan, running, other, laps)
           }
         }
       }
@@ -28,9 +28,16 @@ proof fn table_runs_due_first(
   }
 }
 
-spec fn is_as_urgent(duties: [Duty], plan: Table, running: Entry, other: Entry, laps: Int) -> Bool {
-  (urgency.deadline_of(duties, plan, running), running.duty)
-    <= (urgency.deadline_of(duties, plan, other) + laps * plan.cycle, other.duty)
+spec fn is_as_urgent(
+  duties: [Duty],
+  order: [Size],
+  plan: Table,
+  running: Entry,
+  other: Entry,
+  laps: Int,
+) -> Bool {
+  (urgency.deadline_of(duties, plan, running), rank_of(order, running.duty))
+    <= (urgency.deadline_of(duties, plan, other) + laps * plan.cycle, rank_of(order, other.duty))
 }
 
 proof fn waiting_is_less_urgent(
@@ -50,7 +57,7 @@ proof fn waiting_is_less_urgent(
     urgency.runs_later(plan, i, frame, j, laps)
   require urgency.release_of(duties, plan, plan.entries[j]) + laps * plan.cycle
     <= frame * plan.frame
-  claim is_as_urgent(duties, plan, plan.entries[i], plan.entries[j], laps)
+  claim is_as_urgent(duties, network.order, plan, plan.entries[i], plan.entries[j], laps)
 
   unfold lays_out(network, poured, plan.entries, starts, network.cycle)
   (running, other, model) = (plan.entries[i], plan.entries[j], poured.model)
@@ -71,12 +78,12 @@ proof fn waiting_is_less_urgent(
     flow.carried_was_not_passed_over(network, plan.frame, model, p, tick)
   } else if i < j {
     ticks.is_never_passed_over(model, p, tick, starts[j])
-    unfold flow.is_by_urgency(network.parts)
+    unfold flow.is_by_urgency(network.parts, network.order)
   }
 }
 
 // An earlier job of the same duty has been released, and is due sooner.
-proof fn due_first_keeps_job_order(duties: [Duty], plan: Table) {
-  require validity.is_valid(duties, plan), urgency.runs_due_first(duties, plan)
+proof fn due_first_keeps_job_order(duties: [Duty], order: [Size], plan: Table) {
+  require validity.is_valid(duties, plan), urgency.runs_due_first(duties, order, plan)
   claim urgency.keeps_job_order(duties, plan)
 }

@@ -59,8 +59,10 @@ pub proof fn carried_was_not_passed_over(
   require network.parts[p].release < 0, model.work[p] > 0
   require model.opens[p] + network.cycle <= tick < network.cycle
   claim tick >= 0 and model.owner(tick) < model.idle()
-  claim (network.parts[model.owner(tick)].deadline, network.parts[model.owner(tick)].duty)
-    <= (network.parts[p].deadline + network.cycle, network.parts[p].duty)
+  claim (
+    network.parts[model.owner(tick)].deadline,
+    rank_of(network.order, network.parts[model.owner(tick)].duty),
+  ) <= (network.parts[p].deadline + network.cycle, rank_of(network.order, network.parts[p].duty))
 
   first = network.model(frame, network.work)
   from = network.twin(p)
@@ -68,7 +70,7 @@ pub proof fn carried_was_not_passed_over(
   ticks.is_never_passed_over(first, from, tick, network.cycle)
   second_adds_work(network, frame, model)
   ticks.second_lags(first, model, network.cycle, tick)
-  unfold is_by_urgency(network.parts)
+  unfold is_by_urgency(network.parts, network.order)
 }
 
 // Unless the whole cycle is busy, no third sweep could help: work is left only where it's overdue.
