@@ -3,7 +3,7 @@
 must only panic explicitly
 
 import ./dispatch { Entry, Table }
-import ./duties { Duty }
+import ./duties { Duty, are_linked }
 import ./urgency
 import ./validity
 
@@ -21,12 +21,15 @@ pub type Fault =
   | too_much_time(duty: Size, job: Int)
   | too_little_time(duty: Size, job: Int, given: Int)
   | starts_early(Entry, unfinished_job: Int)
+  | ahead_of_leader(Entry, leader: Size)
 
 pub fn check_table(duties: [Duty], plan: Table) fails Fault {
+  proved require are_linked(duties)
   claim succeeds
     == (validity.is_valid(duties, plan)
       and validity.is_in_order(plan.entries)
-      and urgency.keeps_job_order(duties, plan))
+      and urgency.keeps_job_order(duties, plan)
+      and urgency.waits_for_leaders(duties, plan))
 
   if plan.cycle % plan.frame != 0 { fail Fault.frame_splits_cycle }
   for position, duty in duties {
@@ -38,6 +41,7 @@ pub fn check_table(duties: [Duty], plan: Table) fails Fault {
   check_loads(plan)
   check_times(duties, plan)
   check_job_order(duties, plan)
+  check_leaders(duties, plan)
 }
 
 // From the start of the cycle in which the entry runs.
@@ -175,4 +179,44 @@ fn check_job_order(duties: [Duty], plan: Table) fails Fault {
       fail Fault.starts_early(last, entry.job)
     }
   }
+}
+
+fn check_leaders(duties: [Duty], plan: Table) fails Fault {
+  proved require validity.is_in_order(plan.entries)
+  proved require every entry in plan.entries {
+    entry.duty < duties.size and entry.first <= entry.last
+  }
+
+  claim succeeds == urgency.waits_for_leaders(duties, plan)
+
+  if duties.all(duty => duty.after.is_empty()) { return }
+
+  finishes = finishing_entries(plan.entries)
+  for at, entry in plan.entries {
+    for leader in duties[entry.duty].after {
+      position = finishes.get((leader, entry.job)) else panic("every job got its time")
+      last = plan.entries[position]
+
+      // A line that's higher in the same range runs again after this one.
+      is_unfinished = if last.is_carried == entry.is_carried {
+        entry.first < last.last or at < position
+      } else {
+        last.is_carried
+      }
+
+      if is_unfinished { fail Fault.ahead_of_leader(entry, leader) }
+    }
+  }
+}
+
+// For each duty and job, the position of the entry that finishes it: its lowest carried one, or
+// else its lowest.
+fn finishing_entries(entries: [Entry]) -> Map<(Int, Int), Size> {
+  var finishes = Map<(Int, Int), Size>()
+  for at, entry in entries {
+    edit last = finishes.get_or_insert((entry.duty, entry.job), at)
+    if entry.is_carried or not entries[last].is_carried { last = at }
+  }
+
+  finishes
 }

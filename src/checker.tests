@@ -96,8 +96,9 @@ fn slips(plan: Table, at: Int) -> List<Table> {
 // The claims can't tell if validity.stet itself is wrong.
 test "a table with a slip passes exactly when a controller could still run it" {
   var good = 0, bad = 0
-  for seed in 0..180 {
+  for seed in 0..240 {
     mill = plain.mixed_duties(seed)
+    if plain.has_conflict(mill) { continue }
     workload = Workload(mill)
     :fits(plan) = planner.search(workload, Network(workload, 24)).last else continue
     for at in 0..plan.entries.size {
@@ -113,8 +114,7 @@ test "a table with a slip passes exactly when a controller could still run it" {
   expect good >= 50 and bad >= 50
 }
 
-// Returns duties with long windows, and a table that puts each half of each job anywhere in its
-// window. Some frames are paired in ranges, whose lines give a job both halves.
+// Returns duties with long windows, and a scattered table for them.
 fn scattered(seed: Int) -> (List<Duty>, Table) {
   var rng = random.new(seed)
   mill = List.filled_by(1 + rng.below(2), i => {
@@ -122,6 +122,13 @@ fn scattered(seed: Int) -> (List<Duty>, Table) {
     Duty { name: "d{i}", period, deadline: period + 32 * (1 + rng.below(4)), running_time: 2 }
   })
 
+  plan = scatter(mill, edit rng)
+  (mill, plan)
+}
+
+// Puts each half of each job anywhere in its window. Some frames are paired in ranges, whose lines
+// give a job both halves.
+fn scatter(mill: [Duty], edit rng: random.Rng) -> Table {
   is_paired = List.filled_by(4, _ => rng.below(2) == 0)
   var entries = List<Entry>()
   for position, duty in mill {
@@ -148,7 +155,7 @@ fn scattered(seed: Int) -> (List<Duty>, Table) {
   }
 
   rng.shuffle(edit entries)
-  (mill, Table { cycle: 128, frame: 16, entries: entries.sorted_by(entry => entry.first) })
+  Table { cycle: 128, frame: 16, entries: entries.sorted_by(entry => entry.first) }
 }
 
 fn message_for(early: plain.EarlyStart) -> Text {
@@ -176,4 +183,38 @@ test "a table that meets its deadlines is refused just if a job starts early, an
   }
 
   expect good >= 500 and bad >= 500
+}
+
+const linked_mills = [
+  "a 128 192 2\nb 128 192 2 after a",
+  "a 64 96 2 after b\nb 64 64 2",
+  "a 128 128 2\nb 128 256 2 after c after a\nc 128 160 2",
+  "a 128 256 2 after c\nb 128 64 2\nc 128 160 2 after b",
+]
+
+test "a job that runs ahead of a leader is found last, and the highest such line is named" {
+  var good = 0, bad = 0
+  for seed in 0..4000 {
+    mill = parse(linked_mills[seed % 4])
+    var rng = random.new(seed)
+    plan = scatter(mill, edit rng)
+    text = plan.render(mill)
+    expect plain.meets_deadlines(mill, text)
+
+    var refusal: Text? = none
+    check_table(mill, plan) catch fault { refusal = report.fault(mill, plan, fault) }
+    if not plain.early_starts(mill, text).is_empty() {
+      expect refusal is some(message) and message.contains("is out of order")
+    } else if plain.overtakings(mill, text).min_by(each => each.row) is some(first) {
+      expect refusal
+        == "job {first.job} of {first.name} is too early: it runs in frame {first.frame}, "
+          + "before job {first.job} of {first.leader} has finished"
+      bad += 1
+    } else {
+      expect refusal is none
+      good += 1
+    }
+  }
+
+  expect good >= 300 and bad >= 300
 }

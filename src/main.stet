@@ -207,6 +207,7 @@ fn run_check(duties_file: cli.FileOrDash, table_file: cli.FileOrDash) {
           and validity.is_valid(mill, plan)
           and validity.is_in_order(plan.entries)
           and urgency.keeps_job_order(mill, plan)
+          and urgency.waits_for_leaders(mill, plan)
       }
     }
   }

@@ -331,10 +331,10 @@ test "what plan prints works on a controller that reads it for itself" with scen
   var printed = 0, carried = 0
   with_duties(
     "",
-    () => for seed in 0..180 {
+    () => for seed in 0..240 {
       mill = plain.mixed_duties(seed)
       planned = run_command("plan -", input: plain.text_of(mill))
-      fits = plain.shortfall(mill, 24, 1) == 0
+      fits = not plain.has_conflict(mill) and plain.shortfall(plain.narrowed(mill), 24, 1) == 0
       expect planned.exit_code == Int(not fits) and plain.works(mill, planned.stdout) == fits
       printed += Int(fits)
       carried += Int(planned.stdout.contains("carried"))
@@ -440,5 +440,27 @@ test "refusals with exit code 2 come before that line" with scenarios {
     expect run_command("plan duties").exit_code == 2
     expect run_command("plan - --frame 3", input: due_too_soon)
       == stopped(2, "--frame has to divide the cycle, 8")
+  })
+}
+
+test "check refuses a job that runs before its leader has finished" with scenarios {
+  too_early = "job 0 of trim is too early: it runs in frame"
+  with_duties("read 8 16 2\ntrim 8 16 1 after read\n", () => {
+    expect check_two_frames("0 read 0 1 carried\n1 read 0 1\n1 trim 0 1\n")
+      == stopped(1, "{too_early} 1, before job 0 of read has finished")
+    expect check_two_frames("0 trim 0 1\n0 read 0 2\n")
+      == stopped(1, "{too_early} 0, before job 0 of read has finished")
+
+    // The next job of read isn't held back.
+    expect check_two_frames("0 read 0 2\n0 trim 0 1 carried\n").exit_code == 0
+  })
+}
+
+test "check goes by each duty's own window, even where plan finds a conflict" with scenarios {
+  with_duties("read 8 8 1 offset 4\ntrim 8 4 1 after read\n", () => {
+    expect check_two_frames("0 trim 0 1\n1 read 0 1\n") == stopped(
+      1,
+      "job 0 of trim is too early: it runs in frame 0, before job 0 of read has finished",
+    )
   })
 }

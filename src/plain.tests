@@ -91,8 +91,10 @@ pub fn linked_duties(seed: Int) -> List<Duty> {
   duties
 }
 
-// The first 120 seeds give duties with no offsets.
+// The first 120 seeds give duties with neither word, the next 60 have offsets, and the rest follow
+// others too.
 pub fn mixed_duties(seed: Int) -> List<Duty> {
+  if seed >= 180 { return linked_duties(seed) }
   if seed >= 120 { return staggered_duties(seed) }
   if seed % 2 == 0 { tight_duties(seed) } else { wrapping_duties(seed) }
 }
@@ -207,7 +209,9 @@ pub fn shortfall(duties: [Duty], cycle: Int, length: Int) -> Int {
 // Whether a controller can follow a table's text. It goes by README.md, a frame at a time, and uses
 // neither the program's reader nor its checker.
 pub fn works(duties: [Duty], text: Str) -> Bool {
-  meets_deadlines(duties, text) and early_starts(duties, text).is_empty()
+  meets_deadlines(duties, text)
+    and early_starts(duties, text).is_empty()
+    and overtakings(duties, text).is_empty()
 }
 
 fn rows_in(text: Str) -> List<List<Str>> {
@@ -263,6 +267,35 @@ pub fn early_starts(duties: [Duty], text: Str) -> List<EarlyStart> {
       }
 
       left[position][released_in * jobs + job] -= number(row[3])
+    }
+  }
+
+  found
+}
+
+// A job ran in this frame, by this row of the table, while that of a leader was unfinished.
+pub data Overtaking { row: Int, name: Text, job: Int, frame: Int, leader: Text }
+
+// Runs a table that meets its deadlines for three cycles, and notes each time that a job runs
+// before one that its `after`s name has finished.
+pub fn overtakings(duties: [Duty], text: Str) -> List<Overtaking> {
+  rows = rows_in(text)
+  frames = number(rows[0][1]) / number(rows[1][1])
+  var given = Map<(Text, Int, Int), Int>(), found = List<Overtaking>()
+  for step in 0..3 * frames {
+    (lap, frame) = (step / frames, step % frames)
+    for at, row in rows[2..] {
+      released_in = if row.get(4) == "carried" { lap - 1 } else { lap }
+      if released_in < 0 or not numbers(row[0]).has(frame) { continue }
+      duty = duties.first_where(each => each.name == row[1]) else panic("there's no such duty")
+      job = number(row[2])
+      for leader in duty.after.map(position => duties[position]) {
+        if given.get((leader.name, released_in, job)) != leader.running_time {
+          found.push(Overtaking { row: at, name: duty.name, job, frame, leader: leader.name })
+        }
+      }
+
+      given.get_or_insert((duty.name, released_in, job), 0) += number(row[3])
     }
   }
 

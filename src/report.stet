@@ -39,6 +39,9 @@ pub fn fault(duties: [Duty], plan: Table, found: Fault) -> Text {
     :too_little_time(duty, job, given) =>
       "{job_name(duties[duty], job)} gets {given} of its running time, {duties[duty].running_time}"
     :starts_early(entry, unfinished_job) => starts_early(duties[entry.duty], entry, unfinished_job)
+    :ahead_of_leader(entry, leader) =>
+      "{job_name(duties[entry.duty], entry.job)} is too early: it runs in frame {entry.first}, "
+        + "before {job_name(duties[leader], entry.job)} has finished"
   }
 }
 

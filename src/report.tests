@@ -58,7 +58,8 @@ test "any fault of any table can be put into words" (
     entries: entries.map(entry => Entry { ..entry, duty: 0 }),
   }
 
-  checker.check_table([duty], plan) catch found { expect fault([duty], plan, found) != "" }
+  mill = [Duty { ..duty, after: [] }]  // A drawn `after` names no duty, which the reader refuses.
+  checker.check_table(mill, plan) catch found { expect fault(mill, plan, found) != "" }
 }
 
 // Reads a report as its engineer would, and checks what it says against the duties alone.
