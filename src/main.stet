@@ -129,6 +129,12 @@ fn attempt(workload: Workload, network: Network, options: PlanOptions) -> planne
   search.last
 }
 
+spec fn never_fits(mill: [Duty]) -> Bool {
+  every cycle: Ticks {
+    every frame: Ticks { is_impossible(mill, cycle, frame) }
+  }
+}
+
 spec fn was_read(file: cli.FileOrDash, mill: [Duty]) -> Bool { read_duties(file) returned mill }
 
 fn run_plan(file: cli.FileOrDash, options: PlanOptions) {
@@ -141,13 +147,14 @@ fn run_plan(file: cli.FileOrDash, options: PlanOptions) {
   claim if succeeds { print_table returned _ }
 
   // An overload is shown only if no length can work.
-  claim before report.overload_details(_, rejection) {
-    any read_duties(from) returned mill {
-      from == file
-        and duties.is_cycle(mill, rejection.stretch.cycle)
-        and rules_out_longer(mill, rejection.stretch.cycle, options, 0)
-    }
+  claim before report.overload_details(workload, rejection) {
+    was_read(file, workload.listed)
+      and duties.is_cycle(workload.listed, rejection.stretch.cycle)
+      and rules_out_longer(workload.listed, rejection.stretch.cycle, options, 0)
   }
+
+  // So is a duty that's due too soon.
+  claim before report.conflict(mill, _) { was_read(file, mill) and never_fits(mill) }
 
   // A cycle that's said to have too many jobs is that of the duties that were read.
   claim before report.too_many_jobs(mill, _) { read_duties(file) returned mill }
@@ -165,7 +172,7 @@ fn run_plan(file: cli.FileOrDash, options: PlanOptions) {
   match attempt(workload, Network(workload, cycle), options) {
     :fits(plan) => print_table(workload, plan)
     :rejected(rejection) => {
-      io.print_error(report.overload_details(workload.narrowed, rejection))
+      io.print_error(report.overload_details(workload, rejection))
       message = if options.frame is some(frame) {
         "no table has frames of length {frame}"
       } else {

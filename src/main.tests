@@ -464,3 +464,23 @@ test "check goes by each duty's own window, even where plan finds a conflict" wi
     )
   })
 }
+
+test "an overload goes by narrowed windows, and says what narrowed them" with scenarios {
+  stderr = """
+    frame length 1 is rejected: jobs that need 5 can run only in frames 2-5 (from 2 to 6), with room for 4
+    duty  jobs  from  to  need
+    read  0        2   6     2
+    pid   0        2   6     2
+    trim  0        2   6     1
+    read takes its deadline from trim
+    pid takes its release from read
+    pid takes its deadline from trim
+    trim takes its release from read
+    in the whole cycle, 1 of the work doesn't fit
+    mill: no frame length works
+
+    """
+  with_duties("read 10 10 2 offset 2\npid 10 10 2 after read\ntrim 10 6 1 after pid\n", () => {
+    expect run_command("plan duties") == CommandResult { exit_code: 1, stderr }
+  })
+}

@@ -73,7 +73,7 @@ pub fn Stretch.confines(self, duty: Duty, job: Int) -> Bool {
 
 // Counts a duty's confined jobs without visiting them. If jobs are numbered on through the cycles
 // before and after, the confined ones are a single range.
-fn Stretch.confined_count(self, duty: Duty) -> Int {
+pub fn Stretch.confined_count(self, duty: Duty) -> Int {
   require @cycle % duty.period == 0
   claim never panics
   claim 0 <= result <= @cycle / duty.period

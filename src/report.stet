@@ -4,7 +4,7 @@ import ./checker { Fault }
 import ./dispatch { Entry, Table, range_text }
 import ./duties { Duty, Ticks, is_cycle, jobs_in }
 import ./flow
-import ./narrowing { Conflict }
+import ./narrowing { Conflict, Workload }
 import ./odd_period { OddPeriod, has_no_odd_period, is_oddest }
 import ./overload { JobRange, Stretch, can_add_up, is_overload, need_of, total_demand }
 import ./planner { Rejection }
@@ -125,15 +125,37 @@ fn stretch_frames(stretch: Stretch) -> Text {
 }
 
 // Shows which jobs overload which frames.
-pub fn overload_details(duties: [Duty], rejected: Rejection) -> Text {
-  proved require is_overload(duties, rejected.stretch), can_add_up(duties, rejected.stretch.cycle)
+pub fn overload_details(workload: Workload, rejected: Rejection) -> Text {
+  proved require is_overload(workload.narrowed, rejected.stretch),
+    can_add_up(workload.narrowed, rejected.stretch.cycle)
   claim result.starts_with(
-    "{rejection(duties, rejected.stretch)}\n{in_columns(job_rows(duties, rejected.stretch))}"
+    "{rejection(workload.narrowed, rejected.stretch)}\n{in_columns(job_rows(workload.narrowed, rejected.stretch))}"
   )
 
-  "{rejection(duties, rejected.stretch)}\n"
-    + in_columns(job_rows(duties, rejected.stretch))
+  "{rejection(workload.narrowed, rejected.stretch)}\n"
+    + in_columns(job_rows(workload.narrowed, rejected.stretch))
+    + what_narrowed(workload, rejected.stretch)
     + "in the whole cycle, {rejected.shortfall} of the work doesn't fit"
+}
+
+// A line for each end of a window that was moved, of the duties that have jobs in the stretch.
+fn what_narrowed(workload: Workload, stretch: Stretch) -> Text {
+  var text = ""
+  for position, duty in workload.narrowed {
+    if stretch.confined_count(duty) == 0 { continue }
+    own = workload.listed[position]
+    if duty.offset != own.offset {
+      source = workload.listed[workload.release_from[position]]
+      text.add("{duty.name} takes its release from {source.name}\n")
+    }
+
+    if duty.first_due() != own.first_due() {
+      source = workload.listed[workload.deadline_from[position]]
+      text.add("{duty.name} takes its deadline from {source.name}\n")
+    }
+  }
+
+  text
 }
 
 fn in_columns(rows: [List<Text>]) -> Text {

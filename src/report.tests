@@ -10,7 +10,7 @@ fn details_for(text: Str, length: Int) -> Text {
     Network(workload, cycle_of(workload.listed)),
     length,
   ) else return "it fits"
-  overload_details(workload.narrowed, rejected)
+  overload_details(workload, rejected)
 }
 
 test "an overload lists the jobs that cause it, and no others" {
@@ -62,8 +62,27 @@ test "any fault of any table can be put into words" (
   checker.check_table(mill, plan) catch found { expect fault(mill, plan, found) != "" }
 }
 
+fn narrowing_lines(mill: [Duty], names: [Str]) -> List<Text> {
+  var lines = List<Text>()
+  for position, duty in mill {
+    if not names.has(duty.name) { continue }
+    first = mill[plain.release_source(mill, position)]
+    last = mill[plain.deadline_source(mill, position)]
+    if first.offset > duty.offset {
+      lines.push("{duty.name} takes its release from {first.name}")
+    }
+
+    if last.offset + last.deadline < duty.offset + duty.deadline {
+      lines.push("{duty.name} takes its deadline from {last.name}")
+    }
+  }
+
+  lines
+}
+
 // Reads a report as its engineer would, and checks what it says against the duties alone.
-fn expect_true_report(duties: [Duty], length: Int, text: Str) {
+fn expect_true_report(mill: [Duty], length: Int, text: Str) {
+  duties = plain.narrowed(mill)
   lines = text.lines().map(line => line.words().list())
   ["frame", "length", named, "is", "rejected:", "jobs", "that", "need", need] =
     lines[0].first_items(9) else panic("the first line has no figure")
@@ -79,7 +98,8 @@ fn expect_true_report(duties: [Duty], length: Int, text: Str) {
 
   expect number(named) == length and number(need) > frames.size * length
   var listed = Set<(Text, Int)>(), total = 0
-  for row in lines[2..lines.size - 1] {
+  rows = lines[2..lines.size - 1].filter(line => line[1] != "takes")
+  for row in rows {
     duty = duties.first_where(each => each.name == row[0]) else panic("there's no such duty")
     jobs = numbers(row[1])
     expect number(row[2]) == duty.offset + jobs[0] * duty.period
@@ -94,6 +114,8 @@ fn expect_true_report(duties: [Duty], length: Int, text: Str) {
     }
   }
 
+  expect text.lines()[2 + rows.size..lines.size - 1].join("\n")
+    == narrowing_lines(mill, rows.map(row => row[0])).join("\n")
   expect total == number(need)
   expect number(lines[lines.size - 1][4]) == plain.shortfall(duties, 24, length)
 }
@@ -113,7 +135,7 @@ test "every figure in a printed report is true of the duties" {
     for length in plain.frame_lengths {
       :rejected(rejected) =
         planner.try_length(workload, Network(workload, 24), length) else continue
-      text = overload_details(mill, rejected)
+      text = overload_details(workload, rejected)
       expect_true_report(mill, length, text)
       wrapped += Int(text.contains(" and 0"))
       frameless += Int(text.contains("no whole frame"))
@@ -121,4 +143,40 @@ test "every figure in a printed report is true of the duties" {
   }
 
   expect wrapped >= 5 and frameless >= 5
+}
+
+test "the same holds when duties follow others" {
+  var releases = 0, deadlines = 0
+  for seed in 0..600 {
+    mill = plain.linked_duties(seed)
+    if plain.has_conflict(mill) { continue }
+    workload = Workload(mill)
+    for length in plain.frame_lengths {
+      :rejected(rejected) =
+        planner.try_length(workload, Network(workload, 24), length) else continue
+      text = overload_details(workload, rejected)
+      expect_true_report(mill, length, text)
+      releases += Int(text.contains("its release"))
+      deadlines += Int(text.contains("its deadline"))
+    }
+  }
+
+  expect releases >= 100 and deadlines >= 100
+}
+
+test "a duty with two rows is explained once, and one with none isn't" {
+  mill =
+    "b 8 5 1 after a\na 8 9 1 offset 1\nc 24 13 13 offset 16\nd 24 90 1 offset 9\ne 24 90 1 after d"
+  expect details_for(mill, 1) == """
+    frame length 1 is rejected: jobs that need 17 can run only in frames 16-23 and 0-4 (from 16 to 29), with room for 13
+    duty  jobs  from  to  need
+    b     0        1   5     1
+    b     2       17  21     1
+    a     0        1   5     1
+    a     2       17  21     1
+    c     0       16  29    13
+    b takes its release from a
+    a takes its deadline from b
+    in the whole cycle, 4 of the work doesn't fit
+    """
 }
