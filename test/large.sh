@@ -53,6 +53,17 @@ varied_mill() {
   echo "odd 43 43 1"
 }
 
+# Prints 300 stages in one chain, listed last to first, each released a little after the one before.
+# Each names the $1 stages before it.
+chained_mill() {
+  echo "report 200000000 200000000 1"
+  for stage in $(seq 300 -1 1); do
+    first=$((stage > $1 ? stage - $1 : 1))
+    leaders=$(seq -f 'after stage-%g' -s ' ' $first $((stage - 1)))
+    echo "stage-$stage 1000000 $((1200000 - 3 * stage)) 3000 offset $((stage * 1000)) $leaders"
+  done
+}
+
 expect_text() {
   grep -qF -- "$2" "$1" || { echo "expected '$2' in $1, but got: $(tail -n 3 "$1")"; exit 1; }
 }
@@ -82,6 +93,17 @@ expect_plan '45,058 jobs in 897,612,484,786,617,600 frames of length 1'
 
 staged_mill > duties
 expect_plan '60,001 jobs in 104,499,040,800 frames of length 8589672'
+
+# With any longer frames, the first jobs have too few whole ones for their work.
+for leaders in 1 300; do
+  chained_mill $leaders > duties
+  expect_plan '60,001 jobs in 625 frames of length 320000'
+done
+
+echo 'stage-0 1000000 1000000 1 after stage-300' >> duties
+sed 's/^stage-1 .*/& after stage-0/' duties > circle
+mv circle duties
+expect_refusal 2 'line 2: stage-300 follows itself'
 
 # The most jobs that plan takes, and then one more.
 printf 'tension 2 2 1\nreport 19999998 19999998 1\n' > duties

@@ -33,6 +33,11 @@ mv out table
 expect_exit 0 "$PROGRAM" check "$examples/mill.txt" table
 expect_text out 'every deadline is met: 32 jobs in 10 frames of length 2000'
 
+expect_exit 0 "$PROGRAM" plan "$examples/control-loop.txt"
+mv out table
+expect_exit 0 "$PROGRAM" check "$examples/control-loop.txt" table
+expect_text out 'every deadline is met: 4 jobs in 4 frames of length 2'
+
 expect_exit 1 "$PROGRAM" plan "$examples/overloaded.txt"
 expect_text err 'jobs that need 4250 can run only in frames 0-3999'
 test ! -s out
