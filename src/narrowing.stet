@@ -5,7 +5,9 @@
 // So running whatever is due first keeps the order, and the flow needn't know of it (Blazewicz,
 // 1976). Linked duties share a period, so what holds for their jobs 0 holds for all their jobs.
 import ./duties { Duty, are_linked }
-import ./ranking { can_be_ranked, is_ranking }
+import ./ranking { can_be_ranked, is_ranking, rank_of }
+
+part proofs/following
 
 // Whether at most `links` `after`s lead from one duty to the other.
 spec fn leads_to(duties: [Duty], duty: Int, other: Int, links: Int) -> Bool {
@@ -21,6 +23,7 @@ spec data Links { count: Int }
 
 // Whether a duty is the other one, or follows it directly or through others.
 pub spec fn is_or_follows(duties: [Duty], duty: Int, other: Int) -> Bool {
+  opaque
   any links: Links { leads_to(duties, duty, other, links.count) }
 }
 
@@ -95,17 +98,21 @@ pub type Workload {
 
 pub fn Workload.new(duties: [Duty]) -> Workload fails Conflict {
   proved require are_linked(duties) and can_be_ranked(duties)
+  claim never panics
   claim if succeeds { result.listed == duties }
   claim if fails conflict { is_first_conflict(duties, conflict) }
 
   order = ranking.rank(duties) else panic("a duty follows itself")
   release_from = release_sources(duties, order)
   for duty, source in release_from {
+    invariant every earlier in 0..duty { not is_due_too_soon(duties, earlier) }
+
     if duties[duty].first_due() <= duties[source].offset { fail Conflict { duty, source } }
   }
 
   deadline_from = deadline_sources(duties, order)
   narrowed = List.filled_by(duties.size, position => {
+    proof window_stays_open(duties, position, release_from[position], deadline_from[position])
     offset = duties[release_from[position]].offset
     Duty {
       ..duties[position],
@@ -124,8 +131,18 @@ fn release_sources(duties: [Duty], order: [Size]) -> List<Size> {
     and every duty, source in result { sets_release(duties, duty, source) }
 
   var sources: List<Size> = List.filled_by(duties.size, position => position)
-  for duty in order {
-    for leader in duties[duty].after {
+  proof is_itself(duties)
+  proof leaders_rank_first(duties, order)
+  for rank, duty in order {
+    invariant has_taken_releases(duties, order, sources, rank)
+
+    for at, leader in duties[duty].after {
+      invariant has_taken_releases(duties, order, sources, rank)
+      invariant every done in duties[duty].after[..at] {
+        is_released_last(duties, sources[duty], sources[done])
+      }
+
+      proof follows_through(duties, duty, leader, sources[leader])
       (offered, held) = (sources[leader], sources[duty])
       if (-duties[offered].offset, offered) < (-duties[held].offset, held) {
         sources[duty] = offered
@@ -133,6 +150,7 @@ fn release_sources(duties: [Duty], order: [Size]) -> List<Size> {
     }
   }
 
+  proof releases_are_set(duties, order, sources)
   sources
 }
 
@@ -143,8 +161,19 @@ fn deadline_sources(duties: [Duty], order: [Size]) -> List<Size> {
     and every duty, source in result { sets_deadline(duties, duty, source) }
 
   var sources: List<Size> = List.filled_by(duties.size, position => position)
-  for _, duty in reverse order {
-    for leader in duties[duty].after {
+  proof is_itself(duties)
+  proof leaders_rank_first(duties, order)
+  for rank, duty in reverse order {
+    invariant has_handed_deadlines(duties, order, sources, rank)
+
+    for at, leader in duties[duty].after {
+      invariant has_handed_deadlines(duties, order, sources, rank + 1)
+      invariant every done in duties[duty].after[..at] {
+        is_due_first(duties, sources[done], sources[duty])
+      }
+
+      proof follows_its_leaders(duties, duty, leader)
+      proof follows_in_turn(duties, sources[duty], duty, leader)
       (offered, held) = (sources[duty], sources[leader])
       if (duties[offered].first_due(), offered) < (duties[held].first_due(), held) {
         sources[leader] = offered
@@ -152,5 +181,6 @@ fn deadline_sources(duties: [Duty], order: [Size]) -> List<Size> {
     }
   }
 
+  proof deadlines_are_set(duties, order, sources)
   sources
 }

@@ -44,6 +44,7 @@ pub spec fn can_be_ranked(duties: [Duty]) -> Bool {
 // Returns none if some duty follows itself.
 pub fn rank(duties: [Duty]) -> List<Size>? {
   proved require are_linked(duties)
+  claim never panics
   claim if result is some(order) { is_ranking(duties, order) } else { not can_be_ranked(duties) }
 
   followers = followers_of(duties)
