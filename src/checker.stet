@@ -183,19 +183,25 @@ fn check_job_order(duties: [Duty], plan: Table) fails Fault {
 
 fn check_leaders(duties: [Duty], plan: Table) fails Fault {
   proved require validity.is_in_order(plan.entries)
-  proved require every entry in plan.entries {
-    entry.duty < duties.size and entry.first <= entry.last
-  }
+  proved require every entry in plan.entries { validity.is_in_window(duties, plan, entry) }
 
+  proved require are_linked(duties), validity.times_are_exact(duties, plan)
+  claim never panics
   claim succeeds == urgency.waits_for_leaders(duties, plan)
 
   if duties.all(duty => duty.after.is_empty()) { return }
 
   finishes = finishing_entries(plan.entries)
   for at, entry in plan.entries {
-    for leader in duties[entry.duty].after {
+    invariant every i in 0..at { waits_for(plan, i, duties[plan.entries[i].duty].after) }
+
+    for done, leader in duties[entry.duty].after {
+      invariant waits_for(plan, at, duties[entry.duty].after[..done])
+
+      proof validity.has_entry(plan.entries, leader, entry.job)
       position = finishes.get((leader, entry.job)) else panic("every job got its time")
       last = plan.entries[position]
+      proof finishing_entry_decides(plan, at, position)
 
       // A line that's higher in the same range runs again after this one.
       is_unfinished = if last.is_carried == entry.is_carried {
@@ -212,8 +218,12 @@ fn check_leaders(duties: [Duty], plan: Table) fails Fault {
 // For each duty and job, the position of the entry that finishes it: its lowest carried one, or
 // else its lowest.
 fn finishing_entries(entries: [Entry]) -> Map<(Int, Int), Size> {
+  claim are_finishes(entries, result, entries.size)
+
   var finishes = Map<(Int, Int), Size>()
   for at, entry in entries {
+    invariant are_finishes(entries, finishes, at)
+
     edit last = finishes.get_or_insert((entry.duty, entry.job), at)
     if entry.is_carried or not entries[last].is_carried { last = at }
   }

@@ -8,7 +8,7 @@
 //
 // After the two headings, each line has a frame or a range of frames, a duty, the number of one of
 // its jobs, and how long that job runs in each of those frames. A # begins a comment.
-import ./duties { Duty, Ticks, fields_of, max_ticks, parse_ticks }
+import ./duties { Duty, Ticks, are_positions_of, fields_of, max_ticks, parse_ticks }
 import ./formats {
   are_well_named, is_entry, is_heading, is_word, lists_table, rows_of, spells, words_of,
 }

@@ -3,7 +3,8 @@
 // Each line has a duty's name, period, deadline and worst-case running time, and may go on with
 // one `offset TIME` and any number of `after NAME`. A # begins a comment.
 import ./formats {
-  are_well_named, is_duty, is_word, leader_names, lists_duties, rows_of, spells, words_of,
+  are_well_named, is_duty, is_word, leader_names, lists_duties, names_duties, rows_of, spells,
+  values_of, words_of,
 }
 import ./ranking
 
@@ -78,9 +79,24 @@ pub fn parse_ticks(word: Str) -> Ticks? { Ticks.of(try word.parse_digits(10)) }
 // What a line says after the running time.
 data Clauses { offset: Str? = none, after: List<Str> = [] }
 
+spec fn are_clauses_of(words: [List<u8>], clauses: Clauses) -> Bool {
+  offsets = values_of(words, "offset")
+  words.size == 2 * (offsets.size + clauses.after.size)
+    and clauses.after == values_of(words, "after")
+    and if clauses.offset is some(word) {
+      offsets.size == 1 and offsets[0] == word
+    } else {
+      offsets.is_empty()
+    }
+}
+
 fn parse_clauses(words: [Str]) -> Clauses {
+  claim if succeeds { are_clauses_of(words, result) }
+
   var clauses = Clauses {}
   for at in 0..words.size by 2 {
+    invariant are_clauses_of(words[..at], clauses)
+
     if words[at] == "after" {
       clauses.after.push(words.get(at + 1) else fail LineProblem.missing_name)
     } else if words[at] == "offset" {
@@ -122,8 +138,21 @@ fn parse_duty(fields: [Str]) -> (Duty, List<Str>) {
   (duty, after)
 }
 
+pub spec fn are_positions_of(duties: [Duty], positions: Map<Text, Size>) -> Bool {
+  (every position, duty in duties { positions.get(duty.name) == position })
+    and every name, position in positions {
+      position < duties.size and duties[position].name == name
+    }
+}
+
 // Where a duty is listed, and the names in its `after`s, which may be listed further down.
 data Listing { line_number: Int, after: List<Str> }
+
+spec fn are_listings_of(rows: [formats.Row], duties: [Duty], listings: [Listing]) -> Bool {
+  rows.size == duties.size and listings.size == duties.size and every at, duty in duties {
+    is_duty(rows[at], duty) and listings[at].after == leader_names(rows[at])
+  }
+}
 
 pub fn parse(text: Str) -> List<Duty> {
   claim if succeeds {
@@ -135,6 +164,10 @@ pub fn parse(text: Str) -> List<Duty> {
 
   var duties = List<Duty>(), listings = List<Listing>(), positions = Map<Text, Size>()
   for index, line in text.lines() {
+    invariant are_listings_of(rows_of(text.lines()[..index]), duties, listings)
+      and are_well_named(duties)
+    invariant are_positions_of(duties, positions)
+
     fields = fields_of(line)
     if fields.is_empty() { continue }
     (duty, after) = parse_duty(fields) catch problem {
@@ -148,7 +181,16 @@ pub fn parse(text: Str) -> List<Duty> {
   }
 
   if duties.is_empty() { fail DutiesError.no_duties }
+  spec unlinked = duties
   for position, listing in listings {
+    invariant duties.size == unlinked.size
+      and every at, duty in duties { duty == Duty { ..unlinked[at], after: duty.after } }
+
+    invariant every at, duty in duties[..position] {
+      names_duties(listings[at].after, unlinked, duty.after)
+        and every leader in duty.after { unlinked[leader].period == duty.period }
+    }
+
     duties[position].after = find_leaders(duties, positions, listing, duties[position].period)
   }
 
@@ -166,8 +208,17 @@ fn find_leaders(
   listing: Listing,
   period: Ticks,
 ) -> List<Size> {
+  proved require are_positions_of(duties, positions)
+  claim if succeeds {
+    names_duties(listing.after, duties, result)
+      and every leader in result { duties[leader].period == period }
+  }
+
   var leaders = List<Size>()
-  for name in listing.after {
+  for at, name in listing.after {
+    invariant names_duties(listing.after[..at], duties, leaders)
+    invariant every leader in leaders { duties[leader].period == period }
+
     leader = positions.get(name) else fail DutiesError.unknown_leader(listing.line_number, name)
     if duties[leader].period != period { fail DutiesError.other_period(listing.line_number, name) }
     leaders.push(leader)

@@ -113,6 +113,7 @@ fn parts_of(duties: [Duty], order: [Size], cycle: Ticks) -> List<Part> {
   claim result.size <= 2 * max_jobs
   claim are_parts_of(duties, cycle, result) and ties_are_by_rank(result, order)
 
+  proof ranks_have_all_jobs(duties, order, cycle)
   var parts = List<Part>()
   parts.reserve(Int(job_count(duties, cycle)))
   for rank, position in order {

@@ -129,12 +129,6 @@ fn attempt(workload: Workload, network: Network, options: PlanOptions) -> planne
   search.last
 }
 
-spec fn never_fits(mill: [Duty]) -> Bool {
-  every cycle: Ticks {
-    every frame: Ticks { is_impossible(mill, cycle, frame) }
-  }
-}
-
 spec fn was_read(file: cli.FileOrDash, mill: [Duty]) -> Bool { read_duties(file) returned mill }
 
 fn run_plan(file: cli.FileOrDash, options: PlanOptions) {
@@ -154,7 +148,7 @@ fn run_plan(file: cli.FileOrDash, options: PlanOptions) {
   }
 
   // So is a duty that's due too soon.
-  claim before report.conflict(mill, _) { was_read(file, mill) and never_fits(mill) }
+  claim before report.conflict(mill, _) { was_read(file, mill) and narrowing.never_fits(mill) }
 
   // A cycle that's said to have too many jobs is that of the duties that were read.
   claim before report.too_many_jobs(mill, _) { read_duties(file) returned mill }
@@ -166,6 +160,7 @@ fn run_plan(file: cli.FileOrDash, options: PlanOptions) {
   }
 
   workload = Workload(mill) catch conflict {
+    proof narrowing.conflict_rules_out_tables(mill, conflict)
     fail Stop { outcome: :refused, message: report.conflict(mill, conflict) }
   }
 

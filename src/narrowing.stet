@@ -4,10 +4,14 @@
 // A leader's narrowed window then opens and closes no later than its follower's, and it wins a tie.
 // So running whatever is due first keeps the order, and the flow needn't know of it (Blazewicz,
 // 1976). Linked duties share a period, so what holds for their jobs 0 holds for all their jobs.
-import ./duties { Duty, are_linked }
+import ./dispatch { Entry, Table }
+import ./duties { Duty, Ticks, are_linked }
+import ./overload { is_impossible }
 import ./ranking { can_be_ranked, is_ranking, rank_of }
+import ./urgency { is_unfinished, waits_for_leaders }
+import ./validity { is_valid }
 
-part proofs/following
+part proofs/following, proofs/waiting
 
 // Whether at most `links` `after`s lead from one duty to the other.
 spec fn leads_to(duties: [Duty], duty: Int, other: Int, links: Int) -> Bool {
@@ -68,6 +72,12 @@ pub spec fn is_first_conflict(duties: [Duty], conflict: Conflict) -> Bool {
     and sets_release(duties, conflict.duty, conflict.source)
     and due(duties[conflict.duty]) <= duties[conflict.source].offset
     and every earlier in 0..conflict.duty { not is_due_too_soon(duties, earlier) }
+}
+
+pub spec fn never_fits(duties: [Duty]) -> Bool {
+  every cycle: Ticks {
+    every frame: Ticks { is_impossible(duties, cycle, frame) }
+  }
 }
 
 // The duties, and what planning works out from their `after`s. A duty has the same position in each

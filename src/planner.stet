@@ -56,6 +56,7 @@ pub fn try_length(workload: Workload, network: Network, frame: Ticks) -> Attempt
       panic("the flow's bottleneck isn't overloaded")
     }
 
+    proof narrowing.loses_no_table(workload, network.cycle, frame)
     return :rejected(Rejection { span, stretch, shortfall: poured.shortfall() })
   }
 
@@ -125,6 +126,7 @@ fn table_of(network: Network, poured: Flow) -> Table {
     table_is_valid(workload.narrowed, network, poured, plan, starts)
     table_runs_due_first(workload.narrowed, network, poured, plan, starts)
     due_first_keeps_job_order(workload.narrowed, workload.order, plan)
+    narrowing.serves_listed_duties(workload, plan)
   }
 
   plan
@@ -202,6 +204,7 @@ fn known_overload(workload: Workload, suspects: [Span], cycle: Ticks, frame: Tic
       and is_impossible(workload.listed, cycle, frame)
   }
 
+  proof narrowing.loses_no_table(workload, cycle, frame)
   for _, span in reverse suspects {
     stretch = span.frames(cycle, frame)
     if stretch.is_overloaded(workload.narrowed) { return stretch }

@@ -43,6 +43,11 @@ pub spec fn time_given(entries: [Entry], duty: Int, job: Int) -> Int {
   entries.sum(entry => if entry.duty == duty and entry.job == job { work_in(entry) } else { 0 })
 }
 
+pub proof fn has_entry(entries: [Entry], duty: Int, job: Int) {
+  require time_given(entries, duty, job) > 0
+  claim any entry in entries { entry.duty == duty and entry.job == job }
+}
+
 pub spec fn times_are_exact(duties: [Duty], plan: Table) -> Bool {
   every position, duty in duties {
     every job in 0..plan.cycle / duty.period {

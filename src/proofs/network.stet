@@ -42,6 +42,47 @@ spec fn jobs_in_ranks(duties: [Duty], positions: [Size], cycle: Int) -> Int {
   })
 }
 
+proof fn ranks_have_all_jobs(duties: [Duty], order: [Size], cycle: Ticks) {
+  require is_order(order, duties.size)
+  claim jobs_in_ranks(duties, order, cycle) == jobs_in(duties, cycle)
+  claim every count in 0..=order.size {
+    jobs_in_ranks(duties, order[..count], cycle) <= jobs_in(duties, cycle)
+  }
+
+  jobs_below(duties, order, cycle, duties.size)
+  sum_same(
+    order,
+    position => jobs_if(duties, cycle, position, position < duties.size),
+    position => if position < duties.size { cycle / duties[position].period } else { 0 },
+  )
+}
+
+spec fn jobs_if(duties: [Duty], cycle: Ticks, position: Int, is_counted: Bool) -> Int {
+  if is_counted and 0 <= position < duties.size { cycle / duties[position].period } else { 0 }
+}
+
+proof fn jobs_below(duties: [Duty], order: [Size], cycle: Ticks, count: Int) {
+  require is_order(order, duties.size), 0 <= count <= duties.size
+  claim order.sum(position => jobs_if(duties, cycle, position, position < count))
+    == jobs_in(duties[..count], cycle)
+  decreases count
+
+  if count > 0 {
+    jobs_below(duties, order, cycle, count - 1)
+    sums_differ_once(
+      order,
+      rank_of(order, count - 1),
+      position => jobs_if(duties, cycle, position, position < count),
+      position => jobs_if(duties, cycle, position, position < count - 1),
+    )
+  }
+}
+
+proof fn sums_differ_once(order: [Size], at: Int, f: fn(Size) -> Int, g: fn(Size) -> Int) {
+  require 0 <= at < order.size, every i, each in order { i == at or f(each) == g(each) }
+  claim order.sum(f) - f(order[at]) == order.sum(g) - g(order[at])
+}
+
 spec fn ties_are_by_rank(parts: [Part], order: [Size]) -> Bool {
   every j in 0..parts.size {
     every i in 0..j {

@@ -1,13 +1,6 @@
 // What the table's reader knows partway through a text.
 part of dispatch
 
-spec fn are_positions_of(duties: [Duty], positions: Map<Text, Size>) -> Bool {
-  (every position, duty in duties { positions.get(duty.name) == position })
-    and every name, position in positions {
-      position < duties.size and duties[position].name == name
-    }
-}
-
 spec fn has_read(
   rows: [formats.Row],
   duties: [Duty],
