@@ -95,8 +95,6 @@ fn parse_clauses(words: [Str]) -> Clauses {
 
   var clauses = Clauses {}
   for at in 0..words.size by 2 {
-    invariant are_clauses_of(words[..at], clauses)
-
     if words[at] == "after" {
       clauses.after.push(words.get(at + 1) else fail LineProblem.missing_name)
     } else if words[at] == "offset" {
@@ -181,16 +179,7 @@ pub fn parse(text: Str) -> List<Duty> {
   }
 
   if duties.is_empty() { fail DutiesError.no_duties }
-  spec unlinked = duties
   for position, listing in listings {
-    invariant duties.size == unlinked.size
-      and every at, duty in duties { duty == Duty { ..unlinked[at], after: duty.after } }
-
-    invariant every at, duty in duties[..position] {
-      names_duties(listings[at].after, unlinked, duty.after)
-        and every leader in duty.after { unlinked[leader].period == duty.period }
-    }
-
     duties[position].after = find_leaders(duties, positions, listing, duties[position].period)
   }
 
@@ -215,10 +204,7 @@ fn find_leaders(
   }
 
   var leaders = List<Size>()
-  for at, name in listing.after {
-    invariant names_duties(listing.after[..at], duties, leaders)
-    invariant every leader in leaders { duties[leader].period == period }
-
+  for name in listing.after {
     leader = positions.get(name) else fail DutiesError.unknown_leader(listing.line_number, name)
     if duties[leader].period != period { fail DutiesError.other_period(listing.line_number, name) }
     leaders.push(leader)

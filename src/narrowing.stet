@@ -115,8 +115,6 @@ pub fn Workload.new(duties: [Duty]) -> Workload fails Conflict {
   order = ranking.rank(duties) else panic("a duty follows itself")
   release_from = release_sources(duties, order)
   for duty, source in release_from {
-    invariant every earlier in 0..duty { not is_due_too_soon(duties, earlier) }
-
     if duties[duty].first_due() <= duties[source].offset { fail Conflict { duty, source } }
   }
 
@@ -144,8 +142,6 @@ fn release_sources(duties: [Duty], order: [Size]) -> List<Size> {
   proof is_itself(duties)
   proof leaders_rank_first(duties, order)
   for rank, duty in order {
-    invariant has_taken_releases(duties, order, sources, rank)
-
     for at, leader in duties[duty].after {
       invariant has_taken_releases(duties, order, sources, rank)
       invariant every done in duties[duty].after[..at] {

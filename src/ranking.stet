@@ -111,12 +111,6 @@ fn followers_of(duties: [Duty]) -> List<List<Size>> {
 
   var followers = List.filled(duties.size, List<Size>())
   for position, duty in duties {
-    invariant followers.size == duties.size and every leader, listed in followers {
-      (every follower in listed { follower < position }) and every earlier in 0..position {
-        listed.count_of(earlier) == duties[earlier].after.count_of(leader)
-      }
-    }
-
     for at, leader in duty.after {
       invariant followers.size == duties.size and every each, listed in followers {
         (every follower in listed { follower <= position })

@@ -31,9 +31,7 @@ proof fn holds_of_followers(duties: [Duty], duty: Int, other: Int, holds: fn(Int
 }
 
 proof fn is_itself(duties: [Duty]) {
-  claim every duty in 0..duties.size { is_or_follows(duties, duty, duty) } by {
-    follows_by(duties, duty, duty, Links { count: 0 })
-  }
+  claim every duty in 0..duties.size { is_or_follows(duties, duty, duty) }
 }
 
 proof fn follows_by(duties: [Duty], duty: Int, other: Int, links: Links) {
@@ -58,7 +56,6 @@ proof fn follows_its_leaders(duties: [Duty], duty: Int, leader: Size) {
   require are_linked(duties), 0 <= duty < duties.size, duties[duty].after.has(leader)
   claim is_or_follows(duties, duty, leader)
 
-  is_itself(duties)
   follows_through(duties, duty, leader, leader)
 }
 
@@ -167,7 +164,6 @@ proof fn window_stays_open(duties: [Duty], duty: Int, first: Int, last: Int) {
   claim duties[duty].offset <= duties[first].offset < due(duties[last]) <= due(duties[duty])
   claim duties[first].period == duties[duty].period
 
-  is_itself(duties)
   follows_in_turn(duties, last, duty, first)
   shares_period(duties, duty, first)
 }

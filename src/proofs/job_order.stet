@@ -66,6 +66,4 @@ proof fn finishing_entry_decides(plan: Table, i: Int, position: Int) {
       urgency.is_unfinished(plan, i, position)
     }
   }
-
-  frames_only_advance(plan.entries, position)
 }

@@ -50,11 +50,6 @@ proof fn ranks_have_all_jobs(duties: [Duty], order: [Size], cycle: Ticks) {
   }
 
   jobs_below(duties, order, cycle, duties.size)
-  sum_same(
-    order,
-    position => jobs_if(duties, cycle, position, position < duties.size),
-    position => if position < duties.size { cycle / duties[position].period } else { 0 },
-  )
 }
 
 spec fn jobs_if(duties: [Duty], cycle: Ticks, position: Int, is_counted: Bool) -> Int {

@@ -24,14 +24,6 @@ spec fn lists_ready(ready: [Size], untaken_leaders: [Int], order: [Size]) -> Boo
   }
 }
 
-proof fn one_more_rank(order: [Size], taken: Size) {
-  require not is_taken(order, taken)
-  claim every duty: Int {
-    rank_of(order + [taken], duty)
-      == if is_taken(order, duty) { rank_of(order, duty) } else { order.size + Int(duty != taken) }
-  }
-}
-
 proof fn one_fewer_untaken(leaders: [Size], order: [Size], taken: Size) {
   require not is_taken(order, taken)
   claim untaken_among(leaders, order)
@@ -49,13 +41,6 @@ proof fn takes_first_ready(duties: [Duty], order: [Size], taken: Size) {
   require begins_ranking(duties, order), is_ready(duties, order, order.size, taken)
   require every earlier in 0..taken { not is_ready(duties, order, order.size, earlier) }
   claim begins_ranking(duties, order + [taken])
-
-  one_more_rank(order, taken)
-  prove every rank in 0..=order.size {
-    every duty in 0..duties.size {
-      is_ready(duties, order + [taken], rank, duty) == is_ready(duties, order, rank, duty)
-    }
-  }
 }
 
 // If there's a ranking, the taking can't stop before any of its duties.
@@ -65,13 +50,7 @@ proof fn takes_all_of(duties: [Duty], order: [Size], full: [Size], count: Int) {
   claim every rank in 0..count { is_taken(order, full[rank]) }
   decreases count
 
-  if count > 0 {
-    takes_all_of(duties, order, full, count - 1)
-    duty = full[count - 1]
-    prove is_ready(duties, full, count - 1, duty)
-    prove every leader in duties[duty].after { is_taken(order, leader) }
-    prove not is_ready(duties, order, order.size, duty)
-  }
+  if count > 0 { takes_all_of(duties, order, full, count - 1) }
 }
 
 proof fn ends_with_ranking(duties: [Duty], order: [Size]) {

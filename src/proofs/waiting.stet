@@ -119,7 +119,6 @@ proof fn fits_narrowed_windows(workload: Workload, plan: Table) {
   prove every i, entry in plan.entries {
     validity.is_in_window(workload.narrowed, plan, entry)
   } by {
-    prove validity.is_in_window(workload.listed, plan, entry)
     runs_between(
       workload.listed,
       plan,
@@ -148,7 +147,6 @@ pub proof fn conflict_rules_out_tables(duties: [Duty], conflict: Conflict) {
   require are_linked(duties), is_first_conflict(duties, conflict)
   claim never_fits(duties)
 
-  is_itself(duties)
   prove every plan: Table {
     if is_valid(duties, plan) and waits_for_leaders(duties, plan) {
       duties[conflict.source].offset < due(duties[conflict.duty])
@@ -172,9 +170,7 @@ proof fn leader_is_no_later(workload: Workload, duty: Int, leader: Size) {
   claim due(workload.narrowed[leader]) <= due(workload.narrowed[duty])
   claim rank_of(workload.order, leader) < rank_of(workload.order, duty)
 
-  leaders_rank_first(workload.listed, workload.order)
   follows_its_leaders(workload.listed, duty, leader)
-  follows_through(workload.listed, duty, leader, workload.release_from[leader])
   follows_in_turn(workload.listed, workload.deadline_from[duty], duty, leader)
 }
 
@@ -192,9 +188,9 @@ proof fn due_first_waits(workload: Workload, plan: Table, i: Int, j: Int) {
 
   leader_is_no_later(workload, running.duty, other.duty)
   if is_unfinished(plan, i, j) {
-    laps = Int(other.is_carried) - Int(running.is_carried)
-    prove urgency.runs_later(plan, i, running.first, j, laps)
-    prove urgency.release_of(workload.narrowed, plan, other) + laps * plan.cycle
+    // The leader's job counts as waiting, even if its entry is carried into the next cycle.
+    prove urgency.release_of(workload.narrowed, plan, other)
+        + (Int(other.is_carried) - Int(running.is_carried)) * plan.cycle
       <= running.first * plan.frame
   }
 }
@@ -207,10 +203,7 @@ pub proof fn serves_listed_duties(workload: Workload, plan: Table) {
   claim waits_for_leaders(workload.listed, plan)
 
   is_itself(workload.listed)
-  prove every entry in plan.entries { validity.is_in_window(workload.listed, plan, entry) } by {
-    prove validity.is_in_window(workload.narrowed, plan, entry)
-    prove is_or_follows(workload.listed, entry.duty, entry.duty)
-  }
+  prove every entry in plan.entries { validity.is_in_window(workload.listed, plan, entry) }
 
   prove every i, running in plan.entries {
     every j, other in plan.entries {
