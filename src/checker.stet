@@ -215,8 +215,8 @@ fn check_leaders(duties: [Duty], plan: Table) fails Fault {
   }
 }
 
-// For each duty and job, the position of the entry that finishes it: its lowest carried one, or
-// else its lowest.
+// For each duty and job, the position of the entry that finishes it: its last carried one, or else
+// its last.
 fn finishing_entries(entries: [Entry]) -> Map<(Int, Int), Size> {
   claim are_finishes(entries, result, entries.size)
 

@@ -147,7 +147,7 @@ fn run_plan(file: cli.FileOrDash, options: PlanOptions) {
       and rules_out_longer(workload.listed, rejection.stretch.cycle, options, 0)
   }
 
-  // So is a duty that's due too soon.
+  // A duty is said to be due too soon only if no table can work, with any cycle or frames.
   claim before report.conflict(mill, _) { was_read(file, mill) and narrowing.never_fits(mill) }
 
   // A cycle that's said to have too many jobs is that of the duties that were read.

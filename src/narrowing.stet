@@ -110,6 +110,10 @@ pub fn Workload.new(duties: [Duty]) -> Workload fails Conflict {
   proved require are_linked(duties) and can_be_ranked(duties)
   claim never panics
   claim if succeeds { result.listed == duties }
+  claim if succeeds {
+    every duty in 0..duties.size { not is_due_too_soon(duties, duty) }
+  }
+
   claim if fails conflict { is_first_conflict(duties, conflict) }
 
   order = ranking.rank(duties) else panic("a duty follows itself")

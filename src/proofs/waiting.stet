@@ -112,7 +112,8 @@ proof fn runs_between(duties: [Duty], plan: Table, i: Int, first: Int, last: Int
   }
 }
 
-proof fn fits_narrowed_windows(workload: Workload, plan: Table) {
+// A job can run nowhere but in its narrowed window, in any table that keeps the order.
+pub proof fn fits_narrowed_windows(workload: Workload, plan: Table) {
   require is_valid(workload.listed, plan), waits_for_leaders(workload.listed, plan)
   claim is_valid(workload.narrowed, plan) and waits_for_leaders(workload.narrowed, plan)
 
