@@ -92,7 +92,7 @@ If no length works, standard error shows the overload at length 1, where any sli
     pid takes its deadline from trim
 
 ## Speed
-A job's frames are consecutive, so the maximum flow takes one or two sweeps in order of deadline (src/flow.stet), however many frames there are. 400 duties with 77,000 jobs take 0.02 s, and so does a chain of 300 with 60,000. 1.5 million jobs take under a second and 230 MB, and the full 10 million take 5 s and 1.3 GB. That grows with long names and sliced jobs: a table of 20 million lines took 14 s and 2.9 GB. A cycle near 10^18 adds 2 s, to find its divisors. It may have 100,000, but most are rejected without a flow, by an overload that was found at another length.
+A job's frames are consecutive, so the maximum flow takes one or two sweeps in order of deadline (src/flow.stet), however many frames there are. 400 duties with 77,000 jobs take 0.02 s, and a chain of 300 with 60,000 takes 0.04 s. 1.5 million jobs take under a second and 230 MB, and the full 10 million take 5 s and 1.3 GB. That grows with long names and sliced jobs: a table of 20 million lines took 14 s and 2.9 GB. A cycle near 10^18 adds 2 s, to find its divisors. It may have 100,000, but most are rejected without a flow, by an overload that was found at another length.
 
 ## What's proved, checked and tested
 The claims rest on a few short definitions, which are the part to read. src/validity.stet defines a valid table: every job gets exactly its running time, only in frames that lie wholly inside its own window, from its offset on, and no frame holds more than fits. src/urgency.stet defines the order of jobs, the tops of src/narrowing.stet and src/ranking.stet the narrowed windows and the ranks, src/formats.stet what the two files say, and the top of src/odd_period.stet which period is named when a cycle is too big.
