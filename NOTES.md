@@ -1,7 +1,7 @@
 # Notes
 
 ## Open questions about the spec
-None.
+- What should `--first` do with a duty that follows another? The ticket puts its lines at the very top, but rule 9 forbids that in a frame where the job that it follows still has to run. For now rule 9 wins, and the line goes as high as it can, below that job's. The leader isn't moved up with it unless it's named too, and a duty that was named later may pass the line while it waits. `plan` could refuse or warn instead.
 
 ## Rules that must always hold
 1. Every job gets exactly its running time in each cycle, no more and no less.
@@ -13,12 +13,16 @@ None.
 7. `plan` never starts work on a cycle of more than 10,000,000 jobs, and what it tells me about that cycle is true.
 8. The checker passes no table in which a job runs before the previous job of its duty has finished, as the controller runs it cycle after cycle. It refuses no other table that's valid, has its lines in order and keeps rule 9.
 9. In every table that `plan` prints or `check` passes, no job starts before the jobs that it follows have finished, directly or through others.
-10. Duties with neither `offset` nor `after` get the tables, reports and verdicts that they got before those words existed, and as fast.
+10. Without `--first`, duties with neither `offset` nor `after` get the tables, reports and verdicts that they got before those words existed, and as fast.
+11. With `--first`, I get the same frame length as without it, and every job gets the same time in the same frames.
+12. Without `--first`, every table and report is as it was before that option existed, and as fast.
 
 ## Other rules
 - A deadline may be longer than its period. The window of a job near the end of the cycle then reaches into the next cycle, and the job may use the first frames of the table there.
 - The fewest slices aren't promised. A job is sliced wherever a frame fills up before the job is done, even if another packing would have kept it whole. Switching between jobs takes no time.
-- A job waits from the first frame that starts at or after its narrowed release, until it's done. Among jobs that are waiting, the one whose narrowed deadline is first runs first. A tie goes to the duty that's ranked first, so the same duties always give the same table.
+- A job waits from the first frame that starts at or after its narrowed release, until it's done. Among jobs that are waiting, the one whose narrowed deadline is first runs first. A tie goes to the duty that's ranked first, so the same duties always give the same table. `--first` then reorders the lines within each frame.
+- With `--first`, the named duties' lines go to the top of their frames, in the order of first naming, as far as rule 9 allows. One duty's lines keep their order, and so do those of the duties that aren't named.
+- The first name after `--first` that isn't a duty's is refused with exit code 2. That comes after any mistake in the file of duties, and before `plan`'s other refusals, including a cycle that's too long or has too many jobs.
 - One overload is shown when there are several: the frames around the earliest deadline that's missed. The report also says how much work doesn't fit in the whole cycle.
 - `--explain` gives one true overload for each longer length. It may be one that was found at another length, and so needn't be the one that `--frame` shows.
 - A duty whose running time is longer than its window, narrowed or not, is shown as an overload, and isn't an error in the file.
