@@ -22,18 +22,20 @@ pub spec fn is_order(order: [Size], count: Int) -> Bool {
     and every duty in 0..count { rank_of(order, duty) < count }
 }
 
-// Whether a duty is still untaken after the first `taken` of the order, and none of its leaders is.
-spec fn is_ready(duties: [Duty], order: [Size], taken: Int, duty: Int) -> Bool {
-  0 <= duty < duties.size
-    and rank_of(order, duty) >= taken
-    and every leader in duties[duty].after { rank_of(order, leader) < taken }
+// Whether an item is still untaken after the first `taken` of the order, and none of its leaders
+// is. An item is a position in `leaders`.
+pub spec fn is_ready(leaders: [List<Size>], order: [Size], taken: Int, item: Int) -> Bool {
+  0 <= item < leaders.size
+    and rank_of(order, item) >= taken
+    and every leader in leaders[item] { rank_of(order, leader) < taken }
 }
 
 // Each rank goes to the first-listed duty that's ready.
 pub spec fn is_ranking(duties: [Duty], order: [Size]) -> Bool {
+  leaders = duties.map(duty => duty.after)
   is_order(order, duties.size) and every rank, duty in order {
-    is_ready(duties, order, rank, duty)
-      and every earlier in 0..duty { not is_ready(duties, order, rank, earlier) }
+    is_ready(leaders, order, rank, duty)
+      and every earlier in 0..duty { not is_ready(leaders, order, rank, earlier) }
   }
 }
 
@@ -47,80 +49,116 @@ pub fn rank(duties: [Duty]) -> List<Size>? {
   claim never panics
   claim if result is some(order) { is_ranking(duties, order) } else { not can_be_ranked(duties) }
 
-  followers = followers_of(duties)
-  var untaken_leaders: List<Int> = duties.map(duty => duty.after.size)
-  var ready = Heap<Size>(), order = List<Size>()
-  for position, duty in duties {
-    invariant is_heap(ready.items(), (a, b) => a < b)
-    invariant every each in ready.items() { each < position }
-    invariant every each in 0..duties.size {
-      ready.items().count_of(each) == Int(each < position and duties[each].after.is_empty())
-    }
-
-    if duty.after.is_empty() { ready.push(position, (a, b) => a < b) }
-  }
-
-  while ready.pop((a, b) => a < b) is some(taken) {
-    invariant is_heap(ready.items(), (a, b) => a < b) and begins_ranking(duties, order)
-    invariant untaken_leaders.size == duties.size
-      and lists_ready(ready.items(), untaken_leaders, order)
-    invariant every position, duty in duties {
-      untaken_leaders[position] == untaken_among(duty.after, order)
-    }
-
-    proof ready_by_count(duties, order)
-    prove taken < duties.size and untaken_leaders[taken] == 0 and not is_taken(order, taken)
-    prove every earlier in 0..taken { untaken_leaders[earlier] != 0 or is_taken(order, earlier) }
-    proof takes_first_ready(duties, order, taken)
-    prove every duty in duties {
-      untaken_among(duty.after, order)
-        == untaken_among(duty.after, order + [taken]) + duty.after.count_of(taken)
-    } by {
-      one_fewer_untaken(duty.after, order, taken)
-    }
-
-    order.push(taken)
-    for at, follower in followers[taken] {
-      invariant is_heap(ready.items(), (a, b) => a < b)
-      invariant untaken_leaders.size == duties.size
-        and lists_ready(ready.items(), untaken_leaders, order)
-      invariant every position, duty in duties {
-        untaken_leaders[position]
-          == untaken_among(duty.after, order) + followers[taken][at..].count_of(position)
-      }
-
-      prove untaken_leaders[follower] > 0
-      untaken_leaders[follower] -= 1
-      if untaken_leaders[follower] == 0 { ready.push(follower, (a, b) => a < b) }
-    }
-  }
-
-  proof ready_by_count(duties, order)
+  order = take_in_turn(duties.map(duty => duty.after), _ => 0)
   proof ends_with_ranking(duties, order)
   if order.size == duties.size { order } else { none }
 }
 
-// For each duty, those that name it, once for each `after` that does.
-fn followers_of(duties: [Duty]) -> List<List<Size>> {
-  proved require are_linked(duties)
-  claim result.size == duties.size and every leader, followers in result {
-    (every follower in followers { follower < duties.size }) and every position, duty in duties {
-      followers.count_of(position) == duty.after.count_of(leader)
+// Whether each item of the order had the least key of those that were ready, and was the first
+// listed if several had.
+pub spec fn are_in_turn(leaders: [List<Size>], key: fn(Int) -> Int, order: [Size]) -> Bool {
+  every rank, item in order {
+    rank_of(order, item) == rank
+      and is_ready(leaders, order, rank, item)
+      and every other in 0..leaders.size {
+        if is_ready(leaders, order, rank, other) { (key(item), item) <= (key(other), other) }
+      }
+  }
+}
+
+// Repeatedly takes the ready item with the least key, until none is ready.
+pub fn take_in_turn(leaders: [List<Size>], key: fn(Int) -> Int) -> List<Size> {
+  proved require every listed in leaders {
+    every leader in listed { leader < leaders.size }
+  }
+
+  claim never panics
+  claim are_in_turn(leaders, key, result)
+  claim every item in 0..leaders.size { not is_ready(leaders, result, result.size, item) }
+
+  followers = followers_of(leaders)
+  var untaken_leaders: List<Int> = leaders.map(listed => listed.size)
+  var ready = Heap<Size>(), order = List<Size>()
+  for item, listed in leaders {
+    invariant is_heap(ready.items(), (a, b) => (key(a), a) < (key(b), b))
+    invariant every each in ready.items() { each < item }
+    invariant every each in 0..leaders.size {
+      ready.items().count_of(each) == Int(each < item and leaders[each].is_empty())
+    }
+
+    if listed.is_empty() { ready.push(item, (a, b) => (key(a), a) < (key(b), b)) }
+  }
+
+  while ready.pop((a, b) => (key(a), a) < (key(b), b)) is some(taken) {
+    invariant is_heap(ready.items(), (a, b) => (key(a), a) < (key(b), b))
+      and are_in_turn(leaders, key, order)
+    invariant untaken_leaders.size == leaders.size
+      and lists_ready(ready.items(), untaken_leaders, order)
+    invariant every item, listed in leaders {
+      untaken_leaders[item] == untaken_among(listed, order)
+    }
+
+    proof ready_by_count(leaders, order)
+    prove taken < leaders.size and untaken_leaders[taken] == 0 and not is_taken(order, taken)
+    prove every other in 0..leaders.size {
+      untaken_leaders[other] != 0
+        or is_taken(order, other)
+        or (key(taken), taken) <= (key(other), other)
+    }
+
+    proof takes_first_ready(leaders, key, order, taken)
+    prove every listed in leaders {
+      untaken_among(listed, order)
+        == untaken_among(listed, order + [taken]) + listed.count_of(taken)
+    } by {
+      one_fewer_untaken(listed, order, taken)
+    }
+
+    order.push(taken)
+    for at, follower in followers[taken] {
+      invariant is_heap(ready.items(), (a, b) => (key(a), a) < (key(b), b))
+      invariant untaken_leaders.size == leaders.size
+        and lists_ready(ready.items(), untaken_leaders, order)
+      invariant every item, listed in leaders {
+        untaken_leaders[item]
+          == untaken_among(listed, order) + followers[taken][at..].count_of(item)
+      }
+
+      prove untaken_leaders[follower] > 0
+      untaken_leaders[follower] -= 1
+      if untaken_leaders[follower] == 0 {
+        ready.push(follower, (a, b) => (key(a), a) < (key(b), b))
+      }
     }
   }
 
-  var followers = List.filled(duties.size, List<Size>())
-  for position, duty in duties {
-    for at, leader in duty.after {
-      invariant followers.size == duties.size and every each, listed in followers {
-        (every follower in listed { follower <= position })
-          and listed.count_of(position) == duty.after[..at].count_of(each)
-          and every earlier in 0..position {
-            listed.count_of(earlier) == duties[earlier].after.count_of(each)
+  proof ready_by_count(leaders, order)
+  order
+}
+
+// For each item, those that name it as a leader, once for each time that they do.
+fn followers_of(leaders: [List<Size>]) -> List<List<Size>> {
+  proved require every listed in leaders {
+    every leader in listed { leader < leaders.size }
+  }
+
+  claim result.size == leaders.size and every leader, followers in result {
+    (every follower in followers { follower < leaders.size })
+      and every item, listed in leaders { followers.count_of(item) == listed.count_of(leader) }
+  }
+
+  var followers = List.filled(leaders.size, List<Size>())
+  for item, named in leaders {
+    for at, leader in named {
+      invariant followers.size == leaders.size and every each, listed in followers {
+        (every follower in listed { follower <= item })
+          and listed.count_of(item) == named[..at].count_of(each)
+          and every earlier in 0..item {
+            listed.count_of(earlier) == leaders[earlier].count_of(each)
           }
       }
 
-      followers[leader].push(position)
+      followers[leader].push(item)
     }
   }
 

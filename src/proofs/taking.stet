@@ -1,26 +1,17 @@
-// Why counting each duty's untaken leaders gives the ranking, and stops short only if there's none.
+// Why counting each item's untaken leaders gives the ranking, and stops short only if there's none.
 part of ranking
 
-// Whether each duty taken so far was the first listed that was ready.
-spec fn begins_ranking(duties: [Duty], order: [Size]) -> Bool {
-  every rank, duty in order {
-    rank_of(order, duty) == rank
-      and is_ready(duties, order, rank, duty)
-      and every earlier in 0..duty { not is_ready(duties, order, rank, earlier) }
-  }
-}
-
-spec fn is_taken(order: [Size], duty: Int) -> Bool { rank_of(order, duty) < order.size }
+spec fn is_taken(order: [Size], item: Int) -> Bool { rank_of(order, item) < order.size }
 
 spec fn untaken_among(leaders: [Size], order: [Size]) -> Int {
   leaders.count(leader => not is_taken(order, leader))
 }
 
-// Whether `ready` has, once each, just the untaken duties that wait for no leader.
+// Whether `ready` has, once each, just the untaken items that wait for no leader.
 spec fn lists_ready(ready: [Size], untaken_leaders: [Int], order: [Size]) -> Bool {
-  (every duty in ready { duty < untaken_leaders.size }) and every duty, count in untaken_leaders {
-    ready.count_of(duty) == Int(count == 0 and not is_taken(order, duty))
-      and (count == 0 or not is_taken(order, duty))
+  (every item in ready { item < untaken_leaders.size }) and every item, count in untaken_leaders {
+    ready.count_of(item) == Int(count == 0 and not is_taken(order, item))
+      and (count == 0 or not is_taken(order, item))
   }
 }
 
@@ -30,32 +21,42 @@ proof fn one_fewer_untaken(leaders: [Size], order: [Size], taken: Size) {
     == untaken_among(leaders, order + [taken]) + leaders.count_of(taken)
 }
 
-proof fn ready_by_count(duties: [Duty], order: [Size]) {
-  claim every position, duty in duties {
-    is_ready(duties, order, order.size, position)
-      == (untaken_among(duty.after, order) == 0 and not is_taken(order, position))
+proof fn ready_by_count(leaders: [List<Size>], order: [Size]) {
+  claim every item, listed in leaders {
+    is_ready(leaders, order, order.size, item)
+      == (untaken_among(listed, order) == 0 and not is_taken(order, item))
   }
 }
 
-proof fn takes_first_ready(duties: [Duty], order: [Size], taken: Size) {
-  require begins_ranking(duties, order), is_ready(duties, order, order.size, taken)
-  require every earlier in 0..taken { not is_ready(duties, order, order.size, earlier) }
-  claim begins_ranking(duties, order + [taken])
+proof fn takes_first_ready(leaders: [List<Size>], key: fn(Int) -> Int, order: [Size], taken: Size) {
+  require are_in_turn(leaders, key, order), is_ready(leaders, order, order.size, taken)
+  require every other in 0..leaders.size {
+    if is_ready(leaders, order, order.size, other) { (key(taken), taken) <= (key(other), other) }
+  }
+
+  claim are_in_turn(leaders, key, order + [taken])
 }
 
 // If there's a ranking, the taking can't stop before any of its duties.
 proof fn takes_all_of(duties: [Duty], order: [Size], full: [Size], count: Int) {
+  spec leaders = duties.map(duty => duty.after)
+
   require is_ranking(duties, full), 0 <= count <= full.size
-  require every duty in 0..duties.size { not is_ready(duties, order, order.size, duty) }
+  require every duty in 0..duties.size { not is_ready(leaders, order, order.size, duty) }
+
   claim every rank in 0..count { is_taken(order, full[rank]) }
+
   decreases count
 
   if count > 0 { takes_all_of(duties, order, full, count - 1) }
 }
 
 proof fn ends_with_ranking(duties: [Duty], order: [Size]) {
-  require begins_ranking(duties, order)
-  require every duty in 0..duties.size { not is_ready(duties, order, order.size, duty) }
+  spec leaders = duties.map(duty => duty.after)
+
+  require are_in_turn(leaders, _ => 0, order)
+  require every duty in 0..duties.size { not is_ready(leaders, order, order.size, duty) }
+
   claim if order.size == duties.size {
     is_ranking(duties, order)
   } else {
