@@ -1,0 +1,96 @@
+import random
+import ./duties { cycle_of, parse }
+import ./flow { Network }
+import ./narrowing { Workload }
+import ./plain
+import ./planner
+
+fn table_for(mill: [Duty]) -> Table? {
+  workload = Workload(mill) catch _ { return none }
+  search = planner.search(workload, Network(workload, cycle_of(mill)))
+  if search.last is :fits(plan) { plan } else { none }
+}
+
+// Returns the table's lines without its headings, with commas between them.
+fn placed_lines(text: Str, names: [Str]) -> Text {
+  mill = parse(text)
+  first: List<Size> = names.filter_map(name => mill.find_where(duty => duty.name == name))
+  plan = table_for(mill) else panic("there's no table")
+  put_first(mill, first, plan).render(mill).lines()[3..].join(", ")
+}
+
+const control_loop = "panel 8 8 1\nread 8 8 1\nsteam 8 8 1\ntrim 8 8 1 after read\nlog 8 8 1"
+
+test "a follower goes no higher than just below its leader" {
+  expect placed_lines(control_loop, ["trim"])
+    == "0 panel 0 1, 0 read 0 1, 0 trim 0 1, 0 steam 0 1, 0 log 0 1"
+}
+
+test "a leader that's named goes to the top with its follower, whichever is named first" {
+  expect placed_lines(control_loop, each(["read", "trim"], ["trim", "read"]))
+    == "0 read 0 1, 0 trim 0 1, 0 panel 0 1, 0 steam 0 1, 0 log 0 1"
+}
+
+test "a follower that has to wait doesn't hold back the next named duty" {
+  expect placed_lines(control_loop, ["trim", "log"])
+    == "0 log 0 1, 0 panel 0 1, 0 read 0 1, 0 trim 0 1, 0 steam 0 1"
+}
+
+test "followers of one leader come in the order in which they were named" {
+  expect placed_lines("read 8 8 1\na 8 8 1 after read\nb 8 8 1 after read", ["b", "a"])
+    == "0 read 0 1, 0 b 0 1, 0 a 0 1"
+}
+
+test "a follower goes to the top if its leader finished in an earlier frame" {
+  expect placed_lines("read 8 4 4\nsteam 8 8 2\ntrim 8 8 1 after read", ["trim"])
+    == "0 read 0 4, 1 trim 0 1, 1 steam 0 2"
+}
+
+test "a carried follower goes above its leader's next job" {
+  mill = parse("read 8 16 2\ntrim 8 16 2 after read")
+  headings = "cycle 8\nframe 8\n# frames duty job time\n"
+  plan = dispatch.parse("{headings}0 read 0 2\n0 trim 0 1 carried\n0 trim 0 1\n", mill)
+  expect put_first(mill, [1], plan).render(mill)
+    == "{headings}0 trim 0 1 carried\n0 read 0 2\n0 trim 0 1\n"
+}
+
+// The ticket's order, with no thought for `after`.
+fn as_asked(first: [Size], entries: [Entry]) -> List<Entry> {
+  entries.sorted_by(entry => (entry.first, first.find(entry.duty) else first.size))
+}
+
+// Repeatedly takes the first line of the ticket's order that needn't wait for one that's left.
+fn as_high_as_allowed(mill: [Duty], first: [Size], entries: [Entry]) -> List<Entry> {
+  var left = as_asked(first, entries), taken = List<Entry>()
+  while left.find_where(line => not left.any(other => {
+    is_same_job = other.job == line.job and other.is_carried == line.is_carried
+    other.first == line.first and is_same_job and plain.followed_by(mill, line.duty).has(other.duty)
+  })) is some(at) {
+    taken.push(left.remove(at))
+  }
+
+  taken
+}
+
+test "the order is the ticket's wherever a controller can run that, and else the nearest that it can" {
+  var moved = 0, held = 0
+  for seed in 0..1500 {
+    mill = plain.mixed_duties(seed)
+    plan = table_for(mill) else continue
+    var rng = random.new(seed)
+    first: List<Size> = List.filled_by(rng.below(5), _ => rng.below(mill.size))
+    placed = put_first(mill, first, plan)
+    expect plain.works(mill, placed.render(mill))
+
+    asked = Table { ..plan, entries: as_asked(first, plan.entries) }
+    if plain.works(mill, asked.render(mill)) {
+      expect placed == asked
+      moved += Int(placed != plan)
+    } else {
+      expect placed == Table { ..plan, entries: as_high_as_allowed(mill, first, plan.entries) }
+      held += 1
+    }
+  }
+
+  expect moved >= 100 and held >= 50
+}
