@@ -8,6 +8,7 @@ import ./flow { Network }
 import ./formats { are_well_named, lists_duties, lists_table, rows_of }
 import ./narrowing { Workload }
 import ./overload { is_impossible }
+import ./placing
 import ./planner
 import ./ranking
 import ./report
@@ -33,12 +34,13 @@ type Command =
   | check(duties: cli.FileOrDash, dispatch_table: cli.FileOrDash)  // check a table's deadlines
 
 data PlanOptions {
-  frame: Ticks?,  // try only this frame length
-  explain: Bool,  // say why each longer frame length was rejected
+  frame: Ticks?,      // try only this frame length
+  explain: Bool,      // say why each longer frame length was rejected
+  first: List<Text>,  // run this duty first in its frames, as far as `after` allows
 }
 
 Command is cli.Cli
-PlanOptions is cli.Cli { frame as "--frame LENGTH" }
+PlanOptions is cli.Cli { frame as "--frame LENGTH", first as "--first NAME" }
 
 table Outcome | exit_code: u8 {
   refused     | 1
@@ -83,6 +85,21 @@ fn read_duties(file: cli.FileOrDash) -> List<Duty> {
 
   text = read_text(file)
   duties.parse(text) catch e { fail bad_input(file, e.text()) }
+}
+
+// Returns the positions of the duties that --first names.
+fn find_first(mill: [Duty], names: [Text]) -> List<Size> {
+  var positions = List<Size>()
+  for name in names {
+    position = mill.find_where(duty => duty.name == name) else {
+      message = "--first has to name a duty, and there's none named {name}"
+      fail Stop { outcome: :bad_input, message }
+    }
+
+    positions.push(position)
+  }
+
+  positions
 }
 
 fn print(text: Str) {
@@ -154,6 +171,7 @@ fn run_plan(file: cli.FileOrDash, options: PlanOptions) {
   claim before report.too_many_jobs(mill, _) { read_duties(file) returned mill }
 
   mill = read_duties(file)
+  first = find_first(mill, options.first)
   cycle = cycle_for(file, mill)
   if options.frame is some(frame) and cycle % frame != 0 {
     fail Stop { outcome: :bad_input, message: "--frame has to divide the cycle, {cycle}" }
@@ -164,8 +182,8 @@ fn run_plan(file: cli.FileOrDash, options: PlanOptions) {
     fail Stop { outcome: :refused, message: report.conflict(mill, conflict) }
   }
 
-  match attempt(workload, Network(workload, cycle), options) {
-    :fits(plan) => print_table(workload, plan)
+  match take attempt(workload, Network(workload, cycle), options) {
+    :fits(plan) => print_table(workload, placing.put_first(mill, first, plan))
     :rejected(rejection) => {
       io.print_error(report.overload_details(workload, rejection))
       message = if options.frame is some(frame) {

@@ -2,14 +2,22 @@
 //
 // A line never passes the job that it follows, since it would then start before that had finished.
 // It comes as soon after that job as it can.
+import ./checker
 import ./dispatch { Entry, Table }
 import ./duties { Duty }
 import ./ranking
 
 // `first` has the positions of the named duties, in the order in which they were named.
-pub fn put_first(duties: [Duty], first: [Size], plan: Table) -> Table {
+pub fn put_first(duties: [Duty], first: [Size], take plan: Table) -> Table {
+  if first.is_empty() { return plan }
+
   order = line_order(duties, places_of(duties, first), plan.entries)
-  Table { cycle: plan.cycle, frame: plan.frame, entries: order.map(at => plan.entries[at]) }
+  plan.entries = order.map(at => plan.entries[at])
+  checker.check_table(duties, plan) catch _ {
+    panic("the reordered table doesn't pass the checker")
+  }
+
+  plan
 }
 
 // For each duty, where it was first named. Those that weren't named share the last place.
