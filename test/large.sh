@@ -1,6 +1,6 @@
 #!/bin/sh
 # Plans and checks mills at least as large as the spec's: hundreds of duties, and tens of thousands
-# of jobs. Each takes from 0.02 to 5 seconds, and is allowed far more for a slow machine's sake.
+# of jobs. Each takes from 0.02 to 10 seconds, and is allowed far more for a slow machine's sake.
 set -eu
 
 # Prints 400 duties with periods from 10 ms to 10 s, in nanoseconds, and deadlines from half to one
@@ -75,6 +75,14 @@ expect_plan() {
   expect_text out "$1"
 }
 
+# Plans with the options given. The table has to pass check, and have the lines of the last one.
+expect_reordered() {
+  timeout 120 "$PROGRAM" plan duties "$@" > reordered
+  timeout 120 "$PROGRAM" check duties reordered > out
+  test "$(LC_ALL=C sort table | cksum)" = "$(LC_ALL=C sort reordered | cksum)" ||
+    { echo "--first changed the table's lines"; exit 1; }
+}
+
 expect_refusal() {
   code=0
   timeout 30 "$PROGRAM" plan duties > table 2> err || code=$?
@@ -84,6 +92,7 @@ expect_refusal() {
 
 large_mill 1000 > duties
 expect_plan '70,200 jobs in 2,000 frames of length 5000000'
+expect_reordered $(sed 's/ .*//; s/^/--first /' duties)
 
 large_mill 1002 > duties
 expect_refusal 1 "in the whole cycle, 20000000 of the work doesn't fit"
@@ -98,6 +107,7 @@ expect_plan '60,001 jobs in 104,499,040,800 frames of length 8589672'
 for leaders in 1 300; do
   chained_mill $leaders > duties
   expect_plan '60,001 jobs in 625 frames of length 320000'
+  expect_reordered $(seq -f '--first stage-%g' 300 -1 1)
 done
 
 echo 'stage-0 1000000 1000000 1 after stage-300' >> duties
@@ -108,6 +118,17 @@ expect_refusal 2 'line 2: stage-300 follows itself'
 # The most jobs that plan takes, and then one more.
 printf 'tension 2 2 1\nreport 19999998 19999998 1\n' > duties
 expect_plan '10,000,000 jobs in 9,999,999 frames of length 2' 120
+
+# Only the two lines of frame 0 change places.
+timeout 120 "$PROGRAM" plan duties --first report > reordered
+{ head -n 3 table; printf '0 report 0 1\n0 tension 0 1\n'; tail -n +6 table; } | cmp - reordered
+
+# Half a million lines have to pass as many others in one frame.
+printf 'tension 4 4000000 1\nsteam 4 3999999 1\nreport 2000000 2000000 1\n' > duties
+expect_plan '1,000,001 jobs in 1 frame of length 2000000'
+expect_reordered --first tension
+head -n 4 reordered > top
+expect_text top '0 tension 1 1 carried'
 
 printf 'tension 2 2 1\nreport 20000000 20000000 1\n' > duties
 expect_refusal 2 'has 10000001 jobs, and the most is 10000000'
