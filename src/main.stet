@@ -87,8 +87,20 @@ fn read_duties(file: cli.FileOrDash) -> List<Duty> {
   duties.parse(text) catch e { fail bad_input(file, e.text()) }
 }
 
+spec fn are_named(mill: [Duty], names: [Text], positions: [Size]) -> Bool {
+  positions.size == names.size and every at, position in positions {
+    position < mill.size and mill[position].name == names[at]
+  }
+}
+
 // Returns the positions of the duties that --first names.
 fn find_first(mill: [Duty], names: [Text]) -> List<Size> {
+  claim succeeds == every name in names {
+    any duty in mill { duty.name == name }
+  }
+
+  claim if succeeds { are_named(mill, names, result) }
+
   var positions = List<Size>()
   for name in names {
     position = mill.find_where(duty => duty.name == name) else {
@@ -150,8 +162,9 @@ spec fn was_read(file: cli.FileOrDash, mill: [Duty]) -> Bool { read_duties(file)
 
 fn run_plan(file: cli.FileOrDash, options: PlanOptions) {
   // A table is for the duties that were read, and has the longest frames that can work.
-  claim before print_table(workload, plan) {
+  claim before print_table(workload, first, plan) {
     was_read(file, workload.listed)
+      and are_named(workload.listed, options.first, first)
       and rules_out_longer(workload.listed, plan.cycle, options, plan.frame)
   }
 
@@ -183,7 +196,7 @@ fn run_plan(file: cli.FileOrDash, options: PlanOptions) {
   }
 
   match take attempt(workload, Network(workload, cycle), options) {
-    :fits(plan) => print_table(workload, placing.put_first(mill, first, plan))
+    :fits(plan) => print_table(workload, first, plan)
     :rejected(rejection) => {
       io.print_error(report.overload_details(workload, rejection))
       message = if options.frame is some(frame) {
@@ -197,13 +210,23 @@ fn run_plan(file: cli.FileOrDash, options: PlanOptions) {
   }
 }
 
-fn print_table(workload: Workload, plan: Table) {
-  proved require are_well_named(workload.listed)
-  proved require duties.is_cycle(workload.listed, plan.cycle)
-    and planner.is_well_planned(workload, plan)
-  claim before print(text) { lists_table(rows_of(text.lines()), workload.listed, plan) }
+fn print_table(workload: Workload, first: [Size], take planned: Table) {
+  proved require are_well_named(workload.listed),
+    every duty in first { duty < workload.listed.size }
+  proved require duties.is_cycle(workload.listed, planned.cycle)
+    and planner.is_well_planned(workload, planned)
+  claim before print(text) {
+    any placing.put_first(_, _, _) returned plan {
+      lists_table(rows_of(text.lines()), workload.listed, plan)
+        and placing.is_placed(workload.listed, first, old planned, plan)
+        and is_permutation(plan.entries, (old planned).entries)
+        and placing.is_good(workload.listed, plan)
+    }
+  }
 
   claim if succeeds { print returned _ }
+
+  plan = placing.put_first(workload.listed, first, planned)
 
   // The checker passed the table, so make sure that the text says just the same.
   text = plan.render(workload.listed)

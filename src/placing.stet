@@ -4,61 +4,199 @@
 // It comes as soon after that job as it can.
 import ./checker
 import ./dispatch { Entry, Table }
-import ./duties { Duty }
-import ./ranking
+import ./duties { Duty, are_linked }
+import ./ranking { are_in_turn, is_order, is_ready, rank_of }
+import ./urgency
+import ./validity
 
-// `first` has the positions of the named duties, in the order in which they were named.
+part proofs/reordering
+
+// `first` has the positions of the named duties, in the order in which they were named. A duty's
+// place is where it was first named, and those that weren't named share the last place.
+spec fn places_for(duties: [Duty], first: [Size]) -> [Int] {
+  range_list(0, duties.size).map(duty => rank_of(first, duty))
+}
+
+spec fn place_of(places: [Int], line: Entry) -> Int { places.get(line.duty) else 0 }
+
+// Whether the upper line is of a job that the lower one follows.
+spec fn leads(duties: [Duty], upper: Entry, lower: Entry) -> Bool {
+  lower.duty < duties.size
+    and duties[lower.duty].after.has(upper.duty)
+    and upper.job == lower.job
+    and upper.is_carried == lower.is_carried
+}
+
+spec fn stays_above(duties: [Duty], places: [Int], upper: Entry, lower: Entry) -> Bool {
+  place_of(places, upper) == place_of(places, lower) or leads(duties, upper, lower)
+}
+
+// Whether the lines that end up at `i` and, lower down, at `j` are the right way around. `order`
+// has the position that each line came from.
+spec fn are_placed(
+  duties: [Duty],
+  places: [Int],
+  lines: [Entry],
+  order: [Size],
+  i: Int,
+  j: Int,
+) -> Bool {
+  require 0 <= i < j < order.size, every source in order { source < lines.size }
+
+  (upper, lower) = (lines[order[i]], lines[order[j]])
+  if upper.first != lower.first { return order[i] < order[j] }
+  if order[i] > order[j] and stays_above(duties, places, lower, upper) { return false }
+
+  // A line is below one with a later place only if it has to be below that, or one in between.
+  place_of(places, upper) <= place_of(places, lower) or any k in i..j {
+    order[k] < order[j] and stays_above(duties, places, lines[order[k]], lower)
+  }
+}
+
+spec fn is_line_order(duties: [Duty], places: [Int], lines: [Entry], order: [Size]) -> Bool {
+  is_order(order, lines.size) and every j in 0..order.size {
+    every i in 0..j { are_placed(duties, places, lines, order, i, j) }
+  }
+}
+
+// Whether `placed` is what --first makes of a table.
+pub spec fn is_placed(duties: [Duty], first: [Size], plan: Table, placed: Table) -> Bool {
+  if first.is_empty() { return placed == plan }
+  placed.cycle == plan.cycle and placed.frame == plan.frame and any order: List<Size> {
+    is_line_order(duties, places_for(duties, first), plan.entries, order)
+      and placed.entries.size == order.size
+      and every at, source in order { placed.entries[at] == plan.entries[source] }
+  }
+}
+
+// Whether `check` would pass the table.
+pub spec fn is_good(duties: [Duty], plan: Table) -> Bool {
+  validity.is_valid(duties, plan)
+    and validity.is_in_order(plan.entries)
+    and urgency.keeps_job_order(duties, plan)
+    and urgency.waits_for_leaders(duties, plan)
+}
+
 pub fn put_first(duties: [Duty], first: [Size], take plan: Table) -> Table {
+  proved require are_linked(duties),
+    is_good(duties, plan),
+    every duty in first { duty < duties.size }
+  claim is_placed(duties, first, old plan, result)
+
+  // No job gains or loses any time in any frame, and a controller can still run the table.
+  claim result.cycle == (old plan).cycle and result.frame == (old plan).frame
+  claim is_permutation(result.entries, (old plan).entries)
+  claim is_good(duties, result)
+
   if first.is_empty() { return plan }
 
-  order = line_order(duties, places_of(duties, first), plan.entries)
+  spec planned = plan
+  places = places_of(duties, first)
+  order = line_order(duties, places, plan.entries)
   plan.entries = order.map(at => plan.entries[at])
+  proof stays_good(duties, places, planned, order, plan)
+
   checker.check_table(duties, plan) catch _ {
+    prove false  // The new order is proved to be good, so this is never reached.
     panic("the reordered table doesn't pass the checker")
   }
 
   plan
 }
 
-// For each duty, where it was first named. Those that weren't named share the last place.
-fn places_of(duties: [Duty], first: [Size]) -> List<Size> {
-  var places: List<Size> = List.filled(duties.size, first.size)
-  for place, duty in reverse first { places[duty] = place }
+fn places_of(duties: [Duty], first: [Size]) -> List<Int> {
+  proved require every duty in first { duty < duties.size }
+  claim result == places_for(duties, first)
+
+  var places = List.filled(duties.size, first.size)
+  for place, duty in first {
+    invariant places.size == duties.size and every each, found in places {
+      found == if rank_of(first, each) < place { rank_of(first, each) } else { first.size }
+    }
+
+    places[duty] = min(places[duty], place)
+  }
+
   places
 }
 
 // Returns the positions of a table's lines, in their new order.
-fn line_order(duties: [Duty], places: [Size], entries: [Entry]) -> List<Size> {
+fn line_order(duties: [Duty], places: [Int], entries: [Entry]) -> List<Size> {
+  proved require places.size == duties.size, validity.is_in_order(entries)
+  proved require every entry in entries { entry.duty < duties.size and entry.first <= entry.last }
+  claim is_line_order(duties, places, entries, result)
+
   var order = List<Size>()
   while order.size < entries.size {
+    invariant order.size <= entries.size
+      and is_line_order(duties, places, entries[..order.size], order)
+    invariant order.size == entries.size
+      or every entry in entries[..order.size] { entry.first < entries[order.size].first }
+
     start = order.size
     var end = start + 1
     while end < entries.size and entries[end].first == entries[start].first { end += 1 }
-    for at in frame_order(duties, places, entries[start..end]) { order.push(start + at) }
+
+    spec above = order
+    within = frame_order(duties, places, entries[start..end])
+    for at in within { order.push(start + at) }
+    proof one_more_frame(duties, places, entries[..end], above, within, order)
   }
 
   order
 }
 
 // The same for the lines of one frame.
-fn frame_order(duties: [Duty], places: [Size], lines: [Entry]) -> List<Size> {
-  ranking.take_in_turn(lines_to_stay_below(duties, places, lines), at => places[lines[at].duty])
+fn frame_order(duties: [Duty], places: [Int], lines: [Entry]) -> List<Size> {
+  proved require places.size == duties.size,
+    every line in lines { line.duty < duties.size and line.first == lines[0].first }
+  claim is_line_order(duties, places, lines, result)
+
+  blockers = blockers_of(duties, places, lines)
+  keys = lines.map(line => places[line.duty])
+  order = ranking.take_in_turn(blockers, keys)
+  proof turns_place_lines(duties, places, lines, blockers, keys, order)
+  order
 }
 
-// For each line of a frame, the nearest one above it with the same place, and the nearest of each
-// job that it follows.
-fn lines_to_stay_below(duties: [Duty], places: [Size], lines: [Entry]) -> List<List<Size>> {
-  var last_in_place = Map<Size, Size>(), last_of_job = Map<(Size, Int, Bool), Size>()
-  var result = List<List<Size>>()
+// For each line of a frame, those that it can't pass: the nearest one above it with the same place,
+// and the nearest of each job that it follows.
+fn blockers_of(duties: [Duty], places: [Int], lines: [Entry]) -> List<List<Size>> {
+  proved require places.size == duties.size, every line in lines { line.duty < duties.size }
+  claim result.size == lines.size
+    and every at, listed in result { are_blockers(duties, places, lines, at, listed) }
+
+  var last_in_place = Map<Int, Size>(), last_of_job = Map<(Size, Int, Bool), Size>()
+  var blockers = List<List<Size>>()
   for at, line in lines {
+    invariant blockers.size == at
+      and every done, listed in blockers { are_blockers(duties, places, lines, done, listed) }
+    invariant every place, last in last_in_place {
+      last < at and place_of(places, lines[last]) == place
+    }
+
+    invariant every i in 0..at {
+      last_in_place.get(place_of(places, lines[i])) is some(last) and i <= last
+    }
+
+    invariant every job, last in last_of_job {
+      last < at and (lines[last].duty, lines[last].job, lines[last].is_carried) == job
+    }
+
+    invariant every i in 0..at {
+      last_of_job.get((lines[i].duty, lines[i].job, lines[i].is_carried)) is some(last)
+        and i <= last
+    }
+
     var above = duties[line.duty].after.filter_map(
       leader => last_of_job.get((leader, line.job, line.is_carried))
     )
     if last_in_place.get(places[line.duty]) is some(last) { above.push(last) }
-    result.push(above)
+    prove are_blockers(duties, places, lines, at, above)
+    blockers.push(above)
     last_in_place[places[line.duty]] = at
     last_of_job[(line.duty, line.job, line.is_carried)] = at
   }
 
-  result
+  blockers
 }

@@ -49,51 +49,52 @@ pub fn rank(duties: [Duty]) -> List<Size>? {
   claim never panics
   claim if result is some(order) { is_ranking(duties, order) } else { not can_be_ranked(duties) }
 
-  order = take_in_turn(duties.map(duty => duty.after), _ => 0)
-  proof ends_with_ranking(duties, order)
+  equal_keys = List.filled(duties.size, 0)
+  order = take_in_turn(duties.map(duty => duty.after), equal_keys)
+  proof ends_with_ranking(duties, equal_keys, order)
   if order.size == duties.size { order } else { none }
 }
 
 // Whether each item of the order had the least key of those that were ready, and was the first
 // listed if several had.
-pub spec fn are_in_turn(leaders: [List<Size>], key: fn(Int) -> Int, order: [Size]) -> Bool {
-  every rank, item in order {
+pub spec fn are_in_turn(leaders: [List<Size>], keys: [Int], order: [Size]) -> Bool {
+  keys.size == leaders.size and every rank, item in order {
     rank_of(order, item) == rank
       and is_ready(leaders, order, rank, item)
       and every other in 0..leaders.size {
-        if is_ready(leaders, order, rank, other) { (key(item), item) <= (key(other), other) }
+        if is_ready(leaders, order, rank, other) { (keys[item], item) <= (keys[other], other) }
       }
   }
 }
 
 // Repeatedly takes the ready item with the least key, until none is ready.
-pub fn take_in_turn(leaders: [List<Size>], key: fn(Int) -> Int) -> List<Size> {
+pub fn take_in_turn(leaders: [List<Size>], keys: [Int]) -> List<Size> {
+  proved require keys.size == leaders.size
   proved require every listed in leaders {
     every leader in listed { leader < leaders.size }
   }
 
   claim never panics
-  claim are_in_turn(leaders, key, result)
+  claim are_in_turn(leaders, keys, result)
   claim every item in 0..leaders.size { not is_ready(leaders, result, result.size, item) }
 
   followers = followers_of(leaders)
   var untaken_leaders: List<Int> = leaders.map(listed => listed.size)
-  var ready = Heap<Size>(), order = List<Size>()
+  var ready = Heap<(Int, Size)>(), order = List<Size>()
   for item, listed in leaders {
-    invariant is_heap(ready.items(), (a, b) => (key(a), a) < (key(b), b))
-    invariant every each in ready.items() { each < item }
+    invariant is_heap(ready.items(), (a, b) => a < b)
+    invariant every each in ready.items() { each.1 < item and each.0 == keys[each.1] }
     invariant every each in 0..leaders.size {
-      ready.items().count_of(each) == Int(each < item and leaders[each].is_empty())
+      ready.items().count_of((keys[each], each)) == Int(each < item and leaders[each].is_empty())
     }
 
-    if listed.is_empty() { ready.push(item, (a, b) => (key(a), a) < (key(b), b)) }
+    if listed.is_empty() { ready.push((keys[item], item), (a, b) => a < b) }
   }
 
-  while ready.pop((a, b) => (key(a), a) < (key(b), b)) is some(taken) {
-    invariant is_heap(ready.items(), (a, b) => (key(a), a) < (key(b), b))
-      and are_in_turn(leaders, key, order)
+  while ready.pop((a, b) => a < b) is some((_, taken)) {
+    invariant is_heap(ready.items(), (a, b) => a < b) and are_in_turn(leaders, keys, order)
     invariant untaken_leaders.size == leaders.size
-      and lists_ready(ready.items(), untaken_leaders, order)
+      and lists_ready(ready.items(), keys, untaken_leaders, order)
     invariant every item, listed in leaders {
       untaken_leaders[item] == untaken_among(listed, order)
     }
@@ -103,10 +104,10 @@ pub fn take_in_turn(leaders: [List<Size>], key: fn(Int) -> Int) -> List<Size> {
     prove every other in 0..leaders.size {
       untaken_leaders[other] != 0
         or is_taken(order, other)
-        or (key(taken), taken) <= (key(other), other)
+        or (keys[taken], taken) <= (keys[other], other)
     }
 
-    proof takes_first_ready(leaders, key, order, taken)
+    proof takes_first_ready(leaders, keys, order, taken)
     prove every listed in leaders {
       untaken_among(listed, order)
         == untaken_among(listed, order + [taken]) + listed.count_of(taken)
@@ -116,9 +117,9 @@ pub fn take_in_turn(leaders: [List<Size>], key: fn(Int) -> Int) -> List<Size> {
 
     order.push(taken)
     for at, follower in followers[taken] {
-      invariant is_heap(ready.items(), (a, b) => (key(a), a) < (key(b), b))
+      invariant is_heap(ready.items(), (a, b) => a < b)
       invariant untaken_leaders.size == leaders.size
-        and lists_ready(ready.items(), untaken_leaders, order)
+        and lists_ready(ready.items(), keys, untaken_leaders, order)
       invariant every item, listed in leaders {
         untaken_leaders[item]
           == untaken_among(listed, order) + followers[taken][at..].count_of(item)
@@ -126,9 +127,7 @@ pub fn take_in_turn(leaders: [List<Size>], key: fn(Int) -> Int) -> List<Size> {
 
       prove untaken_leaders[follower] > 0
       untaken_leaders[follower] -= 1
-      if untaken_leaders[follower] == 0 {
-        ready.push(follower, (a, b) => (key(a), a) < (key(b), b))
-      }
+      if untaken_leaders[follower] == 0 { ready.push((keys[follower], follower), (a, b) => a < b) }
     }
   }
 

@@ -8,8 +8,7 @@ test "a duty is taken as soon as it's the first listed that's ready" {
 }
 
 test "the ready item with the least key is taken, and a circle is left" {
-  keys = [2, 0, 1, 1, 0]
-  expect take_in_turn([[], [0], [], [], [4]], item => keys[item]) == [2, 3, 0, 1]
+  expect take_in_turn([[], [0], [], [], [4]], [2, 0, 1, 1, 0]) == [2, 3, 0, 1]
 }
 
 // Returns duties that name each other at random, so about half of these mills have a circle.

@@ -16,7 +16,7 @@ spec fn are_ordered_up_to(duties: [Duty], plan: Table, count: Int) -> Bool {
   }
 }
 
-proof fn frames_only_advance(entries: [Entry], at: Int) {
+pub proof fn frames_only_advance(entries: [Entry], at: Int) {
   require validity.is_in_order(entries), every entry in entries { entry.first <= entry.last }
   require 0 <= at < entries.size
   claim every j in 0..=at {

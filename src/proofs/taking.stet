@@ -7,12 +7,19 @@ spec fn untaken_among(leaders: [Size], order: [Size]) -> Int {
   leaders.count(leader => not is_taken(order, leader))
 }
 
-// Whether `ready` has, once each, just the untaken items that wait for no leader.
-spec fn lists_ready(ready: [Size], untaken_leaders: [Int], order: [Size]) -> Bool {
-  (every item in ready { item < untaken_leaders.size }) and every item, count in untaken_leaders {
-    ready.count_of(item) == Int(count == 0 and not is_taken(order, item))
-      and (count == 0 or not is_taken(order, item))
-  }
+// Whether `ready` has, once each, just the untaken items that wait for no leader, with their keys.
+spec fn lists_ready(
+  ready: [(Int, Size)],
+  keys: [Int],
+  untaken_leaders: [Int],
+  order: [Size],
+) -> Bool {
+  keys.size == untaken_leaders.size
+    and (every each in ready { each.1 < keys.size and each.0 == keys[each.1] })
+    and every item, count in untaken_leaders {
+      ready.count_of((keys[item], item)) == Int(count == 0 and not is_taken(order, item))
+        and (count == 0 or not is_taken(order, item))
+    }
 }
 
 proof fn one_fewer_untaken(leaders: [Size], order: [Size], taken: Size) {
@@ -28,13 +35,13 @@ proof fn ready_by_count(leaders: [List<Size>], order: [Size]) {
   }
 }
 
-proof fn takes_first_ready(leaders: [List<Size>], key: fn(Int) -> Int, order: [Size], taken: Size) {
-  require are_in_turn(leaders, key, order), is_ready(leaders, order, order.size, taken)
+proof fn takes_first_ready(leaders: [List<Size>], keys: [Int], order: [Size], taken: Size) {
+  require are_in_turn(leaders, keys, order), is_ready(leaders, order, order.size, taken)
   require every other in 0..leaders.size {
-    if is_ready(leaders, order, order.size, other) { (key(taken), taken) <= (key(other), other) }
+    if is_ready(leaders, order, order.size, other) { (keys[taken], taken) <= (keys[other], other) }
   }
 
-  claim are_in_turn(leaders, key, order + [taken])
+  claim are_in_turn(leaders, keys, order + [taken])
 }
 
 // If there's a ranking, the taking can't stop before any of its duties.
@@ -51,10 +58,10 @@ proof fn takes_all_of(duties: [Duty], order: [Size], full: [Size], count: Int) {
   if count > 0 { takes_all_of(duties, order, full, count - 1) }
 }
 
-proof fn ends_with_ranking(duties: [Duty], order: [Size]) {
+proof fn ends_with_ranking(duties: [Duty], keys: [Int], order: [Size]) {
   spec leaders = duties.map(duty => duty.after)
 
-  require are_in_turn(leaders, _ => 0, order)
+  require are_in_turn(leaders, keys, order), every key in keys { key == 0 }
   require every duty in 0..duties.size { not is_ready(leaders, order, order.size, duty) }
 
   claim if order.size == duties.size {

@@ -1,0 +1,206 @@
+// Why taking each frame's lines in turn gives the order that's claimed, and a table that still
+// works.
+part of placing
+
+// Whether each line that's listed has to stay above the one at `at`, and any other that has to is
+// above one of them with the same place.
+spec fn are_blockers(
+  duties: [Duty],
+  places: [Int],
+  lines: [Entry],
+  at: Int,
+  listed: [Size],
+) -> Bool {
+  0 <= at < lines.size
+    and (every blocker in listed {
+      blocker < at and stays_above(duties, places, lines[blocker], lines[at])
+    })
+    and every i in 0..at {
+      not stays_above(duties, places, lines[i], lines[at]) or any blocker in listed {
+        i <= blocker and place_of(places, lines[i]) == place_of(places, lines[blocker])
+      }
+    }
+}
+
+// The highest line that's left has no blocker, so the taking can't stop short.
+proof fn takes_every_line(blockers: [List<Size>], order: [Size], count: Int) {
+  require 0 <= count <= blockers.size,
+    every at, listed in blockers {
+      every blocker in listed { blocker < at }
+    }
+
+  require every at in 0..blockers.size { not is_ready(blockers, order, order.size, at) }
+  claim every at in 0..count { rank_of(order, at) < order.size }
+  decreases count
+
+  if count > 0 { takes_every_line(blockers, order, count - 1) }
+}
+
+proof fn passes_no_blocker(
+  duties: [Duty],
+  places: [Int],
+  lines: [Entry],
+  blockers: [List<Size>],
+  order: [Size],
+  count: Int,
+) {
+  require blockers.size == lines.size, 0 <= count <= lines.size
+  require every at, listed in blockers { are_blockers(duties, places, lines, at, listed) }
+  require every at, listed in blockers {
+    every blocker in listed { rank_of(order, blocker) < rank_of(order, at) }
+  }
+
+  claim every j in 0..count {
+    every i in 0..j {
+      if stays_above(duties, places, lines[i], lines[j]) { rank_of(order, i) < rank_of(order, j) }
+    }
+  }
+
+  decreases count
+
+  if count > 0 {
+    passes_no_blocker(duties, places, lines, blockers, order, count - 1)
+    prove are_blockers(duties, places, lines, count - 1, blockers[count - 1])
+  }
+}
+
+proof fn turns_place_lines(
+  duties: [Duty],
+  places: [Int],
+  lines: [Entry],
+  blockers: [List<Size>],
+  keys: [Int],
+  order: [Size],
+) {
+  require blockers.size == lines.size, every line in lines { line.first == lines[0].first }
+  require every at, listed in blockers { are_blockers(duties, places, lines, at, listed) }
+  require keys.size == lines.size, every at, line in lines { keys[at] == place_of(places, line) }
+  require are_in_turn(blockers, keys, order)
+  require every at in 0..blockers.size { not is_ready(blockers, order, order.size, at) }
+  claim is_line_order(duties, places, lines, order)
+
+  takes_every_line(blockers, order, lines.size)
+  pigeonhole_in_range(order, at => at, 0, lines.size)
+  pigeonhole_in_range(range_list(0, lines.size), at => rank_of(order, at), 0, order.size)
+  prove is_order(order, lines.size)
+  passes_no_blocker(duties, places, lines, blockers, order, lines.size)
+  prove every j in 0..order.size {
+    every i in 0..j { are_placed(duties, places, lines, order, i, j) }
+  } by {
+    if place_of(places, lines[order[i]]) > place_of(places, lines[order[j]]) {
+      // The lower line would have been taken first, if it had been ready.
+      prove not is_ready(blockers, order, i, order[j])
+      blocker = blockers[order[j]].first_where(each => rank_of(order, each) >= i) else never
+      prove i <= rank_of(order, blocker) < j and order[rank_of(order, blocker)] == blocker
+    }
+  }
+}
+
+proof fn one_more_frame(
+  duties: [Duty],
+  places: [Int],
+  lines: [Entry],
+  above: [Size],
+  within: [Size],
+  order: [Size],
+) {
+  spec start = above.size
+
+  require start < lines.size, order.size == start + within.size
+  require is_line_order(duties, places, lines[..start], above),
+    is_line_order(duties, places, lines[start..], within)
+  require every i in 0..start { order[i] == above[i] and lines[i].first < lines[start].first }
+  require every i in start..order.size { order[i] == start + within[i - start] }
+  require every i in start..lines.size { lines[i].first == lines[start].first }
+
+  claim is_line_order(duties, places, lines, order)
+
+  prove every rank, source in order { source < lines.size and rank_of(order, source) == rank }
+  pigeonhole_in_range(order, at => at, 0, lines.size)
+  prove is_order(order, lines.size)
+  prove every j in 0..order.size {
+    every i in 0..j { are_placed(duties, places, lines, order, i, j) }
+  } by {
+    if j < start {
+      prove are_placed(duties, places, lines[..start], above, i, j)
+    } else if i >= start {
+      prove are_placed(duties, places, lines[start..], within, i - start, j - start)
+    }
+  }
+}
+
+proof fn is_listed_once(numbers: [Int], at: Int) {
+  require 0 <= at < numbers.size, every i, number in numbers { number != numbers[at] or i == at }
+  claim numbers.count_of(numbers[at]) == 1
+}
+
+proof fn keeps_every_line(lines: [Entry], order: [Size], moved: [Entry]) {
+  require is_order(order, lines.size), moved.size == order.size
+  require every at, source in order { moved[at] == lines[source] }
+  claim is_permutation(moved, lines)
+
+  positions = range_list(0, lines.size)
+  sources = positions.map(at => if 0 <= at < order.size { Int(order[at]) } else { 0 })
+  prove every at in 0..lines.size { sources.count_of(at) == 1 and positions.count_of(at) == 1 } by {
+    is_listed_once(sources, rank_of(order, at))
+    is_listed_once(positions, at)
+  }
+
+  prove is_permutation(sources, positions)
+  if lines.size > 0 {
+    permutation_map(sources, positions, at => lines.get(at) else lines[0])
+    prove sources.map(at => lines.get(at) else lines[0]) == moved
+    prove positions.map(at => lines.get(at) else lines[0]) == lines
+  }
+}
+
+proof fn was_in_job_order(duties: [Duty], plan: Table, i: Int, j: Int, laps: Int) {
+  require urgency.keeps_job_order(duties, plan)
+  require 0 <= i < plan.entries.size, 0 <= j < plan.entries.size, 0 <= laps <= 1
+
+  spec (running, other) = (plan.entries[i], plan.entries[j])
+
+  require other.duty == running.duty, urgency.runs_later(plan, i, running.first, j, laps)
+
+  claim urgency.release_of(duties, plan, running)
+    <= urgency.release_of(duties, plan, other) + laps * plan.cycle
+}
+
+proof fn stays_good(duties: [Duty], places: [Int], plan: Table, order: [Size], placed: Table) {
+  require is_good(duties, plan), is_line_order(duties, places, plan.entries, order)
+  require placed.cycle == plan.cycle, placed.frame == plan.frame, placed.entries.size == order.size
+  require every at, source in order { placed.entries[at] == plan.entries[source] }
+  claim is_permutation(placed.entries, plan.entries)
+  claim validity.is_valid(duties, placed)
+  claim validity.is_in_order(placed.entries)
+  claim urgency.keeps_job_order(duties, placed)
+  claim urgency.waits_for_leaders(duties, placed)
+
+  keeps_every_line(plan.entries, order, placed.entries)
+  if order.size > 0 { checker.frames_only_advance(plan.entries, order.size - 1) }
+  prove every i, running in placed.entries {
+    every j, other in placed.entries {
+      every laps in 0..=1 {
+        if (other.duty == running.duty or leads(duties, other, running))
+            and urgency.runs_later(placed, i, running.first, j, laps) {
+          urgency.runs_later(plan, order[i], running.first, order[j], laps)
+        }
+      }
+    }
+  } by {
+    if i < j { prove are_placed(duties, places, plan.entries, order, i, j) }
+  }
+
+  prove every i, running in placed.entries {
+    every j, other in placed.entries {
+      every laps in 0..=1 {
+        if other.duty == running.duty and urgency.runs_later(placed, i, running.first, j, laps) {
+          urgency.release_of(duties, placed, running)
+            <= urgency.release_of(duties, placed, other) + laps * plan.cycle
+        }
+      }
+    }
+  } by {
+    was_in_job_order(duties, plan, order[i], order[j], laps)
+  }
+}
