@@ -128,6 +128,7 @@ fn line_order(duties: [Duty], places: [Int], entries: [Entry]) -> List<Size> {
 
   var order = List<Size>()
   while order.size < entries.size {
+    // Whole frames are done, and the next line begins a later one.
     invariant order.size <= entries.size
       and is_line_order(duties, places, entries[..order.size], order)
     invariant order.size == entries.size

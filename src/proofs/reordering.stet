@@ -60,7 +60,6 @@ proof fn passes_no_blocker(
 
   if count > 0 {
     passes_no_blocker(duties, places, lines, blockers, order, count - 1)
-    prove are_blockers(duties, places, lines, count - 1, blockers[count - 1])
   }
 }
 
@@ -82,7 +81,6 @@ proof fn turns_place_lines(
   takes_every_line(blockers, order, lines.size)
   pigeonhole_in_range(order, at => at, 0, lines.size)
   pigeonhole_in_range(range_list(0, lines.size), at => rank_of(order, at), 0, order.size)
-  prove is_order(order, lines.size)
   passes_no_blocker(duties, places, lines, blockers, order, lines.size)
   prove every j in 0..order.size {
     every i in 0..j { are_placed(duties, places, lines, order, i, j) }
@@ -90,8 +88,6 @@ proof fn turns_place_lines(
     if place_of(places, lines[order[i]]) > place_of(places, lines[order[j]]) {
       // The lower line would have been taken first, if it had been ready.
       prove not is_ready(blockers, order, i, order[j])
-      blocker = blockers[order[j]].first_where(each => rank_of(order, each) >= i) else never
-      prove i <= rank_of(order, blocker) < j and order[rank_of(order, blocker)] == blocker
     }
   }
 }
@@ -117,7 +113,6 @@ proof fn one_more_frame(
 
   prove every rank, source in order { source < lines.size and rank_of(order, source) == rank }
   pigeonhole_in_range(order, at => at, 0, lines.size)
-  prove is_order(order, lines.size)
   prove every j in 0..order.size {
     every i in 0..j { are_placed(duties, places, lines, order, i, j) }
   } by {
@@ -143,9 +138,9 @@ proof fn keeps_every_line(lines: [Entry], order: [Size], moved: [Entry]) {
   sources = positions.map(at => if 0 <= at < order.size { Int(order[at]) } else { 0 })
   prove every at in 0..lines.size { sources.count_of(at) == 1 and positions.count_of(at) == 1 } by {
     is_listed_once(sources, rank_of(order, at))
-    is_listed_once(positions, at)
   }
 
+  // The positions are only reordered, and so are the lines at those positions.
   prove is_permutation(sources, positions)
   if lines.size > 0 {
     permutation_map(sources, positions, at => lines.get(at) else lines[0])
