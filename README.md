@@ -7,10 +7,11 @@
     tmp/mill check examples/mill.txt tmp/table.txt
     tmp/mill plan examples/mill.txt --explain      # also says why each longer length was rejected
     tmp/mill plan examples/mill.txt --frame 2500   # tries just this length, which doesn't work
+    tmp/mill plan examples/mill.txt --first wire-speed   # puts that duty at the top of its frames
     tmp/mill plan examples/overloaded.txt
     tmp/mill plan examples/control-loop.txt
 
-A file may be `-`, for standard input. It has to be UTF-8, with lines that end in LF or CR LF. The exit code is 0 for a good table, 1 if there's no table or the checker refuses it, 2 for input that can't be read or a cycle that's too big, 3 if the output couldn't be written, and 102 if it asked for more memory than it could get.
+A file may be `-`, for standard input. It has to be UTF-8, with lines that end in LF or CR LF. The exit code is 0 for a good table, 1 if there's no table or the checker refuses it, 2 for input that can't be read, a wrong option or a cycle that's too big, 3 if the output couldn't be written, and 102 if it asked for more memory than it could get.
 
 ## Duties
 Each line has a name, a period, a deadline and a worst-case running time. Times are whole numbers from 1 to 10^18, all in one unit of your choice, and `#` begins a comment.
@@ -74,6 +75,20 @@ If a duty is due at or before its narrowed release, no table can work. `plan` th
 
     mill: job 0 of trim is too early: it runs in frame 1, before job 0 of read has finished
 
+## Putting a duty first
+`--first NAME` moves a duty's lines to the top of each frame where it runs, even above a job that's due sooner. With `--first tension`, the duties `sheet-break 8 4 2` and `tension 4 6 1` get:
+
+    cycle 8
+    frame 4
+    # frames duty job time
+    0 tension 0 1
+    0 sheet-break 0 2
+    1 tension 1 1
+
+The option may be given several times. The duties then come in the order in which they were named, and naming one again changes nothing. One duty's lines keep their order, and so do those of the duties that aren't named. No line changes its words or its frames. The option works with `--frame` and `--explain`, and changes nothing when there's no table. A name that isn't a duty's is refused with exit code 2. Write `--first=NAME` for one that begins with a dash.
+
+`after` still holds. In a frame that also runs the job that it follows, a named duty's line goes only as high as it can below that job's, and a duty that was named later may pass it. To have a whole control loop at the top, name each of its duties.
+
 ## Overloads
 If no length works, standard error shows the overload at length 1, where any slicing is allowed:
 
@@ -92,14 +107,15 @@ If no length works, standard error shows the overload at length 1, where any sli
     pid takes its deadline from trim
 
 ## Speed
-A job's frames are consecutive, so the maximum flow takes one or two sweeps in order of deadline (src/flow.stet), however many frames there are. 400 duties with 77,000 jobs take 0.02 s, and a chain of 300 with 60,000 takes 0.04 s. 1.5 million jobs take under a second and 230 MB, and the full 10 million take 5 s and 1.3 GB. That grows with long names and sliced jobs: a table of 20 million lines took 14 s and 2.9 GB. A cycle near 10^18 adds 2 s, to find its divisors. It may have 100,000, but most are rejected without a flow, by an overload that was found at another length.
+A job's frames are consecutive, so the maximum flow takes one or two sweeps in order of deadline (src/flow.stet), however many frames there are. 400 duties with 77,000 jobs take 0.02 s, and a chain of 300 with 60,000 takes 0.04 s. 1.5 million jobs take under a second and 230 MB, and the full 10 million take 5 s and 1.3 GB. That grows with long names and sliced jobs: a table of 20 million lines took 14 s and 2.9 GB. `--first` adds 2 to 5 s to 10 million jobs. A cycle near 10^18 adds 2 s, to find its divisors. It may have 100,000, but most are rejected without a flow, by an overload that was found at another length.
 
 ## What's proved, checked and tested
-The claims rest on a few short definitions, which are the part to read. src/validity.stet defines a valid table: every job gets exactly its running time, only in frames that lie wholly inside its own window, from its offset on, and no frame holds more than fits. src/urgency.stet defines the order of jobs, the tops of src/narrowing.stet and src/ranking.stet the narrowed windows and the ranks, src/formats.stet what the two files say, and the top of src/odd_period.stet which period is named when a cycle is too big.
+The claims rest on a few short definitions, which are the part to read. src/validity.stet defines a valid table: every job gets exactly its running time, only in frames that lie wholly inside its own window, from its offset on, and no frame holds more than fits. src/urgency.stet defines the order of jobs, the tops of src/narrowing.stet and src/ranking.stet the narrowed windows and the ranks, the top of src/placing.stet what `--first` does, src/formats.stet what the two files say, and the top of src/odd_period.stet which period is named when a cycle is too big.
 
 **Proved, for every input**
 - **What `plan` prints** is the text of a valid table for the duties that the file lists, which keeps their `after`s. Its cycle is the least common multiple of the periods, and no such table for that cycle has longer frames. With `--frame`, it has the length that was asked for.
-- **The order.** In that table no job runs while one that's due sooner is waiting, going by narrowed windows, and a tie goes to the duty that's ranked first. A job finishes before the next job of its duty starts. Both hold across the end of the cycle too.
+- **The order.** Without `--first`, no job in that table runs while one that's due sooner is waiting, going by narrowed windows, and a tie goes to the duty that's ranked first. With it or without, a job finishes before the next job of its duty starts. Both hold across the end of the cycle too.
+- **`--first`.** The printed table has the cycle, the frame length and just the lines of the one that was planned, and `check` would pass it. In each frame the named duties come first, in the order of naming, except where a line has to wait for a job that it follows. One duty's lines keep their order, and so do those of the duties that aren't named. A table is printed only if every name is a duty's.
 - **Control loops.** In a table that `plan` prints or `check` passes, no job starts before those that it follows have finished, directly or through others. The narrowed windows, the duties that set them and the ranks are as described above.
 - **A duty that's due too soon** is found whenever there is one. It's the first listed, the duty that it takes its release from is the right one, and no valid table of any cycle keeps the `after`s.
 - **The flow always gives an answer.** For any duties within the limits, the search ends, without a panic, in a table or a true overload. That includes windows that wrap into the next cycle.
@@ -112,17 +128,18 @@ The claims rest on a few short definitions, which are the part to read. src/vali
 **Where the proofs stop**
 - They start from a file's text, and end at the text that's handed over to be printed. For a report's rows, they end at the cells.
 - They take Stet's library on trust, such as its sort, its heap and its splitting of lines, and assume that memory doesn't run out.
-- That nothing panics is proved of ranking the duties, narrowing their windows, building the network and searching it, and not of reading the files, of `check` or of writing the output.
+- That nothing panics is proved of ranking the duties, narrowing their windows, building the network and searching it, and not of reading the files, of `--first`, of `check` or of writing the output.
 
 **Also checked on every run**
 
-Each table goes through the checker, each rejection through a test of its overload, and a table's text is read back before it's printed. A failed check would end the program with a panic. It's proved that none of them fails.
+Each table goes through the checker, each rejection through a test of its overload, and a table's text is read back before it's printed. A table that `--first` has reordered goes through the checker again. A failed check would end the program with a panic. It's proved that none of them fails.
 
 **Only tested**
 - That the definitions say what's meant. On small mills, the tables are run a tick at a time, and a controller with a reader of its own has to agree with `plan` and with the checker.
 - That a file with a lone CR or another stray line break is refused, so that no comment hides a line.
 - That a good file of duties is accepted, and which message and exit code a bad file, a bad table or a cycle that's too big gets. That includes which duty is said to follow itself, and the words for one that's due too soon.
 - That the jobs and the frame in an "out of order" or "too early" message are the right ones, which is compared with the tests' controller.
+- That `--first` has no effect on which table is planned, or on a report. Which unknown name is given, and when, is only tested too.
 - In a report: the frame numbers and times in its first line, the layout of its columns, the lines that say what narrowed a duty, and the total work that doesn't fit, which is compared with a general maximum flow on the full network.
 - That a report leaves out no job that may use some of the overloaded frames and no others.
 - The command line, reading and writing files, and the speed. Nothing proves that a search needs only a few flows.
