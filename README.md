@@ -110,25 +110,33 @@ If no length works, standard error shows the overload at length 1, where any sli
 A job's frames are consecutive, so the maximum flow takes one or two sweeps in order of deadline (src/flow.stet), however many frames there are. 400 duties with 77,000 jobs take 0.02 s, and a chain of 300 with 60,000 takes 0.04 s. 1.5 million jobs take under a second and 230 MB, and the full 10 million take 5 s and 1.3 GB. That grows with long names and sliced jobs: a table of 20 million lines took 14 s and 2.9 GB. `--first` adds 2 to 5 s to 10 million jobs. A cycle near 10^18 adds 2 s, to find its divisors. It may have 100,000, but most are rejected without a flow, by an overload that was found at another length.
 
 ## What's proved, checked and tested
-The claims rest on a few short definitions, which are the part to read. src/validity.stet defines a valid table: every job gets exactly its running time, only in frames that lie wholly inside its own window, from its offset on, and no frame holds more than fits. src/urgency.stet defines the order of jobs, the tops of src/narrowing.stet and src/ranking.stet the narrowed windows and the ranks, the top of src/placing.stet what `--first` does, src/formats.stet what the two files say, and the top of src/odd_period.stet which period is named when a cycle is too big.
+A table is *valid* if every job gets exactly its running time, only in frames that lie wholly between its own release and deadline, and no frame holds more than fits.
+
+The claims rest on a few short definitions, which are the part to read:
+- src/validity.stet: a valid table
+- src/urgency.stet: the order of jobs
+- src/formats.stet: what the two files say
+- the tops of src/narrowing.stet and src/ranking.stet: the narrowed windows and the ranks
+- the top of src/placing.stet: what `--first` does
+- the top of src/odd_period.stet: which period is named when a cycle has too many jobs
 
 **Proved, for every input**
-- **What `plan` prints** is the text of a valid table for the duties that the file lists, which keeps their `after`s. Its cycle is the least common multiple of the periods, and no such table for that cycle has longer frames. With `--frame`, it has the length that was asked for.
-- **The order.** Without `--first`, no job in that table runs while one that's due sooner is waiting, going by narrowed windows, and a tie goes to the duty that's ranked first. With it or without, a job finishes before the next job of its duty starts. Both hold across the end of the cycle too.
-- **`--first`.** The printed table has the cycle, the frame length and just the lines of the one that was planned, and `check` would pass it. In each frame the named duties come first, in the order of naming, except where a line has to wait for a job that it follows. One duty's lines keep their order, and so do those of the duties that aren't named. A table is printed only if every name is a duty's.
+- **What `plan` prints** is a valid table for the duties in the file, and keeps their `after`s. Its cycle is the least common multiple of the periods. Its frames are the longest that can work with that cycle, or with `--frame`, the length that was asked for.
+- **The order.** In that table, a job finishes before the next job of its duty starts. Without `--first`, no job runs while one that's due sooner is waiting, and a tie goes to the duty that's ranked first. That goes by narrowed windows, and a job that's released partway through a frame counts as waiting only from the next. All this holds across the end of the cycle too.
+- **`--first`.** It only reorders the lines within each frame of the planned table, and `check` would pass the result. The named duties come first, in the order of naming, except where a line has to wait for a job that it follows. A duty that was named later may then pass it. One duty's lines keep their order, and so do those of the duties that aren't named. A table is printed only if every name is a duty's.
 - **Control loops.** In a table that `plan` prints or `check` passes, no job starts before those that it follows have finished, directly or through others. The narrowed windows, the duties that set them and the ranks are as described above.
-- **A duty that's due too soon** is found whenever there is one. It's the first listed, the duty that it takes its release from is the right one, and no valid table of any cycle keeps the `after`s.
+- **A duty that's due too soon** is found whenever there is one. `plan` picks the first such duty, and the one that sets its release. No valid table of any cycle could then keep the `after`s.
 - **The flow always gives an answer.** For any duties within the limits, the search ends, without a panic, in a table or a true overload. That includes windows that wrap into the next cycle.
-- **The limit on jobs.** Planning never starts on a cycle of more than 10,000,000 jobs, and a cycle within the limits isn't refused for its size. The refusal's words have the true cycle and number of jobs, the right period and duty, and the true cycle without them. They name no period only if none shortens the cycle.
+- **The limit on jobs.** Planning never starts on a cycle of more than 10,000,000 jobs. A cycle is refused for its size only if it has more than that, or is longer than 10^18. The refusal for too many jobs gives the true figures, and names the right period and duty whenever removing one period would shorten the cycle.
 - **A rejection is right.** A length is rejected only if no valid table that keeps the `after`s has it, however the jobs are sliced. An overload is shown in place of a table only if that's so of every length that divides the cycle, or of the one that was asked for.
-- **An overload's report.** Each job that it lists is listed once, and can run nowhere but in the overloaded frames, in any valid table that keeps the `after`s. Each row has its jobs' narrowed release and deadline, and their need. The needs add up to the figure in the first line, which is more than the room that it gives.
-- **The checker** passes a table exactly when it's valid, its lines are in order, and no job runs before an earlier job of its duty, or one that its `after`s name, has finished. It sees only the table and the duties, and `check` reports a pass only if that's so of what the two files say.
+- **An overload's report.** No job is listed twice, and none of them could run outside the overloaded frames without leaving its window or breaking an `after`. Each row has its jobs' narrowed release and deadline, and their need. The needs add up to the figure in the first line, which is more than the room that it gives.
+- **The checker** passes a table exactly when it's valid, its lines are in order of their frames, and no job runs before an earlier job of its duty, or one that its `after`s name, has finished. It sees only the table and the duties. `check` reports a pass only if the table in the file meets all of that.
 - **The table's text.** The writer and the reader are each proved against the format, and not against each other. The reader accepts every text in that format, and no other.
 
 **Where the proofs stop**
 - They start from a file's text, and end at the text that's handed over to be printed. For a report's rows, they end at the cells.
 - They take Stet's library on trust, such as its sort, its heap and its splitting of lines, and assume that memory doesn't run out.
-- That nothing panics is proved of ranking the duties, narrowing their windows, building the network and searching it, and not of reading the files, of `--first`, of `check` or of writing the output.
+- Ranking the duties, narrowing their windows, building the network and searching it are proved never to panic. Reading the files, `--first`, `check` and writing the output aren't.
 
 **Also checked on every run**
 
@@ -139,7 +147,8 @@ Each table goes through the checker, each rejection through a test of its overlo
 - That a file with a lone CR or another stray line break is refused, so that no comment hides a line.
 - That a good file of duties is accepted, and which message and exit code a bad file, a bad table or a cycle that's too big gets. That includes which duty is said to follow itself, and the words for one that's due too soon.
 - That the jobs and the frame in an "out of order" or "too early" message are the right ones, which is compared with the tests' controller.
-- That `--first` has no effect on which table is planned, or on a report. Which unknown name is given, and when, is only tested too.
+- That `--first` has no effect on which table is planned or on a report, and which unknown name it refuses, and when.
+- That `--explain` gives a line for every longer length. What's proved is that each overload it shows is a true one.
 - In a report: the frame numbers and times in its first line, the layout of its columns, the lines that say what narrowed a duty, and the total work that doesn't fit, which is compared with a general maximum flow on the full network.
 - That a report leaves out no job that may use some of the overloaded frames and no others.
 - The command line, reading and writing files, and the speed. Nothing proves that a search needs only a few flows.
