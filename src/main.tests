@@ -531,6 +531,20 @@ test "--first doesn't put a duty above the job that it follows" with scenarios {
   })
 }
 
+test "naming a second duty doesn't delay the first, which has to wait for another" with scenarios {
+  with_duties("read 8 8 1\ntrim 8 8 1 after read\nlog 8 8 4\n", () => {
+    expect run_command("plan duties --first trim --first log")
+      == printed_table(8, 8, "0 read 0 1\n0 trim 0 1\n0 log 0 4\n")
+  })
+}
+
+test "a named duty takes the job that it follows above one that isn't named" with scenarios {
+  lines = "0 alarm 0 1\n0 read 0 3\n1 read 0 1\n1 trim 0 1\n1 alarm 1 1\n"
+  with_duties("alarm 4 4 1\nread 8 8 4\ntrim 8 8 1 after read\n", () => {
+    expect run_command("plan duties --first trim") == printed_table(8, 4, lines)
+  })
+}
+
 fn no_duty_named(name: Str) -> CommandResult {
   stopped(2, "--first has to name a duty, and there's none named {name}")
 }
