@@ -77,6 +77,22 @@ pub spec fn is_good(duties: [Duty], plan: Table) -> Bool {
     and urgency.waits_for_leaders(duties, plan)
 }
 
+// When a line starts, from the start of its frames.
+spec fn start_of(lines: [Entry], at: Int) -> Int {
+  require 0 <= at < lines.size
+
+  validity.load(lines[..at], lines[at].first)
+}
+
+// Whether each of a duty's lines starts no later than it was planned to.
+pub spec fn is_never_later(duty: Size, plan: Table, placed: Table) -> Bool {
+  every at, line in plan.entries {
+    line.duty != duty or any now, moved in placed.entries {
+      moved == line and start_of(placed.entries, now) <= start_of(plan.entries, at)
+    }
+  }
+}
+
 pub fn put_first(duties: [Duty], first: [Size], take plan: Table) -> Table {
   proved require are_linked(duties),
     is_good(duties, plan),
@@ -87,6 +103,9 @@ pub fn put_first(duties: [Duty], first: [Size], take plan: Table) -> Table {
   claim result.cycle == (old plan).cycle and result.frame == (old plan).frame
   claim is_permutation(result.entries, (old plan).entries)
   claim is_good(duties, result)
+
+  // Whatever else is named, the duty that's named first loses nothing by it.
+  claim first.is_empty() or is_never_later(first[0], old plan, result)
 
   if first.is_empty() { return plan }
 

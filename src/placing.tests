@@ -94,3 +94,59 @@ test "the order is the ticket's wherever a controller can run that, and else the
 
   expect moved >= 100 and held >= 50
 }
+
+// When each of a duty's lines starts, from the start of its frames.
+fn starts_of(duty: Size, plan: Table) -> List<Int> {
+  var starts = List<Int>()
+  for at, line in plan.entries {
+    if line.duty != duty { continue }
+    starts.push(plan.entries[..at].sum(above => if above.first == line.first {
+      above.time
+    } else {
+      0
+    }))
+  }
+
+  starts
+}
+
+// Returns the positions of all the duties, in a random order.
+fn shuffled(mill: [Duty], seed: Int) -> List<Size> {
+  var rng = random.new(-1 - seed), names = plain.positions(mill)
+  rng.shuffle(edit names)
+  names
+}
+
+test "the duty that's named first never starts later than it was planned to" {
+  var sooner = 0
+  for seed in 0..1500 {
+    mill = plain.mixed_duties(seed)
+    plan = table_for(mill) else continue
+    names = shuffled(mill, seed)
+    planned = starts_of(names[0], plan)
+    for count in 1..=names.size {
+      starts = starts_of(names[0], put_first(mill, names[..count], plan))
+      expect every at, start in starts { start <= planned[at] }
+      sooner += Int(starts != planned)
+    }
+  }
+
+  expect sooner >= 100
+}
+
+test "naming another duty never changes when those named so far start" {
+  var changed = 0
+  for seed in 0..1500 {
+    mill = plain.mixed_duties(seed)
+    plan = table_for(mill) else continue
+    names = shuffled(mill, seed)
+    for count in 1..names.size {
+      fewer = put_first(mill, names[..count], plan)
+      more = put_first(mill, names[..count + 1], plan)
+      for duty in names[..count] { expect starts_of(duty, more) == starts_of(duty, fewer) }
+      changed += Int(more != fewer)
+    }
+  }
+
+  expect changed >= 100
+}
