@@ -1,7 +1,7 @@
 # Notes
 
 ## Open questions about the spec
-- What should `--first` do with a duty that follows another? The ticket puts its lines at the very top, but rule 9 forbids that in a frame where the job that it follows still has to run. For now rule 9 wins, and the line goes as high as it can, below that job's. The leader isn't moved up with it unless it's named too, and a duty that was named later may pass the line while it waits. `plan` could refuse or warn instead.
+None.
 
 ## Rules that must always hold
 1. Every job gets exactly its running time in each cycle, no more and no less.
@@ -16,12 +16,13 @@
 10. Without `--first`, duties with neither `offset` nor `after` get the tables, reports and verdicts that they got before those words existed, and as fast.
 11. With `--first`, I get the same frame length as without it, and every job gets the same time in the same frames.
 12. Without `--first`, every table and report is as it was before that option existed, and as fast.
+13. The duty that I name first never starts later in any frame than it does without `--first`.
+14. Naming more duties after those named so far never changes when those start.
 
 ## Other rules
 - A deadline may be longer than its period. The window of a job near the end of the cycle then reaches into the next cycle, and the job may use the first frames of the table there.
 - The fewest slices aren't promised. A job is sliced wherever a frame fills up before the job is done, even if another packing would have kept it whole. Switching between jobs takes no time.
 - A job waits from the first frame that starts at or after its narrowed release, until it's done. Among jobs that are waiting, the one whose narrowed deadline is first runs first. A tie goes to the duty that's ranked first, so the same duties always give the same table. `--first` then reorders the lines within each frame.
-- With `--first`, the named duties' lines go to the top of their frames, in the order of first naming, as far as rule 9 allows. One duty's lines keep their order, and so do those of the duties that aren't named.
 - The first name after `--first` that isn't a duty's is refused with exit code 2. That comes after any mistake in the file of duties, and before `plan`'s other refusals, including a cycle that's too long or has too many jobs.
 - One overload is shown when there are several: the frames around the earliest deadline that's missed. The report also says how much work doesn't fit in the whole cycle.
 - `--explain` gives one true overload for each longer length. It may be one that was found at another length, and so needn't be the one that `--frame` shows.

@@ -85,9 +85,14 @@ If a duty is due at or before its narrowed release, no table can work. `plan` th
     0 sheet-break 0 2
     1 tension 1 1
 
-The option may be given several times. The duties then come in the order in which they were named, and naming one again changes nothing. One duty's lines keep their order, and so do those of the duties that aren't named. No line changes its words or its frames. The option works with `--frame` and `--explain`, and changes nothing when there's no table. A name that isn't a duty's is refused with exit code 2. Write `--first=NAME` for one that begins with a dash.
+The option may be given several times. The duties then come in the order in which they were named, and naming one again changes nothing. No line changes its words or its frames. The option works with `--frame` and `--explain`, and changes nothing when there's no table. A name that isn't a duty's is refused with exit code 2. Write `--first=NAME` for one that begins with a dash.
 
-`after` still holds. In a frame that also runs the job that it follows, a named duty's line goes only as high as it can below that job's, and a duty that was named later may pass it. To have a whole control loop at the top, name each of its duties.
+`after` still holds, so a named duty takes up with it what it has to wait for, with no refusal or warning:
+- In a frame, a line has to wait for the lines above it that are of its own duty, or of a job that its job follows, and for whatever those have to wait for.
+- A frame's lines are taken in the order that was asked for: the named duties' in the order of first naming, then the rest, and otherwise as planned. Before a line is placed, any that it has to wait for and that aren't placed yet are placed, in that same order and by this same rule.
+- So a line of a duty that isn't named moves up only in a frame where a named line has to wait for it. The other unnamed lines keep their order among themselves.
+
+The duties `log 8 8 4`, `read 8 8 1` and `trim 8 8 1 after read` are planned in that order, and `--first trim` makes it read, trim, log. The duty that's named first never starts later in any frame than it does without `--first`, and naming more duties never changes when those named so far start.
 
 ## Overloads
 If no length works, standard error shows the overload at length 1, where any slicing is allowed:

@@ -36,7 +36,7 @@ type Command =
 data PlanOptions {
   frame: Ticks?,      // try only this frame length
   explain: Bool,      // say why each longer frame length was rejected
-  first: List<Text>,  // run this duty first in its frames, as far as `after` allows
+  first: List<Text>,  // run this duty first in its frames, taking up what it has to wait for
 }
 
 Command is cli.Cli

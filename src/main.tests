@@ -545,6 +545,30 @@ test "a named duty takes the job that it follows above one that isn't named" wit
   })
 }
 
+test "the lines that are taken up come in the order that was asked for" with scenarios {
+  mill = "drive 8 8 1 after pid\npanel 8 8 1\npid 8 8 2 after speed after tension\n"
+    + "tension 8 8 1\nlog 8 8 1\nspeed 8 8 1\n"
+  lines = "0 speed 0 1\n0 tension 0 1\n0 pid 0 2\n0 drive 0 1\n0 log 0 1\n0 panel 0 1\n"
+  with_duties(mill, () => {
+    expect run_command("plan duties --first drive --first log --first speed")
+      == printed_table(8, 8, lines)
+  })
+}
+
+test "each of a named duty's jobs takes up just the job that it follows" with scenarios {
+  lines = "0 read 1 1 carried\n0 trim 1 1 carried\n0 read 0 1\n0 trim 0 1\n0 alarm 0 2\n"
+  with_duties("alarm 8 8 2\nread 4 12 1\ntrim 4 16 1 after read\n", () => {
+    expect run_command("plan duties --first trim") == printed_table(8, 8, lines)
+  })
+}
+
+test "a carried job doesn't take up its leader's next one" with scenarios {
+  with_duties("panel 8 8 2\nread 8 8 1\ntrim 8 16 1 offset 4 after read\n", () => {
+    expect run_command("plan duties --first trim")
+      == printed_table(8, 8, "0 trim 0 1 carried\n0 panel 0 2\n0 read 0 1\n")
+  })
+}
+
 fn no_duty_named(name: Str) -> CommandResult {
   stopped(2, "--first has to name a duty, and there's none named {name}")
 }

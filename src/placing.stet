@@ -1,7 +1,7 @@
 // Moves the lines of the duties that --first names to the top of their frames.
 //
-// A line never passes the job that it follows, since it would then start before that had finished.
-// It comes as soon after that job as it can.
+// A line never passes one of its own duty, or of a job that it follows, since it would then start
+// before that had finished. So it takes those up with it.
 import ./checker
 import ./dispatch { Entry, Table }
 import ./duties { Duty, are_linked }
@@ -27,8 +27,18 @@ spec fn leads(duties: [Duty], upper: Entry, lower: Entry) -> Bool {
     and upper.is_carried == lower.is_carried
 }
 
-spec fn stays_above(duties: [Duty], places: [Int], upper: Entry, lower: Entry) -> Bool {
-  place_of(places, upper) == place_of(places, lower) or leads(duties, upper, lower)
+// Whether line `lower` has to wait for line `upper` directly. Both are positions in the plan.
+spec fn waits_for(duties: [Duty], lines: [Entry], lower: Int, upper: Int) -> Bool {
+  0 <= upper < lower < lines.size
+    and lines[upper].first == lines[lower].first
+    and (lines[upper].duty == lines[lower].duty or leads(duties, lines[upper], lines[lower]))
+}
+
+// The order that was asked for in a frame: by place, and otherwise as planned.
+spec fn is_asked_sooner(places: [Int], lines: [Entry], one: Int, other: Int) -> Bool {
+  require 0 <= one < lines.size, 0 <= other < lines.size
+
+  (place_of(places, lines[one]), one) < (place_of(places, lines[other]), other)
 }
 
 // Whether the lines that end up at `i` and, lower down, at `j` are the right way around. `order`
@@ -43,14 +53,13 @@ spec fn are_placed(
 ) -> Bool {
   require 0 <= i < j < order.size, every source in order { source < lines.size }
 
-  (upper, lower) = (lines[order[i]], lines[order[j]])
-  if upper.first != lower.first { return order[i] < order[j] }
-  if order[i] > order[j] and stays_above(duties, places, lower, upper) { return false }
+  (upper, lower) = (order[i], order[j])
+  if lines[upper].first != lines[lower].first { return upper < lower }
+  if waits_for(duties, lines, upper, lower) { return false }
 
-  // A line is below one with a later place only if it has to be below that, or one in between.
-  place_of(places, upper) <= place_of(places, lower) or any k in i..j {
-    order[k] < order[j] and stays_above(duties, places, lines[order[k]], lower)
-  }
+  // A line is above one that was asked for sooner only if that, or one in between, waits for it.
+  is_asked_sooner(places, lines, upper, lower)
+    or any k in i + 1..=j { waits_for(duties, lines, order[k], upper) }
 }
 
 spec fn is_line_order(duties: [Duty], places: [Int], lines: [Entry], order: [Size]) -> Bool {
@@ -166,39 +175,35 @@ fn line_order(duties: [Duty], places: [Int], entries: [Entry]) -> List<Size> {
   order
 }
 
-// The same for the lines of one frame.
+// The same for the lines of one frame. It's filled from the bottom, each time with the line that
+// was asked for last, of those that no line still left has to wait for. That gives the same order
+// as README.md's rule, without listing all that each line has to wait for through others.
 fn frame_order(duties: [Duty], places: [Int], lines: [Entry]) -> List<Size> {
   proved require places.size == duties.size,
     every line in lines { line.duty < duties.size and line.first == lines[0].first }
   claim is_line_order(duties, places, lines, result)
 
-  blockers = blockers_of(duties, places, lines)
-  keys = lines.map(line => places[line.duty])
-  order = ranking.take_in_turn(blockers, keys)
-  proof turns_place_lines(duties, places, lines, blockers, keys, order)
+  waiters = ranking.followers_of(blockers_of(duties, lines))
+  keys = List.filled_by(lines.size, at => -(places[lines[at].duty] * lines.size + at))
+  var order = ranking.take_in_turn(waiters, keys)
+  order.reverse()
   order
 }
 
-// For each line of a frame, those that it can't pass: the nearest one above it with the same place,
-// and the nearest of each job that it follows.
-fn blockers_of(duties: [Duty], places: [Int], lines: [Entry]) -> List<List<Size>> {
-  proved require places.size == duties.size, every line in lines { line.duty < duties.size }
+// For each line of a frame, those that it can't pass: the nearest one above it of its own duty, and
+// the nearest of each job that it follows.
+fn blockers_of(duties: [Duty], lines: [Entry]) -> List<List<Size>> {
+  proved require every line in lines { line.duty < duties.size and line.first == lines[0].first }
   claim result.size == lines.size
-    and every at, listed in result { are_blockers(duties, places, lines, at, listed) }
+    and every at, listed in result { are_blockers(duties, lines, at, listed) }
 
-  var last_in_place = Map<Int, Size>(), last_of_job = Map<(Size, Int, Bool), Size>()
+  var last_of_duty = Map<Size, Size>(), last_of_job = Map<(Size, Int, Bool), Size>()
   var blockers = List<List<Size>>()
   for at, line in lines {
     invariant blockers.size == at
-      and every done, listed in blockers { are_blockers(duties, places, lines, done, listed) }
-    invariant every place, last in last_in_place {
-      last < at and place_of(places, lines[last]) == place
-    }
-
-    invariant every i in 0..at {
-      last_in_place.get(place_of(places, lines[i])) is some(last) and i <= last
-    }
-
+      and every done, listed in blockers { are_blockers(duties, lines, done, listed) }
+    invariant every duty, last in last_of_duty { last < at and lines[last].duty == duty }
+    invariant every i in 0..at { last_of_duty.get(lines[i].duty) is some(last) and i <= last }
     invariant every job, last in last_of_job {
       last < at and (lines[last].duty, lines[last].job, lines[last].is_carried) == job
     }
@@ -211,10 +216,10 @@ fn blockers_of(duties: [Duty], places: [Int], lines: [Entry]) -> List<List<Size>
     var above = duties[line.duty].after.filter_map(
       leader => last_of_job.get((leader, line.job, line.is_carried))
     )
-    if last_in_place.get(places[line.duty]) is some(last) { above.push(last) }
-    prove are_blockers(duties, places, lines, at, above)
+    if last_of_duty.get(line.duty) is some(last) { above.push(last) }
+    prove are_blockers(duties, lines, at, above)
     blockers.push(above)
-    last_in_place[places[line.duty]] = at
+    last_of_duty[line.duty] = at
     last_of_job[(line.duty, line.job, line.is_carried)] = at
   }
 

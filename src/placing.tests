@@ -21,9 +21,9 @@ fn placed_lines(text: Str, names: [Str]) -> Text {
 
 const control_loop = "panel 8 8 1\nread 8 8 1\nsteam 8 8 1\ntrim 8 8 1 after read\nlog 8 8 1"
 
-test "a follower goes no higher than just below its leader" {
+test "a follower takes its leader to the top with it" {
   expect placed_lines(control_loop, ["trim"])
-    == "0 panel 0 1, 0 read 0 1, 0 trim 0 1, 0 steam 0 1, 0 log 0 1"
+    == "0 read 0 1, 0 trim 0 1, 0 panel 0 1, 0 steam 0 1, 0 log 0 1"
 }
 
 test "a leader that's named goes to the top with its follower, whichever is named first" {
@@ -31,9 +31,9 @@ test "a leader that's named goes to the top with its follower, whichever is name
     == "0 read 0 1, 0 trim 0 1, 0 panel 0 1, 0 steam 0 1, 0 log 0 1"
 }
 
-test "a follower that has to wait doesn't hold back the next named duty" {
+test "the next named duty doesn't pass a follower that has to wait" {
   expect placed_lines(control_loop, ["trim", "log"])
-    == "0 log 0 1, 0 panel 0 1, 0 read 0 1, 0 trim 0 1, 0 steam 0 1"
+    == "0 read 0 1, 0 trim 0 1, 0 log 0 1, 0 panel 0 1, 0 steam 0 1"
 }
 
 test "followers of one leader come in the order in which they were named" {
@@ -54,25 +54,46 @@ test "a carried follower goes above its leader's next job" {
     == "{headings}0 trim 0 1 carried\n0 read 0 2\n0 trim 0 1\n"
 }
 
-// The ticket's order, with no thought for `after`.
-fn as_asked(first: [Size], entries: [Entry]) -> List<Entry> {
-  entries.sorted_by(entry => (entry.first, first.find(entry.duty) else first.size))
+// The positions of the lines in the order that was asked for, with no thought for `after`.
+fn as_asked(first: [Size], entries: [Entry]) -> List<Size> {
+  positions: List<Size> = List.filled_by(entries.size, at => at)
+  positions.sorted_by(at => (entries[at].first, first.find(entries[at].duty) else first.size))
 }
 
-// Repeatedly takes the first line of the ticket's order that needn't wait for one that's left.
-fn as_high_as_allowed(mill: [Duty], first: [Size], entries: [Entry]) -> List<Entry> {
-  var left = as_asked(first, entries), taken = List<Entry>()
-  while left.find_where(line => not left.any(other => {
+// The positions of the lines that this one has to wait for, directly or through others.
+fn awaited(mill: [Duty], entries: [Entry], at: Size) -> Set<Size> {
+  line = entries[at]
+  var found = Set<Size>()
+  for above, other in entries[..at] {
+    if other.first != line.first { continue }
     is_same_job = other.job == line.job and other.is_carried == line.is_carried
-    other.first == line.first and is_same_job and plain.followed_by(mill, line.duty).has(other.duty)
-  })) is some(at) {
-    taken.push(left.remove(at))
+    is_followed = is_same_job and plain.followed_by(mill, line.duty).has(other.duty)
+    if other.duty == line.duty or is_followed {
+      found.add(above)
+      found.add_all(awaited(mill, entries, above))
+    }
   }
 
-  taken
+  found
 }
 
-test "the order is the ticket's wherever a controller can run that, and else the nearest that it can" {
+// Places the lines in the order given, each after those that it has to wait for, by the same rule.
+fn place_all(mill: [Duty], entries: [Entry], asked: [Size], edit placed: List<Size>) {
+  for at in asked {
+    if placed.has(at) { continue }
+    needed = awaited(mill, entries, at)
+    place_all(mill, entries, asked.filter(other => needed.has(other)), edit placed)
+    placed.push(at)
+  }
+}
+
+fn by_the_rule(mill: [Duty], first: [Size], plan: Table) -> Table {
+  var placed = List<Size>()
+  place_all(mill, plan.entries, as_asked(first, plan.entries), edit placed)
+  Table { ..plan, entries: placed.map(at => plan.entries[at]) }
+}
+
+test "the order is the one asked for wherever a controller can run that, and always the rule's" {
   var moved = 0, held = 0
   for seed in 0..1500 {
     mill = plain.mixed_duties(seed)
@@ -81,18 +102,55 @@ test "the order is the ticket's wherever a controller can run that, and else the
     first: List<Size> = List.filled_by(rng.below(5), _ => rng.below(mill.size))
     placed = put_first(mill, first, plan)
     expect plain.works(mill, placed.render(mill))
+    expect placed == by_the_rule(mill, first, plan)
 
-    asked = Table { ..plan, entries: as_asked(first, plan.entries) }
+    asked = Table { ..plan, entries: as_asked(first, plan.entries).map(at => plan.entries[at]) }
     if plain.works(mill, asked.render(mill)) {
       expect placed == asked
       moved += Int(placed != plan)
     } else {
-      expect placed == Table { ..plan, entries: as_high_as_allowed(mill, first, plan.entries) }
       held += 1
     }
   }
 
   expect moved >= 100 and held >= 50
+}
+
+// Returns up to eight duties that follow each other at random. Their jobs share a few long
+// frames, which often have several of one duty, carried or not.
+fn crowded(seed: Int) -> List<Duty> {
+  var rng = random.new(seed), mill = List<Duty>()
+  for i in 0..3 + rng.below(6) {
+    period = [12, 12, 48][rng.below(3)]
+    after =
+      plain.positions(mill).filter(other => mill[other].period == period and rng.below(3) == 0)
+    deadline = 60 + rng.below(20)
+    mill.push(Duty {
+      name: "d{i}",
+      period,
+      deadline,
+      running_time: 1,
+      offset: rng.below(12),
+      after,
+    })
+  }
+
+  mill
+}
+
+test "the order is the rule's in crowded frames too" {
+  var held = 0
+  for seed in 0..400 {
+    mill = crowded(seed)
+    plan = table_for(mill) else continue
+    names = shuffled(mill, seed)
+    first = names.first_items(1 + seed % 5)
+    placed = put_first(mill, first, plan)
+    expect placed == by_the_rule(mill, first, plan)
+    held += Int(placed.entries != as_asked(first, plan.entries).map(at => plan.entries[at]))
+  }
+
+  expect held >= 150
 }
 
 // When each of a duty's lines starts, from the start of its frames.

@@ -136,7 +136,7 @@ pub fn take_in_turn(leaders: [List<Size>], keys: [Int]) -> List<Size> {
 }
 
 // For each item, those that name it as a leader, once for each time that they do.
-fn followers_of(leaders: [List<Size>]) -> List<List<Size>> {
+pub fn followers_of(leaders: [List<Size>]) -> List<List<Size>> {
   proved require every listed in leaders {
     every leader in listed { leader < leaders.size }
   }

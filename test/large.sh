@@ -130,6 +130,15 @@ expect_reordered --first tension
 head -n 4 reordered > top
 expect_text top '0 tension 1 1 carried'
 
+# A named line takes up a chain of 200,000 that it has to wait for, and passes just the log's.
+{
+  printf 'log 1000000 1000000 1\nstage-0 1000000 1000000 1\n'
+  seq 200000 | awk '{ print "stage-" $1, "1000000 1000000 1 after stage-" ($1 - 1) }'
+} > duties
+expect_plan '200,002 jobs in 1 frame of length 1000000'
+expect_reordered --first stage-200000
+{ sed 4d table; echo '0 log 0 1'; } | cmp - reordered
+
 printf 'tension 2 2 1\nreport 20000000 20000000 1\n' > duties
 expect_refusal 2 'has 10000001 jobs, and the most is 10000000'
 

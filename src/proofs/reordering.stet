@@ -2,94 +2,15 @@
 // works.
 part of placing
 
-// Whether each line that's listed has to stay above the one at `at`, and any other that has to is
-// above one of them with the same place.
-spec fn are_blockers(
-  duties: [Duty],
-  places: [Int],
-  lines: [Entry],
-  at: Int,
-  listed: [Size],
-) -> Bool {
+// Whether the line at `at` waits for each one that's listed, and any other that it waits for is
+// above one of them of the same duty.
+spec fn are_blockers(duties: [Duty], lines: [Entry], at: Int, listed: [Size]) -> Bool {
   0 <= at < lines.size
-    and (every blocker in listed {
-      blocker < at and stays_above(duties, places, lines[blocker], lines[at])
-    })
+    and (every blocker in listed { waits_for(duties, lines, at, blocker) })
     and every i in 0..at {
-      not stays_above(duties, places, lines[i], lines[at]) or any blocker in listed {
-        i <= blocker and place_of(places, lines[i]) == place_of(places, lines[blocker])
-      }
+      not waits_for(duties, lines, at, i)
+        or any blocker in listed { i <= blocker and lines[i].duty == lines[blocker].duty }
     }
-}
-
-// The highest line that's left has no blocker, so the taking can't stop short.
-proof fn takes_every_line(blockers: [List<Size>], order: [Size], count: Int) {
-  require 0 <= count <= blockers.size,
-    every at, listed in blockers {
-      every blocker in listed { blocker < at }
-    }
-
-  require every at in 0..blockers.size { not is_ready(blockers, order, order.size, at) }
-  claim every at in 0..count { rank_of(order, at) < order.size }
-  decreases count
-
-  if count > 0 { takes_every_line(blockers, order, count - 1) }
-}
-
-proof fn passes_no_blocker(
-  duties: [Duty],
-  places: [Int],
-  lines: [Entry],
-  blockers: [List<Size>],
-  order: [Size],
-  count: Int,
-) {
-  require blockers.size == lines.size, 0 <= count <= lines.size
-  require every at, listed in blockers { are_blockers(duties, places, lines, at, listed) }
-  require every at, listed in blockers {
-    every blocker in listed { rank_of(order, blocker) < rank_of(order, at) }
-  }
-
-  claim every j in 0..count {
-    every i in 0..j {
-      if stays_above(duties, places, lines[i], lines[j]) { rank_of(order, i) < rank_of(order, j) }
-    }
-  }
-
-  decreases count
-
-  if count > 0 {
-    passes_no_blocker(duties, places, lines, blockers, order, count - 1)
-  }
-}
-
-proof fn turns_place_lines(
-  duties: [Duty],
-  places: [Int],
-  lines: [Entry],
-  blockers: [List<Size>],
-  keys: [Int],
-  order: [Size],
-) {
-  require blockers.size == lines.size, every line in lines { line.first == lines[0].first }
-  require every at, listed in blockers { are_blockers(duties, places, lines, at, listed) }
-  require keys.size == lines.size, every at, line in lines { keys[at] == place_of(places, line) }
-  require are_in_turn(blockers, keys, order)
-  require every at in 0..blockers.size { not is_ready(blockers, order, order.size, at) }
-  claim is_line_order(duties, places, lines, order)
-
-  takes_every_line(blockers, order, lines.size)
-  pigeonhole_in_range(order, at => at, 0, lines.size)
-  pigeonhole_in_range(range_list(0, lines.size), at => rank_of(order, at), 0, order.size)
-  passes_no_blocker(duties, places, lines, blockers, order, lines.size)
-  prove every j in 0..order.size {
-    every i in 0..j { are_placed(duties, places, lines, order, i, j) }
-  } by {
-    if place_of(places, lines[order[i]]) > place_of(places, lines[order[j]]) {
-      // The lower line would have been taken first, if it had been ready.
-      prove not is_ready(blockers, order, i, order[j])
-    }
-  }
 }
 
 proof fn one_more_frame(
