@@ -183,10 +183,13 @@ fn frame_order(duties: [Duty], places: [Int], lines: [Entry]) -> List<Size> {
     every line in lines { line.duty < duties.size and line.first == lines[0].first }
   claim is_line_order(duties, places, lines, result)
 
-  waiters = ranking.followers_of(blockers_of(duties, lines))
+  blockers = blockers_of(duties, lines)
+  waiters = ranking.followers_of(blockers)
+  proof blockers_give_waiters(duties, lines, blockers, waiters)
   keys = List.filled_by(lines.size, at => -(places[lines[at].duty] * lines.size + at))
-  var order = ranking.take_in_turn(waiters, keys)
-  order.reverse()
+  taken = ranking.take_in_turn(waiters, keys)
+  order = taken.reversed()
+  proof turns_place_lines(duties, places, lines, waiters, keys, taken, order)
   order
 }
 

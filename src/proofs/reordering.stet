@@ -13,6 +13,138 @@ spec fn are_blockers(duties: [Duty], lines: [Entry], at: Int, listed: [Size]) ->
     }
 }
 
+// Whether each line's waiters are those that list it as a blocker.
+spec fn are_waiters(duties: [Duty], lines: [Entry], waiters: [List<Size>]) -> Bool {
+  waiters.size == lines.size
+    and (every at, listed in waiters {
+      every waiter in listed { waits_for(duties, lines, waiter, at) }
+    })
+    and every j in 0..lines.size {
+      every i in 0..j {
+        not waits_for(duties, lines, j, i) or any k in i..j {
+          lines[k].duty == lines[i].duty and waiters[k].any(each => each == j)
+        }
+      }
+    }
+}
+
+proof fn blockers_give_waiters(
+  duties: [Duty],
+  lines: [Entry],
+  blockers: [List<Size>],
+  waiters: [List<Size>],
+) {
+  require blockers.size == lines.size, waiters.size == lines.size
+  require every at, listed in blockers { are_blockers(duties, lines, at, listed) }
+  require every blocker, listed in waiters {
+    (every waiter in listed { waiter < lines.size })
+      and every at, above in blockers { listed.count_of(at) == above.count_of(blocker) }
+  }
+
+  claim are_waiters(duties, lines, waiters)
+
+  prove every at, listed in waiters {
+    every waiter in listed { waits_for(duties, lines, waiter, at) }
+  } by {
+    prove blockers[waiter].count_of(at) > 0
+  }
+
+  prove every at, above in blockers {
+    every blocker in above { waiters[blocker].any(each => each == at) }
+  } by {
+    prove waiters[blocker].count_of(at) > 0
+  }
+}
+
+// Nothing that's left waits for the lowest line that's left, so the taking can't stop short.
+proof fn takes_every_line(waiters: [List<Size>], taken: [Size], from: Int) {
+  require 0 <= from <= waiters.size,
+    every at, listed in waiters {
+      every waiter in listed { at < waiter < waiters.size }
+    }
+
+  require every at in 0..waiters.size { not is_ready(waiters, taken, taken.size, at) }
+  claim every at in from..waiters.size { rank_of(taken, at) < taken.size }
+  decreases waiters.size - from
+
+  if from < waiters.size { takes_every_line(waiters, taken, from + 1) }
+}
+
+proof fn passes_no_blocker(
+  duties: [Duty],
+  lines: [Entry],
+  waiters: [List<Size>],
+  taken: [Size],
+  count: Int,
+) {
+  require are_waiters(duties, lines, waiters), 0 <= count <= lines.size
+  require every line in lines { line.first == lines[0].first }
+  require every at, listed in waiters {
+    every waiter in listed { rank_of(taken, waiter) < rank_of(taken, at) }
+  }
+
+  claim every j in 0..count {
+    every i in 0..j {
+      if waits_for(duties, lines, j, i) { rank_of(taken, j) < rank_of(taken, i) }
+    }
+  }
+
+  decreases count
+
+  if count > 0 { passes_no_blocker(duties, lines, waiters, taken, count - 1) }
+}
+
+proof fn keys_are_as_asked(places: [Int], lines: [Entry], one: Int, other: Int) {
+  require 0 <= one < lines.size, 0 <= other < lines.size
+  claim is_asked_sooner(places, lines, one, other)
+    == (place_of(places, lines[one]) * lines.size + one
+      < place_of(places, lines[other]) * lines.size + other)
+}
+
+proof fn turns_place_lines(
+  duties: [Duty],
+  places: [Int],
+  lines: [Entry],
+  waiters: [List<Size>],
+  keys: [Int],
+  taken: [Size],
+  order: [Size],
+) {
+  require are_waiters(duties, lines, waiters), every line in lines { line.first == lines[0].first }
+  require keys.size == lines.size,
+    every at, line in lines { keys[at] == -(place_of(places, line) * lines.size + at) }
+  require are_in_turn(waiters, keys, taken)
+  require every at in 0..waiters.size { not is_ready(waiters, taken, taken.size, at) }
+  require order.size == taken.size,
+    every at, source in order { source == taken[taken.size - 1 - at] }
+  claim is_line_order(duties, places, lines, order)
+
+  takes_every_line(waiters, taken, 0)
+  pigeonhole_in_range(taken, at => at, 0, lines.size)
+  pigeonhole_in_range(range_list(0, lines.size), at => rank_of(taken, at), 0, taken.size)
+  prove every at in 0..lines.size { rank_of(order, at) == lines.size - 1 - rank_of(taken, at) } by {
+    prove order[lines.size - 1 - rank_of(taken, at)] == at
+  }
+
+  prove is_order(order, lines.size)
+  passes_no_blocker(duties, lines, waiters, taken, lines.size)
+  prove every j in 0..order.size {
+    every i in 0..j { are_placed(duties, places, lines, order, i, j) }
+  } by {
+    prove not waits_for(duties, lines, order[i], order[j])
+    if not is_asked_sooner(places, lines, order[i], order[j]) {
+      // The upper line would have been taken first, if nothing had been waiting for it.
+      keys_are_as_asked(places, lines, order[j], order[i])
+      prove not is_ready(waiters, taken, lines.size - 1 - j, order[i])
+      if waiters[order[i]].first_where(each => rank_of(taken, each) >= lines.size - 1 - j)
+          is some(waiter) {
+        prove i < rank_of(order, waiter) <= j
+          and waits_for(duties, lines, order[rank_of(order, waiter)], order[i])
+      }
+    }
+  }
+}
+
 proof fn one_more_frame(
   duties: [Duty],
   places: [Int],
