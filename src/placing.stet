@@ -9,7 +9,7 @@ import ./ranking { are_in_turn, is_order, is_ready, rank_of }
 import ./urgency
 import ./validity
 
-part proofs/reordering
+part proofs/reordering, proofs/starting
 
 // `first` has the positions of the named duties, in the order in which they were named. A duty's
 // place is where it was first named, and those that weren't named share the last place.
@@ -123,6 +123,7 @@ pub fn put_first(duties: [Duty], first: [Size], take plan: Table) -> Table {
   order = line_order(duties, places, plan.entries)
   plan.entries = order.map(at => plan.entries[at])
   proof stays_good(duties, places, planned, order, plan)
+  proof first_is_never_later(duties, first, planned, order, plan)
 
   checker.check_table(duties, plan) catch _ {
     prove false  // The new order is proved to be good, so this is never reached.
