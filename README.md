@@ -128,7 +128,8 @@ The claims rest on a few short definitions, which are the part to read:
 **Proved, for every input**
 - **What `plan` prints** is a valid table for the duties in the file, and keeps their `after`s. Its cycle is the least common multiple of the periods. Its frames are the longest that can work with that cycle, or with `--frame`, the length that was asked for.
 - **The order.** In that table, a job finishes before the next job of its duty starts. Without `--first`, no job runs while one that's due sooner is waiting, and a tie goes to the duty that's ranked first. That goes by narrowed windows, and a job that's released partway through a frame counts as waiting only from the next. All this holds across the end of the cycle too.
-- **`--first`.** It only reorders the lines within each frame of the planned table, and `check` would pass the result. The named duties come first, in the order of naming, except where a line has to wait for a job that it follows. A duty that was named later may then pass it. One duty's lines keep their order, and so do those of the duties that aren't named. A table is printed only if every name is a duty's.
+- **`--first`.** It only reorders the lines within each frame of the planned table, and `check` would pass the result. A line stays below those that it has to wait for. It's above one that was asked for sooner only if that one, or a line between them, has to wait for it. An unnamed duty's line passes another only if a named line has to wait for it. A table is printed only if every name is a duty's.
+- **When named duties start.** No line of the duty that's named first starts later than it does in the planned table, and naming more duties never changes when the lines of those named so far start.
 - **Control loops.** In a table that `plan` prints or `check` passes, no job starts before those that it follows have finished, directly or through others. The narrowed windows, the duties that set them and the ranks are as described above.
 - **A duty that's due too soon** is found whenever there is one. `plan` picks the first such duty, and the one that sets its release. No valid table of any cycle could then keep the `after`s.
 - **The flow always gives an answer.** For any duties within the limits, the search ends, without a panic, in a table or a true overload. That includes windows that wrap into the next cycle.
@@ -152,6 +153,7 @@ Each table goes through the checker, each rejection through a test of its overlo
 - That a file with a lone CR or another stray line break is refused, so that no comment hides a line.
 - That a good file of duties is accepted, and which message and exit code a bad file, a bad table or a cycle that's too big gets. That includes which duty is said to follow itself, and the words for one that's due too soon.
 - That the jobs and the frame in an "out of order" or "too early" message are the right ones, which is compared with the tests' controller.
+- That the order that's proved of `--first` is the one that the rule in "Putting a duty first" gives, which is compared with a slow model of that rule.
 - That `--first` has no effect on which table is planned or on a report, and which unknown name it refuses, and when.
 - That `--explain` gives a line for every longer length. What's proved is that each overload it shows is a true one.
 - In a report: the frame numbers and times in its first line, the layout of its columns, the lines that say what narrowed a duty, and the total work that doesn't fit, which is compared with a general maximum flow on the full network.

@@ -102,6 +102,60 @@ pub spec fn is_never_later(duty: Size, plan: Table, placed: Table) -> Bool {
   }
 }
 
+// Whether these duties' lines have the same positions in both tables, and start at the same times.
+spec fn start_alike(named: [Size], one: [Entry], other: [Entry]) -> Bool {
+  other.size == one.size and every at, line in one {
+    if named.has(line.duty) {
+      other[at] == line and start_of(other, at) == start_of(one, at)
+    }
+  }
+}
+
+// Naming more duties never changes when those named so far start.
+pub proof fn more_names_change_no_start(
+  duties: [Duty],
+  first: [Size],
+  more: [Size],
+  plan: Table,
+  earlier: Table,
+  later: Table,
+) {
+  require is_placed(duties, first, plan, earlier), is_placed(duties, first + more, plan, later)
+  require every line in plan.entries { line.duty < duties.size }
+  claim start_alike(first, earlier.entries, later.entries)
+
+  if not first.is_empty() { named_lines_stay(duties, first, more, plan, earlier, later) }
+}
+
+// Whether a line is a named duty's, or a named line has to wait for it, directly or not.
+spec fn is_wanted(duties: [Duty], first: [Size], lines: [Entry], at: Int) -> Bool {
+  decreases lines.size - at
+
+  0 <= at < lines.size
+    and (first.has(lines[at].duty) or any lower in at + 1..lines.size {
+      waits_for(duties, lines, lower, at) and is_wanted(duties, first, lines, lower)
+    })
+}
+
+// Only such a line passes another, so the rest keep their order, and none of them moves up.
+pub proof fn only_wanted_lines_pass(duties: [Duty], first: [Size], lines: [Entry], order: [Size]) {
+  require is_line_order(duties, places_for(duties, first), lines, order)
+  require every line in lines { line.duty < duties.size }
+  claim every j in 0..order.size {
+    every i in 0..j {
+      order[i] < order[j] or is_wanted(duties, first, lines, order[i])
+    }
+  }
+
+  prove every j in 0..order.size {
+    every i in 0..j {
+      order[i] < order[j] or is_wanted(duties, first, lines, order[i])
+    }
+  } by {
+    passes_if_wanted(duties, first, lines, order, i, j)
+  }
+}
+
 pub fn put_first(duties: [Duty], first: [Size], take plan: Table) -> Table {
   proved require are_linked(duties),
     is_good(duties, plan),

@@ -1,4 +1,5 @@
-// Why that order delays no duty that was named sooner.
+// What follows from the order of a frame's lines: which of them move up, and when the named ones
+// start.
 part of placing
 
 // `sources` has a different position in `all` for each of the lines that were picked from it.
@@ -69,5 +70,248 @@ proof fn first_is_never_later(
 
     sources = order[..now].map(source => Int(source))
     picked_lines_load_less(placed.entries[..now], plan.entries[..at], sources, line.first)
+  }
+}
+
+proof fn passes_if_wanted(
+  duties: [Duty],
+  first: [Size],
+  lines: [Entry],
+  order: [Size],
+  i: Int,
+  j: Int,
+) {
+  spec places = places_for(duties, first)
+
+  require is_line_order(duties, places, lines, order), 0 <= i < j < order.size
+  require every line in lines { line.duty < duties.size }
+
+  claim order[i] < order[j] or is_wanted(duties, first, lines, order[i])
+
+  decreases j - i
+
+  prove are_placed(duties, places, lines, order, i, j)
+  prove every k in i + 1..j {
+    order[k] < order[j] or is_wanted(duties, first, lines, order[k])
+  } by {
+    passes_if_wanted(duties, first, lines, order, k, j)
+  }
+
+  if order[i] > order[j] and not first.has(lines[order[i]].duty) {
+    prove not is_asked_sooner(places, lines, order[i], order[j])
+    prove any k in i + 1..j {
+      waits_for(duties, lines, order[k], order[i]) and is_wanted(duties, first, lines, order[k])
+    }
+  }
+}
+
+// An order for a table's lines, and the places that it was made for.
+spec data Placing { places: List<Int>, order: List<Size> }
+
+// Whether both orders are right for their places, which are the same for the first `named`.
+spec fn are_alike(
+  duties: [Duty],
+  lines: [Entry],
+  one: Placing,
+  other: Placing,
+  named: Int,
+) -> Bool {
+  is_line_order(duties, one.places, lines, one.order)
+    and is_line_order(duties, other.places, lines, other.order)
+    and every line in lines {
+      min(place_of(one.places, line), named) == min(place_of(other.places, line), named)
+    }
+}
+
+proof fn waiter_is_below(
+  duties: [Duty],
+  places: [Int],
+  lines: [Entry],
+  order: [Size],
+  lower: Int,
+  upper: Int,
+) {
+  require is_line_order(duties, places, lines, order), waits_for(duties, lines, lower, upper)
+  claim rank_of(order, upper) < rank_of(order, lower)
+
+  (i, j) = (rank_of(order, lower), rank_of(order, upper))
+  if i < j { prove are_placed(duties, places, lines, order, i, j) }
+}
+
+// In `one`, the named line at `i` is above every line from `from` down. In `other`, it's above all
+// of those that are named, apart from the first, which was asked for later. Then it's above the
+// rest too, since only a line that waits for one of them could take it higher.
+proof fn stays_above_rest(
+  duties: [Duty],
+  lines: [Entry],
+  one: Placing,
+  other: Placing,
+  named: Int,
+  i: Int,
+  from: Int,
+  j: Int,
+) {
+  require are_alike(duties, lines, one, other, named), 0 <= i < from <= j < lines.size
+
+  spec (upper, lower) = (one.order[i], one.order[j])
+
+  require place_of(one.places, lines[upper]) < named, lines[upper].first == lines[lower].first
+  require is_asked_sooner(one.places, lines, upper, one.order[from])
+  require every k in from + 1..lines.size {
+    if place_of(one.places, lines[one.order[k]]) < named {
+      rank_of(other.order, upper) < rank_of(other.order, one.order[k])
+    }
+  }
+
+  claim rank_of(other.order, upper) < rank_of(other.order, lower)
+
+  decreases lines.size - j
+
+  prove every waiter in 0..lines.size {
+    if waits_for(duties, lines, waiter, lower) {
+      rank_of(other.order, upper) < rank_of(other.order, waiter)
+    }
+  } by {
+    waiter_is_below(duties, one.places, lines, one.order, waiter, lower)
+    stays_above_rest(duties, lines, one, other, named, i, from, rank_of(one.order, waiter))
+  }
+
+  (high, low) = (rank_of(other.order, lower), rank_of(other.order, upper))
+  if high < low {
+    prove are_placed(duties, other.places, lines, other.order, high, low)
+    prove not is_asked_sooner(other.places, lines, lower, upper)
+  }
+}
+
+// What's above a named line in one order is above it in the other.
+proof fn stays_above_named(
+  duties: [Duty],
+  lines: [Entry],
+  one: Placing,
+  other: Placing,
+  named: Int,
+  i: Int,
+  j: Int,
+) {
+  require are_alike(duties, lines, one, other, named), 0 <= i < j < lines.size
+
+  spec (upper, lower) = (one.order[i], one.order[j])
+
+  require place_of(one.places, lines[lower]) < named
+
+  claim rank_of(other.order, upper) < rank_of(other.order, lower)
+
+  decreases (lines.size - j, j - i)
+
+  prove are_placed(duties, one.places, lines, one.order, i, j)
+  if lines[upper].first != lines[lower].first {
+    (high, low) = (rank_of(other.order, lower), rank_of(other.order, upper))
+    if high < low {
+      prove are_placed(duties, other.places, lines, other.order, high, low)
+    }
+  } else if is_asked_sooner(one.places, lines, upper, lower) {
+    prove every k in j + 1..lines.size {
+      if place_of(one.places, lines[one.order[k]]) < named {
+        rank_of(other.order, upper) < rank_of(other.order, one.order[k])
+      }
+    } by {
+      stays_above_named(duties, lines, one, other, named, i, k)
+    }
+
+    stays_above_rest(duties, lines, one, other, named, i, j, j)
+  } else {
+    prove every k in i + 1..=j {
+      if waits_for(duties, lines, one.order[k], upper) {
+        rank_of(other.order, upper) < rank_of(other.order, lower)
+      }
+    } by {
+      waiter_is_below(duties, other.places, lines, other.order, one.order[k], upper)
+      if k < j { stays_above_named(duties, lines, one, other, named, k, j) }
+    }
+  }
+}
+
+spec fn in_order_of(lines: [Entry], order: [Size], moved: [Entry]) -> Bool {
+  moved.size == order.size
+    and every at, source in order { source < lines.size and moved[at] == lines[source] }
+}
+
+proof fn named_line_is_no_higher(
+  duties: [Duty],
+  lines: [Entry],
+  one: Placing,
+  other: Placing,
+  named: Int,
+  earlier: [Entry],
+  later: [Entry],
+  at: Int,
+) {
+  require are_alike(duties, lines, one, other, named), 0 <= at < lines.size
+  require in_order_of(lines, one.order, earlier), in_order_of(lines, other.order, later)
+  require place_of(one.places, earlier[at]) < named
+
+  spec now = rank_of(other.order, one.order[at])
+
+  claim at <= now and start_of(earlier, at) <= start_of(later, now)
+
+  sources = one.order[..at].map(source => rank_of(other.order, source))
+  prove every i in 0..at { sources[i] < now } by {
+    stays_above_named(duties, lines, one, other, named, i, at)
+  }
+
+  pigeonhole_in_range(sources, source => source, 0, now)
+  picked_lines_load_less(earlier[..at], later[..now], sources, earlier[at].first)
+}
+
+proof fn named_lines_stay(
+  duties: [Duty],
+  first: [Size],
+  more: [Size],
+  plan: Table,
+  earlier: Table,
+  later: Table,
+) {
+  require is_placed(duties, first, plan, earlier), is_placed(duties, first + more, plan, later)
+  require not first.is_empty(), every line in plan.entries { line.duty < duties.size }
+  claim start_alike(first, earlier.entries, later.entries)
+
+  lines = plan.entries
+  (places, more_places) = (places_for(duties, first), places_for(duties, first + more))
+  prove every duty in 0..duties.size {
+    rank_of(first, duty) == min(rank_of(first + more, duty), first.size)
+  }
+
+  prove every order: List<Size> {
+    every longer: List<Size> {
+      if is_line_order(duties, places, lines, order)
+          and in_order_of(lines, order, earlier.entries)
+          and is_line_order(duties, more_places, lines, longer)
+          and in_order_of(lines, longer, later.entries) {
+        start_alike(first, earlier.entries, later.entries)
+      }
+    }
+  } by {
+    (one, other) = (Placing { places, order }, Placing { places: more_places, order: longer })
+    prove are_alike(duties, lines, one, other, first.size)
+      and are_alike(duties, lines, other, one, first.size)
+    prove every at, line in earlier.entries {
+      if first.has(line.duty) {
+        later.entries[at] == line and start_of(later.entries, at) == start_of(earlier.entries, at)
+      }
+    } by {
+      named_line_is_no_higher(
+        duties, lines, one, other, first.size, earlier.entries, later.entries, at,
+      )
+      named_line_is_no_higher(
+        duties,
+        lines,
+        other,
+        one,
+        first.size,
+        later.entries,
+        earlier.entries,
+        rank_of(longer, order[at]),
+      )
+    }
   }
 }
