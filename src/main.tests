@@ -100,6 +100,26 @@ test "input that can't be read exits with 2" with scenarios {
   })
 }
 
+const input_named_twice = "only one of the two files can be standard input"
+
+test "check refuses standard input as both files, and blames neither" with scenarios {
+  mill = "read 8 8 1\ntrim 8 8 1 after read\nlog 8 8 4\n"
+  good = "cycle 8\nframe 8\n# frames duty job time\n0 read 0 1\n0 trim 0 1\n0 log 0 4\n"
+  passed = CommandResult { stdout: "every deadline is met: 3 jobs in 1 frame of length 8\n" }
+  with_duties(mill, () => {
+    expect run_command("check - -", input: mill) == stopped(2, input_named_twice)
+    expect run_command("check - -", input: mill + good) == stopped(2, input_named_twice)
+
+    write_file("table.txt", good)
+    expect run_command("check - table.txt", input: mill) == passed
+    expect run_command("check duties -", input: good) == passed
+  })
+}
+
+test "that refusal doesn't wait for any input" with scenarios {
+  with_duties("", () => { expect start_command("check - -").wait_for_exit(1m) == 2 })
+}
+
 const stray_break = "it has a line break that isn't LF or CR LF"
 
 test "a duty isn't lost in a comment that ends with a lone CR" with scenarios {
