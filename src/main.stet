@@ -20,6 +20,14 @@ claim never uses Stdout except [print, cli.read, cli.report]
 claim never uses print except [print_table, run_check]
 claim never uses print_table except [run_plan]
 
+// Reading standard input uses it up, so it's never read for a second file.
+claim never uses Stdin except [read_text]
+
+claim before read_text(file) {
+  not is_standard_input(file)
+    or every read_text(earlier) returned _ { not is_standard_input(earlier) }
+}
+
 // All planning needs a Network, so no work starts on a cycle that's too big.
 claim before Network.new(workload, cycle) { is_plannable(workload.listed, cycle) }
 
@@ -53,6 +61,12 @@ data Stop { outcome: Outcome, message: Text }
 
 fn bad_input(file: cli.FileOrDash, problem: Str) -> Stop {
   Stop { outcome: :bad_input, message: "{file.text()}: {problem}" }
+}
+
+fn is_standard_input(file: cli.FileOrDash) -> Bool {
+  claim result or file.path() is not none
+
+  file.path() is none or file.text() is "/dev/stdin" | "/dev/fd/0"
 }
 
 fn read_text(file: cli.FileOrDash) -> Text {
