@@ -11,7 +11,7 @@
     tmp/mill plan examples/overloaded.txt
     tmp/mill plan examples/control-loop.txt
 
-A file may be `-`, for standard input. It has to be UTF-8, with lines that end in LF or CR LF. The exit code is 0 for a good table, 1 if there's no table or the checker refuses it, 2 for input that can't be read, a wrong option or a cycle that's too big, 3 if the output couldn't be written, and 102 if it asked for more memory than it could get.
+A file may be `-`, for standard input, but `check` refuses that for both of its files, before it reads either. A file has to be UTF-8, with lines that end in LF or CR LF. The exit code is 0 for a good table, 1 if there's no table or the checker refuses it, 2 for input that can't be read, a wrong option or a cycle that's too big, 3 if the output couldn't be written, and 102 if it asked for more memory than it could get.
 
 ## Duties
 Each line has a name, a period, a deadline and a worst-case running time. Times are whole numbers from 1 to 10^18, all in one unit of your choice, and `#` begins a comment.
@@ -137,6 +137,7 @@ The claims rest on a few short definitions, which are the part to read:
 - **A rejection is right.** A length is rejected only if no valid table that keeps the `after`s has it, however the jobs are sliced. An overload is shown in place of a table only if that's so of every length that divides the cycle, or of the one that was asked for.
 - **An overload's report.** No job is listed twice, and none of them could run outside the overloaded frames without leaving its window or breaking an `after`. Each row has its jobs' narrowed release and deadline, and their need. The needs add up to the figure in the first line, which is more than the room that it gives.
 - **The checker** passes a table exactly when it's valid, its lines are in order of their frames, and no job runs before an earlier job of its duty, or one that its `after`s name, has finished. It sees only the table and the duties. `check` reports a pass only if the table in the file meets all of that.
+- **Standard input.** `-` is never read for a second file.
 - **The table's text.** The writer and the reader are each proved against the format, and not against each other. The reader accepts every text in that format, and no other.
 
 **Where the proofs stop**

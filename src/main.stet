@@ -271,6 +271,10 @@ fn run_check(duties_file: cli.FileOrDash, table_file: cli.FileOrDash) {
 
   claim if succeeds { print returned _ }
 
+  if is_standard_input(duties_file) and is_standard_input(table_file) {
+    fail Stop { outcome: :bad_input, message: "only one of the two files can be standard input" }
+  }
+
   mill = read_duties(duties_file)
   text = read_text(table_file)
   plan = dispatch.parse(text, mill) catch e { fail bad_input(table_file, e.text()) }

@@ -27,6 +27,17 @@ sed '$d' table > cut
 expect_exit 1 "$PROGRAM" check duties cut
 expect_text err 'job 1 of tension gets 0'
 
+for one in - /dev/stdin /dev/fd/0; do
+  for other in - /dev/stdin /dev/fd/0; do
+    cat duties table | expect_exit 2 "$PROGRAM" check $one $other
+    expect_text err 'mill: only one of the two files can be standard input'
+    test ! -s out
+  done
+
+  cat duties | expect_exit 0 "$PROGRAM" check $one table
+  cat table | expect_exit 0 "$PROGRAM" check duties $one
+done
+
 examples=$(dirname "$0")/../examples
 expect_exit 0 "$PROGRAM" plan "$examples/mill.txt"
 mv out table
