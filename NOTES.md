@@ -24,7 +24,7 @@ None.
 - The fewest slices aren't promised. A job is sliced wherever a frame fills up before the job is done, even if another packing would have kept it whole. Switching between jobs takes no time.
 - A job waits from the first frame that starts at or after its narrowed release, until it's done. Among jobs that are waiting, the one whose narrowed deadline is first runs first. A tie goes to the duty that's ranked first, so the same duties always give the same table. `--first` then reorders the lines within each frame.
 - The first name after `--first` that isn't a duty's is refused with exit code 2. That comes after any mistake in the file of duties, and before `plan`'s other refusals, including a cycle that's too long or has too many jobs.
-- One overload is shown when there are several: the frames around the earliest deadline that's missed. The report also says how much work doesn't fit in the whole cycle.
+- One overload is shown when there are several: the frames around the missed deadline that comes first within the cycle, going by narrowed windows. The table repeats forever, so a deadline past the end of the cycle counts by where it falls in the next, which is one cycle's length less. With `scan 8 2 3 offset 2` and `trim 8 4 5 offset 6`, trim is due at 10, which counts as 2, so it's shown and not scan, which is due at 4. The report also says how much work doesn't fit in the whole cycle.
 - `--explain` gives one true overload for each longer length. It may be one that was found at another length, and so needn't be the one that `--frame` shows.
 - A duty whose running time is longer than its window, narrowed or not, is shown as an overload, and isn't an error in the file.
 - A name is one word that can be printed, and no two duties share one. A file with no duties is refused.

@@ -249,6 +249,25 @@ test "when no length works, plan shows the overload and prints no table" with sc
   })
 }
 
+test "the overload that's shown goes by where a late deadline falls in the next cycle"
+    with scenarios {
+  stderr = """
+    frame length 1 is rejected: jobs that need 5 can run only in frames 6-7 and 0-1 (from 6 to 10), with room for 4
+    duty  jobs  from  to  need
+    trim  0        6  10     5
+    in the whole cycle, 2 of the work doesn't fit
+    mill: no frame length works
+
+    """
+  with_duties("scan 8 2 3 offset 2\ntrim 8 4 5 offset 6\n", () => {
+    expect run_command("plan duties") == CommandResult { exit_code: 1, stderr }
+
+    // Here trim's deadline counts as 4, and scan's is sooner.
+    expect run_command("plan -", input: "scan 16 1 2 offset 1\ntrim 16 6 7 offset 14\n").stderr
+      .contains("only in frame 1 (from 1 to 2)")
+  })
+}
+
 test "a cycle that's too long or has too many jobs is refused" with scenarios {
   with_duties("a 1 1 1\nb 2147483647 9 1", () => {
     expect run_command("plan duties") == too_many_jobs(
