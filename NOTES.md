@@ -31,7 +31,6 @@ None.
 - A duty may be named `offset` or `after`, and a line may name the same duty in two `after`s.
 - Of several mistakes in a file of duties, one that a line shows by itself or a repeated name is reported first, then the first `after` with an unknown name or another period, and then a duty that follows itself.
 - A `--frame` that doesn't divide the cycle is a refusal with exit code 2, so it comes before a duty that's due too soon to follow another.
-- A file of duties has no end marker. One that's cut short, even in the middle of its last running time, is planned and checked as it stands.
 - `/dev/stdin` and `/dev/fd/0` count as `-` when `check` refuses standard input as both files. Any other path is taken for a file of its own.
 - Either file is refused if it has a line break other than LF or CR LF, such as a lone CR, in the middle of a line, since a comment could hide what follows it.
 - `plan` refuses a cycle that's longer than 10^18, since its times wouldn't fit. That refusal comes before the one for too many jobs.

@@ -22,6 +22,8 @@ Each line has a name, a period, a deadline and a worst-case running time. Times 
 
 After its running time, a line may have one `offset TIME` and any number of `after NAME`, in any order. An offset is a whole number from 0, the default, to one less than the period. Job n of a duty is released at offset + n × period, counting from 0, and is due `deadline` later. The cycle is the least common multiple of the periods.
 
+The file has no end marker, so one that's cut short is taken as it stands, by both `plan` and `check`. That's so even if the cut loses an `after`, or part of the last running time.
+
 `plan` takes a cycle of up to 10,000,000 jobs, and refuses one with more at once, with exit code 2. `check` has no such limit. The refusal names the period whose removal, with every duty that has it, leaves the shortest cycle, and the first of those duties. If no one period shortens the cycle, the line ends before the semicolon.
 
     mill: duties.txt: the cycle, 16667000000, has 27683867 jobs, and the most is 10000000; without the period 16667 (mains-sync), the cycle would be 1000000
