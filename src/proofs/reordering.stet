@@ -45,14 +45,6 @@ proof fn blockers_give_waiters(
 
   prove every at, listed in waiters {
     every waiter in listed { waits_for(duties, lines, waiter, at) }
-  } by {
-    prove blockers[waiter].count_of(at) > 0
-  }
-
-  prove every at, above in blockers {
-    every blocker in above { waiters[blocker].any(each => each == at) }
-  } by {
-    prove waiters[blocker].count_of(at) > 0
   }
 }
 
@@ -122,25 +114,15 @@ proof fn turns_place_lines(
   takes_every_line(waiters, taken, 0)
   pigeonhole_in_range(taken, at => at, 0, lines.size)
   pigeonhole_in_range(range_list(0, lines.size), at => rank_of(taken, at), 0, taken.size)
-  prove every at in 0..lines.size { rank_of(order, at) == lines.size - 1 - rank_of(taken, at) } by {
-    prove order[lines.size - 1 - rank_of(taken, at)] == at
-  }
 
-  prove is_order(order, lines.size)
   passes_no_blocker(duties, lines, waiters, taken, lines.size)
   prove every j in 0..order.size {
     every i in 0..j { are_placed(duties, places, lines, order, i, j) }
   } by {
-    prove not waits_for(duties, lines, order[i], order[j])
     if not is_asked_sooner(places, lines, order[i], order[j]) {
       // The upper line would have been taken first, if nothing had been waiting for it.
       keys_are_as_asked(places, lines, order[j], order[i])
       prove not is_ready(waiters, taken, lines.size - 1 - j, order[i])
-      if waiters[order[i]].first_where(each => rank_of(taken, each) >= lines.size - 1 - j)
-          is some(waiter) {
-        prove i < rank_of(order, waiter) <= j
-          and waits_for(duties, lines, order[rank_of(order, waiter)], order[i])
-      }
     }
   }
 }

@@ -34,7 +34,6 @@ proof fn nothing_passes_first(
   claim order[i] < order[j]
   decreases j - i
 
-  prove are_placed(duties, places, lines, order, i, j)
   prove every k in i + 1..j { order[k] < order[j] } by {
     nothing_passes_first(duties, places, lines, order, k, j)
   }
@@ -62,8 +61,6 @@ proof fn first_is_never_later(
     }
   } by {
     now = rank_of(order, at)
-    prove place_of(places, line) == 0
-      and every other in plan.entries { place_of(places, other) >= 0 }
     prove every i in 0..now { order[i] < at } by {
       nothing_passes_first(duties, places, plan.entries, order, i, now)
     }
@@ -90,18 +87,10 @@ proof fn passes_if_wanted(
 
   decreases j - i
 
-  prove are_placed(duties, places, lines, order, i, j)
   prove every k in i + 1..j {
     order[k] < order[j] or is_wanted(duties, first, lines, order[k])
   } by {
     passes_if_wanted(duties, first, lines, order, k, j)
-  }
-
-  if order[i] > order[j] and not first.has(lines[order[i]].duty) {
-    prove not is_asked_sooner(places, lines, order[i], order[j])
-    prove any k in i + 1..j {
-      waits_for(duties, lines, order[k], order[i]) and is_wanted(duties, first, lines, order[k])
-    }
   }
 }
 
@@ -123,24 +112,9 @@ spec fn are_alike(
     }
 }
 
-proof fn waiter_is_below(
-  duties: [Duty],
-  places: [Int],
-  lines: [Entry],
-  order: [Size],
-  lower: Int,
-  upper: Int,
-) {
-  require is_line_order(duties, places, lines, order), waits_for(duties, lines, lower, upper)
-  claim rank_of(order, upper) < rank_of(order, lower)
-
-  (i, j) = (rank_of(order, lower), rank_of(order, upper))
-  if i < j { prove are_placed(duties, places, lines, order, i, j) }
-}
-
-// In `one`, the named line at `i` is above every line from `from` down. In `other`, it's above all
-// of those that are named, apart from the first, which was asked for later. Then it's above the
-// rest too, since only a line that waits for one of them could take it higher.
+// Positions here are in `one`. The named line at `i` was asked for sooner than that at `from`, and
+// `other` keeps it above the named lines below that. Then it keeps it above all from `from` down,
+// since one of those could pass it only with another that waits for it, and so on without end.
 proof fn stays_above_rest(
   duties: [Duty],
   lines: [Entry],
@@ -172,14 +146,7 @@ proof fn stays_above_rest(
       rank_of(other.order, upper) < rank_of(other.order, waiter)
     }
   } by {
-    waiter_is_below(duties, one.places, lines, one.order, waiter, lower)
     stays_above_rest(duties, lines, one, other, named, i, from, rank_of(one.order, waiter))
-  }
-
-  (high, low) = (rank_of(other.order, lower), rank_of(other.order, upper))
-  if high < low {
-    prove are_placed(duties, other.places, lines, other.order, high, low)
-    prove not is_asked_sooner(other.places, lines, lower, upper)
   }
 }
 
@@ -203,13 +170,8 @@ proof fn stays_above_named(
 
   decreases (lines.size - j, j - i)
 
-  prove are_placed(duties, one.places, lines, one.order, i, j)
-  if lines[upper].first != lines[lower].first {
-    (high, low) = (rank_of(other.order, lower), rank_of(other.order, upper))
-    if high < low {
-      prove are_placed(duties, other.places, lines, other.order, high, low)
-    }
-  } else if is_asked_sooner(one.places, lines, upper, lower) {
+  if lines[upper].first == lines[lower].first and is_asked_sooner(one.places, lines, upper, lower) {
+    // The upper line is named too, and stays above the named ones that are further down.
     prove every k in j + 1..lines.size {
       if place_of(one.places, lines[one.order[k]]) < named {
         rank_of(other.order, upper) < rank_of(other.order, one.order[k])
@@ -220,12 +182,12 @@ proof fn stays_above_named(
 
     stays_above_rest(duties, lines, one, other, named, i, j, j)
   } else {
+    // It's in an earlier frame, or else a line at or above the named one waits for it.
     prove every k in i + 1..=j {
       if waits_for(duties, lines, one.order[k], upper) {
         rank_of(other.order, upper) < rank_of(other.order, lower)
       }
     } by {
-      waiter_is_below(duties, other.places, lines, other.order, one.order[k], upper)
       if k < j { stays_above_named(duties, lines, one, other, named, k, j) }
     }
   }
@@ -277,9 +239,6 @@ proof fn named_lines_stay(
 
   lines = plan.entries
   (places, more_places) = (places_for(duties, first), places_for(duties, first + more))
-  prove every duty in 0..duties.size {
-    rank_of(first, duty) == min(rank_of(first + more, duty), first.size)
-  }
 
   prove every order: List<Size> {
     every longer: List<Size> {
@@ -292,8 +251,6 @@ proof fn named_lines_stay(
     }
   } by {
     (one, other) = (Placing { places, order }, Placing { places: more_places, order: longer })
-    prove are_alike(duties, lines, one, other, first.size)
-      and are_alike(duties, lines, other, one, first.size)
     prove every at, line in earlier.entries {
       if first.has(line.duty) {
         later.entries[at] == line and start_of(later.entries, at) == start_of(earlier.entries, at)
