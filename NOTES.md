@@ -4,25 +4,22 @@
 None.
 
 ## Rules that must always hold
-1. Every job gets exactly its running time in each cycle, no more and no less.
-2. A job runs only in frames that lie wholly between its release and its deadline. Its release includes its duty's offset.
-3. No frame holds more work than fits in it.
-4. A frame length is rejected only when no slicing could keep my offsets and my order with it, so my table has the longest frames that can work.
-5. When I'm told that some jobs overload some frames, those jobs can run nowhere else without breaking a deadline or my order, and need more time than those frames hold.
-6. The checker passes no table that breaks rules 1 to 3, whoever made it. It goes by the table and my duties alone.
-7. `plan` never starts work on a cycle of more than 10,000,000 jobs, and what it tells me about that cycle is true.
-8. The checker passes no table in which a job runs before the previous job of its duty has finished, as the controller runs it cycle after cycle. It refuses no other table that's valid, has its lines in order and keeps rule 9.
-9. In every table that `plan` prints or `check` passes, no job starts before the jobs that it follows have finished, directly or through others.
-10. Without `--first`, duties with neither `offset` nor `after` get the tables, reports and verdicts that they got before those words existed, and as fast.
-11. With `--first`, I get the same frame length as without it, and every job gets the same time in the same frames.
-12. Without `--first`, every table and report is as it was before that option existed, and as fast.
-13. The duty that I name first never starts later in any frame than it does without `--first`.
-14. Naming more duties after those named so far never changes when those start.
+1. In every table that `plan` prints or `check` passes, as the controller runs it cycle after cycle:
+   - Every job gets exactly its running time in each cycle, no more and no less.
+   - A job runs only in frames that lie wholly between its release and its deadline. Its release includes its duty's offset.
+   - No frame holds more work than fits in it.
+   - No job starts before the previous job of its duty has finished, or before the jobs that it follows have, directly or through others.
+2. `check` passes a table exactly when it keeps rule 1 and has its lines in order of their frames, whoever made it. It goes by the table and my duties alone.
+3. A frame length is rejected only when no slicing could keep rule 1 with it, so my table has the longest frames that can work.
+4. When I'm told that some jobs overload some frames, those jobs can run nowhere else without breaking a deadline or my order, and need more time than those frames hold.
+5. `plan` never starts work on a cycle of more than 10,000,000 jobs, and what it tells me about that cycle is true.
+6. `--first` only reorders the lines within each frame. I get the same frame length as without it, and every job gets the same time in the same frames.
+7. The duty that I name first never starts later in any frame than it does without `--first`, and naming more duties never changes when those named so far start.
 
 ## Other rules
 - A deadline may be longer than its period. The window of a job near the end of the cycle then reaches into the next cycle, and the job may use the first frames of the table there.
 - The fewest slices aren't promised. A job is sliced wherever a frame fills up before the job is done, even if another packing would have kept it whole. Switching between jobs takes no time.
-- A job waits from the first frame that starts at or after its narrowed release, until it's done. Among jobs that are waiting, the one whose narrowed deadline is first runs first. A tie goes to the duty that's ranked first, so the same duties always give the same table. `--first` then reorders the lines within each frame.
+- The same duties and options always give the same table.
 - The first name after `--first` that isn't a duty's is refused with exit code 2. That comes after any mistake in the file of duties, and before `plan`'s other refusals, including a cycle that's too long or has too many jobs.
 - One overload is shown when there are several: the frames around the missed deadline that comes first within the cycle, going by narrowed windows. The table repeats forever, so a deadline past the end of the cycle counts by where it falls in the next, which is one cycle's length less. With `scan 8 2 3 offset 2` and `trim 8 4 5 offset 6`, trim is due at 10, which counts as 2, so it's shown and not scan, which is due at 4. The report also says how much work doesn't fit in the whole cycle.
 - `--explain` gives one true overload for each longer length. It may be one that was found at another length, and so needn't be the one that `--frame` shows.
