@@ -25,11 +25,7 @@ pub type Fault =
 
 pub fn check_table(duties: [Duty], plan: Table) fails Fault {
   proved require are_linked(duties)
-  claim succeeds
-    == (validity.is_valid(duties, plan)
-      and validity.is_in_order(plan.entries)
-      and urgency.keeps_job_order(duties, plan)
-      and urgency.waits_for_leaders(duties, plan))
+  claim succeeds == validity.passes_check(duties, plan)
 
   if plan.cycle % plan.frame != 0 { fail Fault.frame_splits_cycle }
   for position, duty in duties {

@@ -12,7 +12,6 @@ import ./placing
 import ./planner
 import ./ranking
 import ./report
-import ./urgency
 import ./validity
 
 // Only `print` writes to standard output, apart from the text for --help.
@@ -234,7 +233,7 @@ fn print_table(workload: Workload, first: [Size], take planned: Table) {
       lists_table(rows_of(text.lines()), workload.listed, plan)
         and placing.is_placed(workload.listed, first, old planned, plan)
         and is_permutation(plan.entries, (old planned).entries)
-        and placing.is_good(workload.listed, plan)
+        and validity.passes_check(workload.listed, plan)
     }
   }
 
@@ -261,10 +260,7 @@ fn run_check(duties_file: cli.FileOrDash, table_file: cli.FileOrDash) {
       from == duties_file and any dispatch.parse(text, _) returned plan {
         read_text(table_file) returned text
           and lists_table(rows_of(text.lines()), mill, plan)
-          and validity.is_valid(mill, plan)
-          and validity.is_in_order(plan.entries)
-          and urgency.keeps_job_order(mill, plan)
-          and urgency.waits_for_leaders(mill, plan)
+          and validity.passes_check(mill, plan)
       }
     }
   }

@@ -78,14 +78,6 @@ pub spec fn is_placed(duties: [Duty], first: [Size], plan: Table, placed: Table)
   }
 }
 
-// Whether `check` would pass the table.
-pub spec fn is_good(duties: [Duty], plan: Table) -> Bool {
-  validity.is_valid(duties, plan)
-    and validity.is_in_order(plan.entries)
-    and urgency.keeps_job_order(duties, plan)
-    and urgency.waits_for_leaders(duties, plan)
-}
-
 // When a line starts, from the start of its frames.
 spec fn start_of(lines: [Entry], at: Int) -> Int {
   require 0 <= at < lines.size
@@ -158,14 +150,14 @@ pub proof fn only_wanted_lines_pass(duties: [Duty], first: [Size], lines: [Entry
 
 pub fn put_first(duties: [Duty], first: [Size], take plan: Table) -> Table {
   proved require are_linked(duties),
-    is_good(duties, plan),
+    validity.passes_check(duties, plan),
     every duty in first { duty < duties.size }
   claim is_placed(duties, first, old plan, result)
 
   // No job gains or loses any time in any frame, and a controller can still run the table.
   claim result.cycle == (old plan).cycle and result.frame == (old plan).frame
   claim is_permutation(result.entries, (old plan).entries)
-  claim is_good(duties, result)
+  claim validity.passes_check(duties, result)
 
   // Whatever else is named, the duty that's named first loses nothing by it.
   claim first.is_empty() or is_never_later(first[0], old plan, result)
@@ -176,7 +168,7 @@ pub fn put_first(duties: [Duty], first: [Size], take plan: Table) -> Table {
   places = places_of(duties, first)
   order = line_order(duties, places, plan.entries)
   plan.entries = order.map(at => plan.entries[at])
-  proof stays_good(duties, places, planned, order, plan)
+  proof still_passes_check(duties, places, planned, order, plan)
   proof first_is_never_later(duties, first, planned, order, plan)
 
   checker.check_table(duties, plan) catch _ {

@@ -20,13 +20,10 @@ pub data Rejection { span: Span, stretch: Stretch, shortfall: i128 }
 
 pub type Attempt = fits(Table) | rejected(Rejection)
 
-// A planned table is valid, and promises more of its order than the checker asks.
+// A planned table promises more of its order than the checker asks.
 pub spec fn is_well_planned(workload: Workload, plan: Table) -> Bool {
-  validity.is_valid(workload.listed, plan)
-    and validity.is_in_order(plan.entries)
+  validity.passes_check(workload.listed, plan)
     and urgency.runs_due_first(workload.narrowed, workload.order, plan)
-    and urgency.keeps_job_order(workload.listed, plan)
-    and urgency.waits_for_leaders(workload.listed, plan)
 }
 
 pub fn try_length(workload: Workload, network: Network, frame: Ticks) -> Attempt {

@@ -1,6 +1,15 @@
 // What makes a table right for some duties. These definitions are only for claims, and never run.
 import ./dispatch { Entry, Table }
 import ./duties { Duty }
+import ./urgency
+
+// All that `check` asks of a table.
+pub spec fn passes_check(duties: [Duty], plan: Table) -> Bool {
+  is_valid(duties, plan)
+    and is_in_order(plan.entries)
+    and urgency.keeps_job_order(duties, plan)
+    and urgency.waits_for_leaders(duties, plan)
+}
 
 pub spec fn is_valid(duties: [Duty], plan: Table) -> Bool {
   repeats(duties, plan)

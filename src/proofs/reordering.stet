@@ -196,15 +196,18 @@ proof fn was_in_job_order(duties: [Duty], plan: Table, i: Int, j: Int, laps: Int
     <= urgency.release_of(duties, plan, other) + laps * plan.cycle
 }
 
-proof fn stays_good(duties: [Duty], places: [Int], plan: Table, order: [Size], placed: Table) {
-  require is_good(duties, plan), is_line_order(duties, places, plan.entries, order)
+proof fn still_passes_check(
+  duties: [Duty],
+  places: [Int],
+  plan: Table,
+  order: [Size],
+  placed: Table,
+) {
+  require validity.passes_check(duties, plan), is_line_order(duties, places, plan.entries, order)
   require placed.cycle == plan.cycle, placed.frame == plan.frame, placed.entries.size == order.size
   require every at, source in order { placed.entries[at] == plan.entries[source] }
   claim is_permutation(placed.entries, plan.entries)
-  claim validity.is_valid(duties, placed)
-  claim validity.is_in_order(placed.entries)
-  claim urgency.keeps_job_order(duties, placed)
-  claim urgency.waits_for_leaders(duties, placed)
+  claim validity.passes_check(duties, placed)
 
   keeps_every_line(plan.entries, order, placed.entries)
   if order.size > 0 { checker.frames_only_advance(plan.entries, order.size - 1) }
