@@ -45,6 +45,7 @@ pub spec fn is_duty(row: Row, duty: Duty) -> Bool {
     }
 }
 
+// Whether each position is that of the duty with the matching name.
 pub spec fn names_duties(names: Row, duties: [Duty], positions: [Size]) -> Bool {
   names.size == positions.size and every at, position in positions {
     position < duties.size and duties[position].name == names[at]

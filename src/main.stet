@@ -5,7 +5,7 @@ import ./checker
 import ./dispatch { Table }
 import ./duties { Duty, Ticks }
 import ./flow { Network }
-import ./formats { are_well_named, lists_duties, lists_table, rows_of }
+import ./formats { are_well_named, lists_duties, lists_table, names_duties, rows_of }
 import ./narrowing { Workload }
 import ./overload { is_impossible }
 import ./placing
@@ -100,19 +100,13 @@ fn read_duties(file: cli.FileOrDash) -> List<Duty> {
   duties.parse(text) catch e { fail bad_input(file, e.text()) }
 }
 
-spec fn are_named(mill: [Duty], names: [Text], positions: [Size]) -> Bool {
-  positions.size == names.size and every at, position in positions {
-    position < mill.size and mill[position].name == names[at]
-  }
-}
-
 // Returns the positions of the duties that --first names.
 fn find_first(mill: [Duty], names: [Text]) -> List<Size> {
   claim succeeds == every name in names {
     any duty in mill { duty.name == name }
   }
 
-  claim if succeeds { are_named(mill, names, result) }
+  claim if succeeds { names_duties(names, mill, result) }
 
   var positions = List<Size>()
   for name in names {
@@ -177,7 +171,7 @@ fn run_plan(file: cli.FileOrDash, options: PlanOptions) {
   // A table is for the duties that were read, and has the longest frames that can work.
   claim before print_table(workload, first, plan) {
     was_read(file, workload.listed)
-      and are_named(workload.listed, options.first, first)
+      and names_duties(options.first, workload.listed, first)
       and rules_out_longer(workload.listed, plan.cycle, options, plan.frame)
   }
 

@@ -68,13 +68,18 @@ spec fn is_line_order(duties: [Duty], places: [Int], lines: [Entry], order: [Siz
   }
 }
 
+// Whether `moved` has the lines from the positions in `order`.
+spec fn in_order_of(lines: [Entry], order: [Size], moved: [Entry]) -> Bool {
+  moved.size == order.size
+    and every at, source in order { source < lines.size and moved[at] == lines[source] }
+}
+
 // Whether `placed` is what --first makes of a table.
 pub spec fn is_placed(duties: [Duty], first: [Size], plan: Table, placed: Table) -> Bool {
   if first.is_empty() { return placed == plan }
   placed.cycle == plan.cycle and placed.frame == plan.frame and any order: List<Size> {
     is_line_order(duties, places_for(duties, first), plan.entries, order)
-      and placed.entries.size == order.size
-      and every at, source in order { placed.entries[at] == plan.entries[source] }
+      and in_order_of(plan.entries, order, placed.entries)
   }
 }
 
@@ -155,7 +160,6 @@ pub fn put_first(duties: [Duty], first: [Size], take plan: Table) -> Table {
   claim is_placed(duties, first, old plan, result)
 
   // No job gains or loses any time in any frame, and a controller can still run the table.
-  claim result.cycle == (old plan).cycle and result.frame == (old plan).frame
   claim is_permutation(result.entries, (old plan).entries)
   claim validity.passes_check(duties, result)
 

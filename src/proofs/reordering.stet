@@ -165,8 +165,7 @@ proof fn is_listed_once(numbers: [Int], at: Int) {
 }
 
 proof fn keeps_every_line(lines: [Entry], order: [Size], moved: [Entry]) {
-  require is_order(order, lines.size), moved.size == order.size
-  require every at, source in order { moved[at] == lines[source] }
+  require is_order(order, lines.size), in_order_of(lines, order, moved)
   claim is_permutation(moved, lines)
 
   positions = range_list(0, lines.size)
@@ -204,8 +203,8 @@ proof fn still_passes_check(
   placed: Table,
 ) {
   require validity.passes_check(duties, plan), is_line_order(duties, places, plan.entries, order)
-  require placed.cycle == plan.cycle, placed.frame == plan.frame, placed.entries.size == order.size
-  require every at, source in order { placed.entries[at] == plan.entries[source] }
+  require placed.cycle == plan.cycle, placed.frame == plan.frame
+  require in_order_of(plan.entries, order, placed.entries)
   claim is_permutation(placed.entries, plan.entries)
   claim validity.passes_check(duties, placed)
 

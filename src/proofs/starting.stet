@@ -49,8 +49,8 @@ proof fn first_is_never_later(
   spec places = places_for(duties, first)
 
   require first.size > 0, first[0] < duties.size
-  require is_line_order(duties, places, plan.entries, order), placed.entries.size == order.size
-  require every at, source in order { placed.entries[at] == plan.entries[source] }
+  require is_line_order(duties, places, plan.entries, order)
+  require in_order_of(plan.entries, order, placed.entries)
 
   claim is_never_later(first[0], plan, placed)
 
@@ -191,11 +191,6 @@ proof fn stays_above_named(
       if k < j { stays_above_named(duties, lines, one, other, named, k, j) }
     }
   }
-}
-
-spec fn in_order_of(lines: [Entry], order: [Size], moved: [Entry]) -> Bool {
-  moved.size == order.size
-    and every at, source in order { source < lines.size and moved[at] == lines[source] }
 }
 
 proof fn named_line_is_no_higher(
