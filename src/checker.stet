@@ -16,12 +16,12 @@ pub type Fault =
   | no_such_job(Entry)
   | no_such_frames(Entry)
   | outside_window(Entry)
-  | out_of_order(Entry)
+  | frames_unsorted(Entry)  // it has neither the same frames as the entry above nor later ones
   | overfull(Entry)
   | too_much_time(duty: Size, job: Int)
   | too_little_time(duty: Size, job: Int, given: Int)
-  | starts_early(Entry, unfinished_job: Int)
-  | ahead_of_leader(Entry, leader: Size)
+  | job_out_of_order(Entry, unfinished_job: Int)  // an earlier job of its duty is unfinished
+  | job_too_early(Entry, leader: Size)            // a job that it follows is unfinished
 
 pub fn check_table(duties: [Duty], plan: Table) fails Fault {
   proved require are_linked(duties)
@@ -65,7 +65,7 @@ fn check_order(entries: [Entry]) fails Fault {
     above = entries[at - 1]
     entry = entries[at]
     has_same_frames = entry.first == above.first and entry.last == above.last
-    if not has_same_frames and entry.first <= above.last { fail Fault.out_of_order(entry) }
+    if not has_same_frames and entry.first <= above.last { fail Fault.frames_unsorted(entry) }
   }
 }
 
@@ -157,10 +157,10 @@ fn check_job_order(duties: [Duty], plan: Table) fails Fault {
       above = plan.entries[position]
       gap = release_of(duties[entry.duty], plan, entry)
         - release_of(duties[entry.duty], plan, above)
-      if gap < 0 { fail Fault.starts_early(above, entry.job) }
+      if gap < 0 { fail Fault.job_out_of_order(above, entry.job) }
 
       // In a range, the line above runs again after this one.
-      if gap > 0 and entry.first < above.last { fail Fault.starts_early(entry, above.job) }
+      if gap > 0 and entry.first < above.last { fail Fault.job_out_of_order(entry, above.job) }
     }
 
     newest[entry.duty] = at
@@ -172,7 +172,7 @@ fn check_job_order(duties: [Duty], plan: Table) fails Fault {
     last = plan.entries[position]
     duty = duties[entry.duty]
     if release_of(duty, plan, entry) + plan.cycle < release_of(duty, plan, last) {
-      fail Fault.starts_early(last, entry.job)
+      fail Fault.job_out_of_order(last, entry.job)
     }
   }
 }
@@ -206,7 +206,7 @@ fn check_leaders(duties: [Duty], plan: Table) fails Fault {
         last.is_carried
       }
 
-      if is_unfinished { fail Fault.ahead_of_leader(entry, leader) }
+      if is_unfinished { fail Fault.job_too_early(entry, leader) }
     }
   }
 }

@@ -46,8 +46,8 @@ test "a frame that's only partly inside the window is refused" {
 
 test "a frame can't hold too much, even by entries that are apart or overlap" {
   expect check_entries(each("0 steam 0 3", "0 tension 0 1\n0 steam 0 2")) fails Fault.overfull(_)
-  expect check_entries("0 steam 0 2\n1 steam 0 2\n0 tension 0 1") fails Fault.out_of_order(_)
-  expect check_entries("0-1 steam 0 2\n1 tension 0 1") fails Fault.out_of_order(_)
+  expect check_entries("0 steam 0 2\n1 steam 0 2\n0 tension 0 1") fails Fault.frames_unsorted(_)
+  expect check_entries("0-1 steam 0 2\n1 tension 0 1") fails Fault.frames_unsorted(_)
 }
 
 test "each job has to get exactly its running time" {
@@ -158,12 +158,12 @@ fn scatter(mill: [Duty], edit rng: random.Rng) -> Table {
   Table { cycle: 128, frame: 16, entries: entries.sorted_by(entry => entry.first) }
 }
 
-fn message_for(early: plain.EarlyStart) -> Text {
-  "job {early.job} of {early.name} is out of order: it runs in frame {early.frame}, before job "
-    + "{early.unfinished}{" of the cycle before".repeat(early.cycles_back)} has finished"
+fn message_for(found: plain.JobOutOfOrder) -> Text {
+  "job {found.job} of {found.name} is out of order: it runs in frame {found.frame}, before job "
+    + "{found.unfinished}{" of the cycle before".repeat(found.cycles_back)} has finished"
 }
 
-test "a table that meets its deadlines is refused just if a job starts early, and names one" {
+test "a table that meets its deadlines is refused just if a job is out of order, and names one" {
   var good = 0, bad = 0
   for seed in 0..3000 {
     (mill, plan) = scattered(seed)
@@ -172,7 +172,7 @@ test "a table that meets its deadlines is refused just if a job starts early, an
 
     var refusal: Text? = none
     check_table(mill, plan) catch fault { refusal = report.fault(mill, plan, fault) }
-    true_messages = plain.early_starts(mill, text).map(message_for)
+    true_messages = plain.jobs_out_of_order(mill, text).map(message_for)
     if refusal is some(message) {
       expect true_messages.has(message)
       bad += 1
@@ -192,7 +192,7 @@ const linked_mills = [
   "a 128 256 2 after c\nb 128 64 2\nc 128 160 2 after b",
 ]
 
-test "a job that runs ahead of a leader is found last, and the highest such line is named" {
+test "a job that's too early for its leader is found last, and the highest such line is named" {
   var good = 0, bad = 0
   for seed in 0..4000 {
     mill = parse(linked_mills[seed % 4])
@@ -203,9 +203,9 @@ test "a job that runs ahead of a leader is found last, and the highest such line
 
     var refusal: Text? = none
     check_table(mill, plan) catch fault { refusal = report.fault(mill, plan, fault) }
-    if not plain.early_starts(mill, text).is_empty() {
+    if not plain.jobs_out_of_order(mill, text).is_empty() {
       expect refusal is some(message) and message.contains("is out of order")
-    } else if plain.overtakings(mill, text).min_by(each => each.row) is some(first) {
+    } else if plain.jobs_too_early(mill, text).min_by(each => each.row) is some(first) {
       expect refusal
         == "job {first.job} of {first.name} is too early: it runs in frame {first.frame}, "
           + "before job {first.job} of {first.leader} has finished"

@@ -210,8 +210,8 @@ pub fn shortfall(duties: [Duty], cycle: Int, length: Int) -> Int {
 // neither the program's reader nor its checker.
 pub fn works(duties: [Duty], text: Str) -> Bool {
   meets_deadlines(duties, text)
-    and early_starts(duties, text).is_empty()
-    and overtakings(duties, text).is_empty()
+    and jobs_out_of_order(duties, text).is_empty()
+    and jobs_too_early(duties, text).is_empty()
 }
 
 fn rows_in(text: Str) -> List<List<Str>> {
@@ -244,15 +244,15 @@ pub fn meets_deadlines(duties: [Duty], text: Str) -> Bool {
 }
 
 // A job ran in this frame while another was unfinished, which was released `cycles_back` before.
-pub data EarlyStart { name: Text, job: Int, frame: Int, unfinished: Int, cycles_back: Int }
+pub data JobOutOfOrder { name: Text, job: Int, frame: Int, unfinished: Int, cycles_back: Int }
 
 // Runs a table that meets its deadlines for four cycles, and notes each time that a job runs before
 // an earlier job of its duty has finished.
-pub fn early_starts(duties: [Duty], text: Str) -> List<EarlyStart> {
+pub fn jobs_out_of_order(duties: [Duty], text: Str) -> List<JobOutOfOrder> {
   rows = rows_in(text)
   (cycle, length) = (number(rows[0][1]), number(rows[1][1]))
   var left = duties.map(duty => List.filled(4 * cycle / duty.period, Int(duty.running_time)))
-  var found = List<EarlyStart>()
+  var found = List<JobOutOfOrder>()
   for step in 0..4 * cycle / length {
     (lap, frame) = (step / (cycle / length), step % (cycle / length))
     for row in rows[2..] {
@@ -263,7 +263,7 @@ pub fn early_starts(duties: [Duty], text: Str) -> List<EarlyStart> {
       for earlier in 0..released_in * jobs + job {
         if left[position][earlier] == 0 { continue }
         (unfinished, cycles_back) = (earlier % jobs, released_in - earlier / jobs)
-        found.push(EarlyStart { name: row[1], job, frame, unfinished, cycles_back })
+        found.push(JobOutOfOrder { name: row[1], job, frame, unfinished, cycles_back })
       }
 
       left[position][released_in * jobs + job] -= number(row[3])
@@ -274,14 +274,14 @@ pub fn early_starts(duties: [Duty], text: Str) -> List<EarlyStart> {
 }
 
 // A job ran in this frame, by this row of the table, while that of a leader was unfinished.
-pub data Overtaking { row: Int, name: Text, job: Int, frame: Int, leader: Text }
+pub data JobTooEarly { row: Int, name: Text, job: Int, frame: Int, leader: Text }
 
 // Runs a table that meets its deadlines for three cycles, and notes each time that a job runs
 // before one that its `after`s name has finished.
-pub fn overtakings(duties: [Duty], text: Str) -> List<Overtaking> {
+pub fn jobs_too_early(duties: [Duty], text: Str) -> List<JobTooEarly> {
   rows = rows_in(text)
   frames = number(rows[0][1]) / number(rows[1][1])
-  var given = Map<(Text, Int, Int), Int>(), found = List<Overtaking>()
+  var given = Map<(Text, Int, Int), Int>(), found = List<JobTooEarly>()
   for step in 0..3 * frames {
     (lap, frame) = (step / frames, step % frames)
     for at, row in rows[2..] {
@@ -291,7 +291,7 @@ pub fn overtakings(duties: [Duty], text: Str) -> List<Overtaking> {
       job = number(row[2])
       for leader in duty.after.map(position => duties[position]) {
         if given.get((leader.name, released_in, job)) != leader.running_time {
-          found.push(Overtaking { row: at, name: duty.name, job, frame, leader: leader.name })
+          found.push(JobTooEarly { row: at, name: duty.name, job, frame, leader: leader.name })
         }
       }
 

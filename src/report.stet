@@ -31,21 +31,22 @@ pub fn fault(duties: [Duty], plan: Table, found: Fault) -> Text {
     :no_such_job(entry) => "the cycle has no {job_name(duties[entry.duty], entry.job)}"
     :no_such_frames(entry) => "the cycle has no {frames_of(entry)}"
     :outside_window(entry) => outside_window(duties[entry.duty], plan, entry)
-    :out_of_order(entry) =>
+    :frames_unsorted(entry) =>
       "the entry for {frames_of(entry)} has neither the same frames as the one above nor later ones"
     :overfull(entry) => "frame {entry.first} holds more work than its length, {plan.frame}"
     :too_much_time(duty, job) =>
       "{job_name(duties[duty], job)} gets more than its running time, {duties[duty].running_time}"
     :too_little_time(duty, job, given) =>
       "{job_name(duties[duty], job)} gets {given} of its running time, {duties[duty].running_time}"
-    :starts_early(entry, unfinished_job) => starts_early(duties[entry.duty], entry, unfinished_job)
-    :ahead_of_leader(entry, leader) =>
+    :job_out_of_order(entry, unfinished_job) =>
+      job_out_of_order(duties[entry.duty], entry, unfinished_job)
+    :job_too_early(entry, leader) =>
       "{job_name(duties[entry.duty], entry.job)} is too early: it runs in frame {entry.first}, "
         + "before {job_name(duties[leader], entry.job)} has finished"
   }
 }
 
-fn starts_early(duty: Duty, entry: Entry, unfinished_job: Int) -> Text {
+fn job_out_of_order(duty: Duty, entry: Entry, unfinished_job: Int) -> Text {
   // The unfinished job was released first, so within one cycle it would have a lower number.
   cycle = if unfinished_job < entry.job { "" } else { " of the cycle before" }
   "{job_name(duty, entry.job)} is out of order: it runs in frame {entry.first}, "
