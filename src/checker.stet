@@ -7,7 +7,7 @@ import ./duties { Duty, are_linked }
 import ./urgency
 import ./validity
 
-part proofs/job_order
+part proofs/job_order, proofs/finishing
 
 // A duty is a position in the list of duties.
 pub type Fault =
@@ -189,10 +189,12 @@ fn check_leaders(duties: [Duty], plan: Table) fails Fault {
 
   finishes = finishing_entries(plan.entries)
   for at, entry in plan.entries {
-    invariant every i in 0..at { waits_for(plan, i, duties[plan.entries[i].duty].after) }
+    invariant every i in 0..at {
+      leaders_have_finished(plan, i, duties[plan.entries[i].duty].after)
+    }
 
     for done, leader in duties[entry.duty].after {
-      invariant waits_for(plan, at, duties[entry.duty].after[..done])
+      invariant leaders_have_finished(plan, at, duties[entry.duty].after[..done])
 
       proof validity.has_entry(plan.entries, leader, entry.job)
       position = finishes.get((leader, entry.job)) else panic("every job got its time")

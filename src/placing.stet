@@ -28,7 +28,7 @@ spec fn leads(duties: [Duty], upper: Entry, lower: Entry) -> Bool {
 }
 
 // Whether line `lower` has to wait for line `upper` directly. Both are positions in the plan.
-spec fn waits_for(duties: [Duty], lines: [Entry], lower: Int, upper: Int) -> Bool {
+spec fn must_stay_below(duties: [Duty], lines: [Entry], lower: Int, upper: Int) -> Bool {
   0 <= upper < lower < lines.size
     and lines[upper].first == lines[lower].first
     and (lines[upper].duty == lines[lower].duty or leads(duties, lines[upper], lines[lower]))
@@ -55,11 +55,11 @@ spec fn are_placed(
 
   (upper, lower) = (order[i], order[j])
   if lines[upper].first != lines[lower].first { return upper < lower }
-  if waits_for(duties, lines, upper, lower) { return false }
+  if must_stay_below(duties, lines, upper, lower) { return false }
 
   // A line is above one that was asked for sooner only if that, or one in between, waits for it.
   is_asked_sooner(places, lines, upper, lower)
-    or any k in i + 1..=j { waits_for(duties, lines, order[k], upper) }
+    or any k in i + 1..=j { must_stay_below(duties, lines, order[k], upper) }
 }
 
 spec fn is_line_order(duties: [Duty], places: [Int], lines: [Entry], order: [Size]) -> Bool {
@@ -130,7 +130,7 @@ spec fn is_wanted(duties: [Duty], first: [Size], lines: [Entry], at: Int) -> Boo
 
   0 <= at < lines.size
     and (first.has(lines[at].duty) or any lower in at + 1..lines.size {
-      waits_for(duties, lines, lower, at) and is_wanted(duties, first, lines, lower)
+      must_stay_below(duties, lines, lower, at) and is_wanted(duties, first, lines, lower)
     })
 }
 

@@ -13,7 +13,7 @@ import ./ticks
 import ./urgency
 import ./validity
 
-part proofs/slicing, proofs/order
+part proofs/slicing, proofs/due_first
 
 // Why a frame length can't work. `shortfall` is the work that doesn't fit in the whole cycle.
 pub data Rejection { span: Span, stretch: Stretch, shortfall: i128 }

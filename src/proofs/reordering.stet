@@ -6,9 +6,9 @@ part of placing
 // above one of them of the same duty.
 spec fn are_blockers(duties: [Duty], lines: [Entry], at: Int, listed: [Size]) -> Bool {
   0 <= at < lines.size
-    and (every blocker in listed { waits_for(duties, lines, at, blocker) })
+    and (every blocker in listed { must_stay_below(duties, lines, at, blocker) })
     and every i in 0..at {
-      not waits_for(duties, lines, at, i)
+      not must_stay_below(duties, lines, at, i)
         or any blocker in listed { i <= blocker and lines[i].duty == lines[blocker].duty }
     }
 }
@@ -17,11 +17,11 @@ spec fn are_blockers(duties: [Duty], lines: [Entry], at: Int, listed: [Size]) ->
 spec fn are_waiters(duties: [Duty], lines: [Entry], waiters: [List<Size>]) -> Bool {
   waiters.size == lines.size
     and (every at, listed in waiters {
-      every waiter in listed { waits_for(duties, lines, waiter, at) }
+      every waiter in listed { must_stay_below(duties, lines, waiter, at) }
     })
     and every j in 0..lines.size {
       every i in 0..j {
-        not waits_for(duties, lines, j, i) or any k in i..j {
+        not must_stay_below(duties, lines, j, i) or any k in i..j {
           lines[k].duty == lines[i].duty and waiters[k].any(each => each == j)
         }
       }
@@ -44,7 +44,7 @@ proof fn blockers_give_waiters(
   claim are_waiters(duties, lines, waiters)
 
   prove every at, listed in waiters {
-    every waiter in listed { waits_for(duties, lines, waiter, at) }
+    every waiter in listed { must_stay_below(duties, lines, waiter, at) }
   }
 }
 
@@ -77,7 +77,7 @@ proof fn passes_no_blocker(
 
   claim every j in 0..count {
     every i in 0..j {
-      if waits_for(duties, lines, j, i) { rank_of(taken, j) < rank_of(taken, i) }
+      if must_stay_below(duties, lines, j, i) { rank_of(taken, j) < rank_of(taken, i) }
     }
   }
 

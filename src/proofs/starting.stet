@@ -142,7 +142,7 @@ proof fn stays_above_rest(
   decreases lines.size - j
 
   prove every waiter in 0..lines.size {
-    if waits_for(duties, lines, waiter, lower) {
+    if must_stay_below(duties, lines, waiter, lower) {
       rank_of(other.order, upper) < rank_of(other.order, waiter)
     }
   } by {
@@ -184,7 +184,7 @@ proof fn stays_above_named(
   } else {
     // It's in an earlier frame, or else a line at or above the named one waits for it.
     prove every k in i + 1..=j {
-      if waits_for(duties, lines, one.order[k], upper) {
+      if must_stay_below(duties, lines, one.order[k], upper) {
         rank_of(other.order, upper) < rank_of(other.order, lower)
       }
     } by {

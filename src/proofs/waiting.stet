@@ -3,7 +3,7 @@
 part of narrowing
 
 // Whether no job of one duty runs before the same job of another has finished.
-pub spec fn waits_for(plan: Table, duty: Int, other: Int) -> Bool {
+pub spec fn runs_after(plan: Table, duty: Int, other: Int) -> Bool {
   every i, running in plan.entries {
     every j, entry in plan.entries {
       if running.duty == duty and entry.duty == other { not is_unfinished(plan, i, j) }
@@ -12,27 +12,27 @@ pub spec fn waits_for(plan: Table, duty: Int, other: Int) -> Bool {
 }
 
 // A table that keeps each `after` makes a job wait for all that it follows through others too.
-pub proof fn waits_for_all_it_follows(duties: [Duty], plan: Table, duty: Int, other: Int) {
+pub proof fn runs_after_all_it_follows(duties: [Duty], plan: Table, duty: Int, other: Int) {
   require are_linked(duties), is_valid(duties, plan), waits_for_leaders(duties, plan)
   require is_or_follows(duties, duty, other)
-  claim duty == other or waits_for(plan, duty, other)
+  claim duty == other or runs_after(plan, duty, other)
 
   prove every position, each in duties {
     every leader in each.after {
-      if leader == other or waits_for(plan, leader, other) { waits_for(plan, position, other) }
+      if leader == other or runs_after(plan, leader, other) { runs_after(plan, position, other) }
     }
   } by {
-    waits_through(duties, plan, position, leader, other)
+    runs_after_through(duties, plan, position, leader, other)
   }
 
-  holds_of_followers(duties, duty, other, each => each == other or waits_for(plan, each, other))
+  holds_of_followers(duties, duty, other, each => each == other or runs_after(plan, each, other))
 }
 
-proof fn waits_through(duties: [Duty], plan: Table, duty: Int, leader: Size, other: Int) {
+proof fn runs_after_through(duties: [Duty], plan: Table, duty: Int, leader: Size, other: Int) {
   require are_linked(duties), is_valid(duties, plan), waits_for_leaders(duties, plan)
   require 0 <= duty < duties.size, duties[duty].after.has(leader)
-  require leader == other or waits_for(plan, leader, other)
-  claim waits_for(plan, duty, other)
+  require leader == other or runs_after(plan, leader, other)
+  claim runs_after(plan, duty, other)
 
   prove every i, running in plan.entries {
     every j, entry in plan.entries {
@@ -101,13 +101,13 @@ proof fn runs_between(duties: [Duty], plan: Table, i: Int, first: Int, last: Int
   prove validity.is_in_window(duties, plan, entry)
   if first != entry.duty {
     shares_period(duties, entry.duty, first)
-    waits_for_all_it_follows(duties, plan, entry.duty, first)
+    runs_after_all_it_follows(duties, plan, entry.duty, first)
     share_windows(duties, plan, i, entry_of(duties, plan, first, entry.job))
   }
 
   if last != entry.duty {
     shares_period(duties, last, entry.duty)
-    waits_for_all_it_follows(duties, plan, last, entry.duty)
+    runs_after_all_it_follows(duties, plan, last, entry.duty)
     share_windows(duties, plan, entry_of(duties, plan, last, entry.job), i)
   }
 }
