@@ -14,7 +14,7 @@
 // however many frames there are.
 import ./duties { Duty, Ticks, is_common_multiple, jobs_in, max_ticks }
 import ./narrowing { Workload }
-import ./ranking { is_order, rank_of }
+import ./orders { has_each_once, index_in }
 import ./ticks { Sweep }
 
 part proofs/network, proofs/sweep, proofs/wrapping
@@ -107,7 +107,7 @@ pub fn Network.new(workload: Workload, cycle: Ticks) -> Network {
 
 // Lists the parts by rank, which the stable sort by deadline then keeps among those that tie.
 fn parts_of(duties: [Duty], order: [Size], cycle: Ticks) -> List<Part> {
-  proved require is_order(order, duties.size)
+  proved require has_each_once(order, duties.size)
   proved require is_common_multiple(duties, cycle), jobs_in(duties, cycle) <= max_jobs
   claim never panics
   claim result.size <= 2 * max_jobs
@@ -124,7 +124,7 @@ fn parts_of(duties: [Duty], order: [Size], cycle: Ticks) -> List<Part> {
     for job in 0..cycle / duty.period {
       invariant every part in parts {
         is_part_of(duties, cycle, part)
-          and (rank_of(order, part.duty) < rank or (part.duty == position and part.job < job))
+          and (index_in(order, part.duty) < rank or (part.duty == position and part.job < job))
       }
 
       invariant ties_are_by_rank(parts, order)

@@ -6,8 +6,9 @@
 // 1976). Linked duties share a period, so what holds for their jobs 0 holds for all their jobs.
 import ./dispatch { Entry, Table }
 import ./duties { Duty, Ticks, are_linked }
+import ./orders { has_each_once, index_in }
 import ./overload { is_impossible }
-import ./ranking { can_be_ranked, is_ranking, rank_of }
+import ./ranking { can_be_ranked, is_ranking }
 import ./urgency { is_unfinished, waits_for_leaders }
 import ./validity { is_valid }
 

@@ -5,7 +5,8 @@
 import ./checker
 import ./dispatch { Entry, Table }
 import ./duties { Duty, are_linked }
-import ./ranking { are_in_turn, is_order, is_ready, rank_of }
+import ./orders { has_each_once, index_in }
+import ./ranking { are_in_turn, is_ready }
 import ./urgency
 import ./validity
 
@@ -14,7 +15,7 @@ part proofs/reordering, proofs/starting
 // `first` has the positions of the named duties, in the order in which they were named. A duty's
 // place is where it was first named, and those that weren't named share the last place.
 spec fn places_for(duties: [Duty], first: [Size]) -> [Int] {
-  range_list(0, duties.size).map(duty => rank_of(first, duty))
+  range_list(0, duties.size).map(duty => index_in(first, duty))
 }
 
 spec fn place_of(places: [Int], line: Entry) -> Int { places.get(line.duty) else 0 }
@@ -63,7 +64,7 @@ spec fn are_placed(
 }
 
 spec fn is_line_order(duties: [Duty], places: [Int], lines: [Entry], order: [Size]) -> Bool {
-  is_order(order, lines.size) and every j in 0..order.size {
+  has_each_once(order, lines.size) and every j in 0..order.size {
     every i in 0..j { are_placed(duties, places, lines, order, i, j) }
   }
 }
@@ -190,7 +191,7 @@ fn places_of(duties: [Duty], first: [Size]) -> List<Int> {
   var places = List.filled(duties.size, first.size)
   for place, duty in first {
     invariant places.size == duties.size and every each, found in places {
-      found == if rank_of(first, each) < place { rank_of(first, each) } else { first.size }
+      found == if index_in(first, each) < place { index_in(first, each) } else { first.size }
     }
 
     places[duty] = min(places[duty], place)

@@ -7,8 +7,8 @@ import ./duties { Duty, Ticks }
 import ./flow { Flow, Network }
 import ./min_cut { Span }
 import ./narrowing { Workload }
+import ./orders { index_in }
 import ./overload { Stretch, is_impossible, is_overload }
-import ./ranking { rank_of }
 import ./ticks
 import ./urgency
 import ./validity

@@ -2,38 +2,22 @@
 // the duty that's ranked first.
 import graph
 import ./duties { Duty, are_linked }
+import ./orders { has_each_once, index_in }
 
 part proofs/taking
-
-// `order` has the duties' positions, from the first rank to the last.
-pub spec fn rank_of(order: [Size], duty: Int) -> Int {
-  opaque
-
-  claim 0 <= result <= order.size and every rank in 0..result { order[rank] != duty }
-  claim result == order.size or order[result] == duty
-
-  order.find_where(each => each == duty) else order.size
-}
-
-// Whether `order` has each position below `count` once.
-pub spec fn is_order(order: [Size], count: Int) -> Bool {
-  order.size == count
-    and (every rank, duty in order { duty < count and rank_of(order, duty) == rank })
-    and every duty in 0..count { rank_of(order, duty) < count }
-}
 
 // Whether an item is still untaken after the first `taken` of the order, and none of its leaders
 // is. An item is a position in `leaders`.
 pub spec fn is_ready(leaders: [List<Size>], order: [Size], taken: Int, item: Int) -> Bool {
   0 <= item < leaders.size
-    and rank_of(order, item) >= taken
-    and every leader in leaders[item] { rank_of(order, leader) < taken }
+    and index_in(order, item) >= taken
+    and every leader in leaders[item] { index_in(order, leader) < taken }
 }
 
-// Each rank goes to the first-listed duty that's ready.
+// `order` has the duties' positions by rank. Each rank goes to the first-listed duty that's ready.
 pub spec fn is_ranking(duties: [Duty], order: [Size]) -> Bool {
   leaders = duties.map(duty => duty.after)
-  is_order(order, duties.size) and every rank, duty in order {
+  has_each_once(order, duties.size) and every rank, duty in order {
     is_ready(leaders, order, rank, duty)
       and every earlier in 0..duty { not is_ready(leaders, order, rank, earlier) }
   }
@@ -59,7 +43,7 @@ pub fn rank(duties: [Duty]) -> List<Size>? {
 // listed if several had.
 pub spec fn are_in_turn(leaders: [List<Size>], keys: [Int], order: [Size]) -> Bool {
   keys.size == leaders.size and every rank, item in order {
-    rank_of(order, item) == rank
+    index_in(order, item) == rank
       and is_ready(leaders, order, rank, item)
       and every other in 0..leaders.size {
         if is_ready(leaders, order, rank, other) { (keys[item], item) <= (keys[other], other) }

@@ -4,7 +4,7 @@
 // to compare, since a job that runs two cycles later hasn't been released yet.
 import ./dispatch { Entry, Table }
 import ./duties { Duty }
-import ./ranking { rank_of }
+import ./orders { index_in }
 
 // From the start of the cycle in which the entry runs.
 pub spec fn release_of(duties: [Duty], plan: Table, entry: Entry) -> Int {
@@ -35,8 +35,8 @@ pub spec fn runs_due_first(duties: [Duty], order: [Size], plan: Table) -> Bool {
           is_waiting = runs_later(plan, i, frame, j, laps)
             and release_of(duties, plan, other) + laps * plan.cycle <= frame * plan.frame
           not is_waiting
-            or (deadline_of(duties, plan, running), rank_of(order, running.duty))
-              <= (deadline_of(duties, plan, other) + laps * plan.cycle, rank_of(order, other.duty))
+            or (deadline_of(duties, plan, running), index_in(order, running.duty))
+              <= (deadline_of(duties, plan, other) + laps * plan.cycle, index_in(order, other.duty))
         }
       }
     }

@@ -36,8 +36,8 @@ spec fn is_as_urgent(
   other: Entry,
   laps: Int,
 ) -> Bool {
-  (urgency.deadline_of(duties, plan, running), rank_of(order, running.duty))
-    <= (urgency.deadline_of(duties, plan, other) + laps * plan.cycle, rank_of(order, other.duty))
+  (urgency.deadline_of(duties, plan, running), index_in(order, running.duty))
+    <= (urgency.deadline_of(duties, plan, other) + laps * plan.cycle, index_in(order, other.duty))
 }
 
 proof fn waiting_is_less_urgent(

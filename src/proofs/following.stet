@@ -78,9 +78,9 @@ proof fn follows_in_turn(duties: [Duty], duty: Int, middle: Int, other: Int) {
 
 proof fn leaders_rank_first(duties: [Duty], order: [Size]) {
   require is_ranking(duties, order)
-  claim ranking.is_order(order, duties.size)
+  claim has_each_once(order, duties.size)
   claim every position, duty in duties {
-    every leader in duty.after { rank_of(order, leader) < rank_of(order, position) }
+    every leader in duty.after { index_in(order, leader) < index_in(order, position) }
   }
 }
 
@@ -99,7 +99,7 @@ spec fn has_taken_releases(duties: [Duty], order: [Size], sources: [Size], count
   sources.size == duties.size and every duty, source in sources {
     is_or_follows(duties, duty, source)
       and is_released_last(duties, source, duty)
-      and (rank_of(order, duty) >= count or every leader in duties[duty].after {
+      and (index_in(order, duty) >= count or every leader in duties[duty].after {
         leader < duties.size and is_released_last(duties, source, sources[leader])
       })
   }
@@ -110,7 +110,7 @@ spec fn has_handed_deadlines(duties: [Duty], order: [Size], sources: [Size], cou
   sources.size == duties.size and every duty, source in sources {
     is_or_follows(duties, source, duty)
       and is_due_first(duties, source, duty)
-      and (rank_of(order, duty) < count or every leader in duties[duty].after {
+      and (index_in(order, duty) < count or every leader in duties[duty].after {
         leader < duties.size and is_due_first(duties, sources[leader], source)
       })
   }
@@ -118,7 +118,7 @@ spec fn has_handed_deadlines(duties: [Duty], order: [Size], sources: [Size], cou
 
 proof fn releases_are_set(duties: [Duty], order: [Size], sources: [Size]) {
   require are_linked(duties),
-    ranking.is_order(order, duties.size),
+    has_each_once(order, duties.size),
     has_taken_releases(duties, order, sources, duties.size)
   claim every duty, source in sources { sets_release(duties, duty, source) }
 

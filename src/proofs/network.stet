@@ -43,7 +43,7 @@ spec fn jobs_in_ranks(duties: [Duty], positions: [Size], cycle: Int) -> Int {
 }
 
 proof fn ranks_have_all_jobs(duties: [Duty], order: [Size], cycle: Ticks) {
-  require is_order(order, duties.size)
+  require has_each_once(order, duties.size)
   claim jobs_in_ranks(duties, order, cycle) == jobs_in(duties, cycle)
   claim every count in 0..=order.size {
     jobs_in_ranks(duties, order[..count], cycle) <= jobs_in(duties, cycle)
@@ -57,7 +57,7 @@ spec fn jobs_if(duties: [Duty], cycle: Ticks, position: Int, is_counted: Bool) -
 }
 
 proof fn jobs_below(duties: [Duty], order: [Size], cycle: Ticks, count: Int) {
-  require is_order(order, duties.size), 0 <= count <= duties.size
+  require has_each_once(order, duties.size), 0 <= count <= duties.size
   claim order.sum(position => jobs_if(duties, cycle, position, position < count))
     == jobs_in(duties[..count], cycle)
   decreases count
@@ -66,7 +66,7 @@ proof fn jobs_below(duties: [Duty], order: [Size], cycle: Ticks, count: Int) {
     jobs_below(duties, order, cycle, count - 1)
     sums_differ_once(
       order,
-      rank_of(order, count - 1),
+      index_in(order, count - 1),
       position => jobs_if(duties, cycle, position, position < count),
       position => jobs_if(duties, cycle, position, position < count - 1),
     )
@@ -82,14 +82,14 @@ spec fn ties_are_by_rank(parts: [Part], order: [Size]) -> Bool {
   every j in 0..parts.size {
     every i in 0..j {
       parts[i].deadline != parts[j].deadline
-        or rank_of(order, parts[i].duty) < rank_of(order, parts[j].duty)
+        or index_in(order, parts[i].duty) < index_in(order, parts[j].duty)
     }
   }
 }
 
 pub spec fn is_more_urgent(a: Part, b: Part, order: [Size]) -> Bool {
   a.deadline < b.deadline
-    or (a.deadline == b.deadline and rank_of(order, a.duty) < rank_of(order, b.duty))
+    or (a.deadline == b.deadline and index_in(order, a.duty) < index_in(order, b.duty))
 }
 
 pub spec fn is_by_urgency(parts: [Part], order: [Size]) -> Bool {

@@ -56,7 +56,7 @@ proof fn takes_every_line(waiters: [List<Size>], taken: [Size], from: Int) {
     }
 
   require every at in 0..waiters.size { not is_ready(waiters, taken, taken.size, at) }
-  claim every at in from..waiters.size { rank_of(taken, at) < taken.size }
+  claim every at in from..waiters.size { index_in(taken, at) < taken.size }
   decreases waiters.size - from
 
   if from < waiters.size { takes_every_line(waiters, taken, from + 1) }
@@ -72,12 +72,12 @@ proof fn passes_no_blocker(
   require are_waiters(duties, lines, waiters), 0 <= count <= lines.size
   require every line in lines { line.first == lines[0].first }
   require every at, listed in waiters {
-    every waiter in listed { rank_of(taken, waiter) < rank_of(taken, at) }
+    every waiter in listed { index_in(taken, waiter) < index_in(taken, at) }
   }
 
   claim every j in 0..count {
     every i in 0..j {
-      if must_stay_below(duties, lines, j, i) { rank_of(taken, j) < rank_of(taken, i) }
+      if must_stay_below(duties, lines, j, i) { index_in(taken, j) < index_in(taken, i) }
     }
   }
 
@@ -113,7 +113,7 @@ proof fn turns_place_lines(
 
   takes_every_line(waiters, taken, 0)
   pigeonhole_in_range(taken, at => at, 0, lines.size)
-  pigeonhole_in_range(range_list(0, lines.size), at => rank_of(taken, at), 0, taken.size)
+  pigeonhole_in_range(range_list(0, lines.size), at => index_in(taken, at), 0, taken.size)
 
   passes_no_blocker(duties, lines, waiters, taken, lines.size)
   prove every j in 0..order.size {
@@ -146,7 +146,7 @@ proof fn one_more_frame(
 
   claim is_line_order(duties, places, lines, order)
 
-  prove every rank, source in order { source < lines.size and rank_of(order, source) == rank }
+  prove every at, source in order { source < lines.size and index_in(order, source) == at }
   pigeonhole_in_range(order, at => at, 0, lines.size)
   prove every j in 0..order.size {
     every i in 0..j { are_placed(duties, places, lines, order, i, j) }
@@ -165,13 +165,13 @@ proof fn is_listed_once(numbers: [Int], at: Int) {
 }
 
 proof fn keeps_every_line(lines: [Entry], order: [Size], moved: [Entry]) {
-  require is_order(order, lines.size), in_order_of(lines, order, moved)
+  require has_each_once(order, lines.size), in_order_of(lines, order, moved)
   claim is_permutation(moved, lines)
 
   positions = range_list(0, lines.size)
   sources = positions.map(at => if 0 <= at < order.size { Int(order[at]) } else { 0 })
   prove every at in 0..lines.size { sources.count_of(at) == 1 and positions.count_of(at) == 1 } by {
-    is_listed_once(sources, rank_of(order, at))
+    is_listed_once(sources, index_in(order, at))
   }
 
   // The positions are only reordered, and so are the lines at those positions.

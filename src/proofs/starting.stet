@@ -56,11 +56,11 @@ proof fn first_is_never_later(
 
   prove every at, line in plan.entries {
     if line.duty == first[0] {
-      placed.entries[rank_of(order, at)] == line
-        and start_of(placed.entries, rank_of(order, at)) <= start_of(plan.entries, at)
+      placed.entries[index_in(order, at)] == line
+        and start_of(placed.entries, index_in(order, at)) <= start_of(plan.entries, at)
     }
   } by {
-    now = rank_of(order, at)
+    now = index_in(order, at)
     prove every i in 0..now { order[i] < at } by {
       nothing_passes_first(duties, places, plan.entries, order, i, now)
     }
@@ -133,20 +133,20 @@ proof fn stays_above_rest(
   require is_asked_sooner(one.places, lines, upper, one.order[from])
   require every k in from + 1..lines.size {
     if place_of(one.places, lines[one.order[k]]) < named {
-      rank_of(other.order, upper) < rank_of(other.order, one.order[k])
+      index_in(other.order, upper) < index_in(other.order, one.order[k])
     }
   }
 
-  claim rank_of(other.order, upper) < rank_of(other.order, lower)
+  claim index_in(other.order, upper) < index_in(other.order, lower)
 
   decreases lines.size - j
 
   prove every waiter in 0..lines.size {
     if must_stay_below(duties, lines, waiter, lower) {
-      rank_of(other.order, upper) < rank_of(other.order, waiter)
+      index_in(other.order, upper) < index_in(other.order, waiter)
     }
   } by {
-    stays_above_rest(duties, lines, one, other, named, i, from, rank_of(one.order, waiter))
+    stays_above_rest(duties, lines, one, other, named, i, from, index_in(one.order, waiter))
   }
 }
 
@@ -166,7 +166,7 @@ proof fn stays_above_named(
 
   require place_of(one.places, lines[lower]) < named
 
-  claim rank_of(other.order, upper) < rank_of(other.order, lower)
+  claim index_in(other.order, upper) < index_in(other.order, lower)
 
   decreases (lines.size - j, j - i)
 
@@ -174,7 +174,7 @@ proof fn stays_above_named(
     // The upper line is named too, and stays above the named ones that are further down.
     prove every k in j + 1..lines.size {
       if place_of(one.places, lines[one.order[k]]) < named {
-        rank_of(other.order, upper) < rank_of(other.order, one.order[k])
+        index_in(other.order, upper) < index_in(other.order, one.order[k])
       }
     } by {
       stays_above_named(duties, lines, one, other, named, i, k)
@@ -185,7 +185,7 @@ proof fn stays_above_named(
     // It's in an earlier frame, or else a line at or above the named one waits for it.
     prove every k in i + 1..=j {
       if must_stay_below(duties, lines, one.order[k], upper) {
-        rank_of(other.order, upper) < rank_of(other.order, lower)
+        index_in(other.order, upper) < index_in(other.order, lower)
       }
     } by {
       if k < j { stays_above_named(duties, lines, one, other, named, k, j) }
@@ -207,11 +207,11 @@ proof fn named_line_is_no_higher(
   require in_order_of(lines, one.order, earlier), in_order_of(lines, other.order, later)
   require place_of(one.places, earlier[at]) < named
 
-  spec now = rank_of(other.order, one.order[at])
+  spec now = index_in(other.order, one.order[at])
 
   claim at <= now and start_of(earlier, at) <= start_of(later, now)
 
-  sources = one.order[..at].map(source => rank_of(other.order, source))
+  sources = one.order[..at].map(source => index_in(other.order, source))
   prove every i in 0..at { sources[i] < now } by {
     stays_above_named(duties, lines, one, other, named, i, at)
   }
@@ -262,7 +262,7 @@ proof fn named_lines_stay(
         first.size,
         later.entries,
         earlier.entries,
-        rank_of(longer, order[at]),
+        index_in(longer, order[at]),
       )
     }
   }

@@ -1,7 +1,7 @@
 // Why counting each item's untaken leaders gives the ranking, and stops short only if there's none.
 part of ranking
 
-spec fn is_taken(order: [Size], item: Int) -> Bool { rank_of(order, item) < order.size }
+spec fn is_taken(order: [Size], item: Int) -> Bool { index_in(order, item) < order.size }
 
 spec fn untaken_among(leaders: [Size], order: [Size]) -> Int {
   leaders.count(leader => not is_taken(order, leader))

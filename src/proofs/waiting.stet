@@ -169,7 +169,7 @@ proof fn leader_is_no_later(workload: Workload, duty: Int, leader: Size) {
     and workload.narrowed[leader].period == workload.narrowed[duty].period
   claim workload.narrowed[leader].offset <= workload.narrowed[duty].offset
   claim due(workload.narrowed[leader]) <= due(workload.narrowed[duty])
-  claim rank_of(workload.order, leader) < rank_of(workload.order, duty)
+  claim index_in(workload.order, leader) < index_in(workload.order, duty)
 
   follows_its_leaders(workload.listed, duty, leader)
   follows_in_turn(workload.listed, workload.deadline_from[duty], duty, leader)

@@ -61,8 +61,8 @@ pub proof fn carried_was_not_passed_over(
   claim tick >= 0 and model.owner(tick) < model.idle()
   claim (
     network.parts[model.owner(tick)].deadline,
-    rank_of(network.order, network.parts[model.owner(tick)].duty),
-  ) <= (network.parts[p].deadline + network.cycle, rank_of(network.order, network.parts[p].duty))
+    index_in(network.order, network.parts[model.owner(tick)].duty),
+  ) <= (network.parts[p].deadline + network.cycle, index_in(network.order, network.parts[p].duty))
 
   first = network.model(frame, network.work)
   from = network.twin(p)
