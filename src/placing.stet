@@ -6,7 +6,7 @@ import ./checker
 import ./dispatch { Entry, Table }
 import ./duties { Duty, are_linked }
 import ./orders { has_each_once, index_in }
-import ./ranking { are_in_turn, is_ready }
+import ./turns { are_in_turn, is_ready }
 import ./urgency
 import ./validity
 
@@ -236,10 +236,10 @@ fn frame_order(duties: [Duty], places: [Int], lines: [Entry]) -> List<Size> {
   claim is_line_order(duties, places, lines, result)
 
   blockers = blockers_of(duties, lines)
-  waiters = ranking.followers_of(blockers)
+  waiters = turns.inverted(blockers)
   proof blockers_give_waiters(duties, lines, blockers, waiters)
   keys = List.filled_by(lines.size, at => -(places[lines[at].duty] * lines.size + at))
-  taken = ranking.take_in_turn(waiters, keys)
+  taken = turns.take_in_turn(waiters, keys)
   order = taken.reversed()
   proof turns_place_lines(duties, places, lines, waiters, keys, taken, order)
   order

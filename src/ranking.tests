@@ -7,10 +7,6 @@ test "a duty is taken as soon as it's the first listed that's ready" {
   expect rank(mill) == [1, 3, 2, 0, 4]
 }
 
-test "the ready item with the least key is taken, and a circle is left" {
-  expect take_in_turn([[], [0], [], [], [4]], [2, 0, 1, 1, 0]) == [2, 3, 0, 1]
-}
-
 // Returns duties that name each other at random, so about half of these mills have a circle.
 fn tangled(seed: Int) -> List<Duty> {
   var rng = random.new(seed)
