@@ -238,10 +238,12 @@ fn frame_order(duties: [Duty], places: [Int], lines: [Entry]) -> List<Size> {
   blockers = blockers_of(duties, lines)
   waiters = turns.inverted(blockers)
   proof blockers_give_waiters(duties, lines, blockers, waiters)
-  keys = List.filled_by(lines.size, at => -(places[lines[at].duty] * lines.size + at))
-  taken = turns.take_in_turn(waiters, keys)
-  order = taken.reversed()
-  proof turns_place_lines(duties, places, lines, waiters, keys, taken, order)
+
+  // From the bottom up, a line's turn comes only after those of the lines that wait for it.
+  line_places = lines.map(line => places[line.duty])
+  bottom_up = turns.take_in_turn(prerequisites: waiters, keys: line_places)
+  order = bottom_up.reversed()
+  proof turns_place_lines(duties, places, lines, waiters, line_places, bottom_up, order)
   order
 }
 

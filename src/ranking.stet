@@ -26,9 +26,10 @@ pub fn rank(duties: [Duty]) -> List<Size>? {
   claim never panics
   claim if result is some(order) { is_ranking(duties, order) } else { not can_be_ranked(duties) }
 
-  equal_keys = List.filled(duties.size, 0)
-  order = turns.take_in_turn(duties.map(duty => duty.after), equal_keys)
-  proof ends_with_ranking(duties, equal_keys, order)
+  // The sooner a duty is listed, the greater its key.
+  keys = List.filled_by(duties.size, position => duties.size - position)
+  order = turns.take_in_turn(duties.map(duty => duty.after), keys)
+  proof ends_with_ranking(duties, keys, order)
   if order.size == duties.size { order } else { none }
 }
 

@@ -14,7 +14,7 @@ pub spec fn is_ready(prerequisites: [List<Size>], order: [Size], taken: Int, ite
     and every needed in prerequisites[item] { index_in(order, needed) < taken }
 }
 
-// Whether each item of the order had the least key of those that were ready, and was the first
+// Whether each item of the order had the greatest key of those that were ready, and was the last
 // listed if several had.
 pub spec fn are_in_turn(prerequisites: [List<Size>], keys: [Int], order: [Size]) -> Bool {
   keys.size == prerequisites.size and every turn, item in order {
@@ -22,13 +22,14 @@ pub spec fn are_in_turn(prerequisites: [List<Size>], keys: [Int], order: [Size])
       and is_ready(prerequisites, order, turn, item)
       and every other in 0..prerequisites.size {
         if is_ready(prerequisites, order, turn, other) {
-          (keys[item], item) <= (keys[other], other)
+          (keys[item], item) >= (keys[other], other)
         }
       }
   }
 }
 
-// Repeatedly takes the ready item with the least key, until none is ready.
+// Repeatedly takes the ready item with the greatest key, or the last listed of several, until none
+// is ready.
 pub fn take_in_turn(prerequisites: [List<Size>], keys: [Int]) -> List<Size> {
   proved require keys.size == prerequisites.size
   proved require every listed in prerequisites {
@@ -45,18 +46,18 @@ pub fn take_in_turn(prerequisites: [List<Size>], keys: [Int]) -> List<Size> {
   var untaken_counts: List<Int> = prerequisites.map(listed => listed.size)
   var ready = Heap<(Int, Size)>(), order = List<Size>()
   for item, listed in prerequisites {
-    invariant is_heap(ready.items(), (a, b) => a < b)
+    invariant is_heap(ready.items(), (a, b) => a > b)
     invariant every each in ready.items() { each.1 < item and each.0 == keys[each.1] }
     invariant every each in 0..prerequisites.size {
       ready.items().count_of((keys[each], each))
         == Int(each < item and prerequisites[each].is_empty())
     }
 
-    if listed.is_empty() { ready.push((keys[item], item), (a, b) => a < b) }
+    if listed.is_empty() { ready.push((keys[item], item), (a, b) => a > b) }
   }
 
-  while ready.pop((a, b) => a < b) is some((_, taken)) {
-    invariant is_heap(ready.items(), (a, b) => a < b) and are_in_turn(prerequisites, keys, order)
+  while ready.pop((a, b) => a > b) is some((_, taken)) {
+    invariant is_heap(ready.items(), (a, b) => a > b) and are_in_turn(prerequisites, keys, order)
     invariant untaken_counts.size == prerequisites.size
       and lists_ready(ready.items(), keys, untaken_counts, order)
     invariant every item, listed in prerequisites {
@@ -68,7 +69,7 @@ pub fn take_in_turn(prerequisites: [List<Size>], keys: [Int]) -> List<Size> {
     prove every other in 0..prerequisites.size {
       untaken_counts[other] != 0
         or is_taken(order, other)
-        or (keys[taken], taken) <= (keys[other], other)
+        or (keys[taken], taken) >= (keys[other], other)
     }
 
     proof takes_first_ready(prerequisites, keys, order, taken)
@@ -81,7 +82,7 @@ pub fn take_in_turn(prerequisites: [List<Size>], keys: [Int]) -> List<Size> {
 
     order.push(taken)
     for at, dependent in dependents[taken] {
-      invariant is_heap(ready.items(), (a, b) => a < b)
+      invariant is_heap(ready.items(), (a, b) => a > b)
       invariant untaken_counts.size == prerequisites.size
         and lists_ready(ready.items(), keys, untaken_counts, order)
       invariant every item, listed in prerequisites {
@@ -92,7 +93,7 @@ pub fn take_in_turn(prerequisites: [List<Size>], keys: [Int]) -> List<Size> {
       prove untaken_counts[dependent] > 0
       untaken_counts[dependent] -= 1
       if untaken_counts[dependent] == 0 {
-        ready.push((keys[dependent], dependent), (a, b) => a < b)
+        ready.push((keys[dependent], dependent), (a, b) => a > b)
       }
     }
   }

@@ -1,3 +1,3 @@
-test "the ready item with the least key is taken, and a circle is left" {
-  expect take_in_turn([[], [0], [], [], [4]], [2, 0, 1, 1, 0]) == [2, 3, 0, 1]
+test "the last ready item with the greatest key is taken, and a circle is left" {
+  expect take_in_turn([[], [0], [], [], [4]], [0, 2, 1, 1, 2]) == [3, 2, 0, 1]
 }

@@ -18,7 +18,7 @@ proof fn takes_all_of(duties: [Duty], order: [Size], full: [Size], count: Int) {
 proof fn ends_with_ranking(duties: [Duty], keys: [Int], order: [Size]) {
   spec leaders = duties.map(duty => duty.after)
 
-  require are_in_turn(leaders, keys, order), every key in keys { key == 0 }
+  require are_in_turn(leaders, keys, order), every duty, key in keys { key == duties.size - duty }
   require every duty in 0..duties.size { not is_ready(leaders, order, order.size, duty) }
 
   claim if order.size == duties.size {

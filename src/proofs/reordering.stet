@@ -86,13 +86,6 @@ proof fn passes_no_blocker(
   if count > 0 { passes_no_blocker(duties, lines, waiters, taken, count - 1) }
 }
 
-proof fn keys_are_as_asked(places: [Int], lines: [Entry], one: Int, other: Int) {
-  require 0 <= one < lines.size, 0 <= other < lines.size
-  claim is_asked_sooner(places, lines, one, other)
-    == (place_of(places, lines[one]) * lines.size + one
-      < place_of(places, lines[other]) * lines.size + other)
-}
-
 proof fn turns_place_lines(
   duties: [Duty],
   places: [Int],
@@ -103,8 +96,7 @@ proof fn turns_place_lines(
   order: [Size],
 ) {
   require are_waiters(duties, lines, waiters), every line in lines { line.first == lines[0].first }
-  require keys.size == lines.size,
-    every at, line in lines { keys[at] == -(place_of(places, line) * lines.size + at) }
+  require keys.size == lines.size, every at, line in lines { keys[at] == place_of(places, line) }
   require are_in_turn(waiters, keys, taken)
   require every at in 0..waiters.size { not is_ready(waiters, taken, taken.size, at) }
   require order.size == taken.size,
@@ -121,7 +113,6 @@ proof fn turns_place_lines(
   } by {
     if not is_asked_sooner(places, lines, order[i], order[j]) {
       // The upper line would have been taken first, if nothing had been waiting for it.
-      keys_are_as_asked(places, lines, order[j], order[i])
       prove not is_ready(waiters, taken, lines.size - 1 - j, order[i])
     }
   }

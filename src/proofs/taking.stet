@@ -39,7 +39,7 @@ proof fn takes_first_ready(prerequisites: [List<Size>], keys: [Int], order: [Siz
   require are_in_turn(prerequisites, keys, order), is_ready(prerequisites, order, order.size, taken)
   require every other in 0..prerequisites.size {
     if is_ready(prerequisites, order, order.size, other) {
-      (keys[taken], taken) <= (keys[other], other)
+      (keys[taken], taken) >= (keys[other], other)
     }
   }
 
