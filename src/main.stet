@@ -4,6 +4,7 @@ import system
 import ./checker
 import ./dispatch { Table }
 import ./duties { Duty, Ticks }
+import ./first_rule
 import ./flow { Network }
 import ./formats { are_well_named, lists_duties, lists_table, names_duties, rows_of }
 import ./narrowing { Workload }
@@ -225,7 +226,7 @@ fn print_table(workload: Workload, first: [Size], take planned: Table) {
   claim before print(text) {
     any placing.put_first(_, _, _) returned plan {
       lists_table(rows_of(text.lines()), workload.listed, plan)
-        and placing.is_placed(workload.listed, first, old planned, plan)
+        and first_rule.is_placed(workload.listed, first, old planned, plan)
         and is_permutation(plan.entries, (old planned).entries)
         and validity.passes_check(workload.listed, plan)
     }

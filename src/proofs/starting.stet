@@ -1,6 +1,41 @@
 // What follows from the order of a frame's lines: which of them move up, and when the named ones
-// start.
+// start. The first two are the results that README.md gives, and the rest are lemmas.
 part of placing
+
+// Naming more duties never changes when those named so far start.
+pub proof fn more_names_change_no_start(
+  duties: [Duty],
+  first: [Size],
+  more: [Size],
+  plan: Table,
+  earlier: Table,
+  later: Table,
+) {
+  require is_placed(duties, first, plan, earlier), is_placed(duties, first + more, plan, later)
+  require every line in plan.entries { line.duty < duties.size }
+  claim start_alike(first, earlier.entries, later.entries)
+
+  if not first.is_empty() { named_lines_stay(duties, first, more, plan, earlier, later) }
+}
+
+// Only a wanted line passes another, so the rest keep their order, and none of them moves up.
+pub proof fn only_wanted_lines_pass(duties: [Duty], first: [Size], lines: [Entry], order: [Size]) {
+  require is_line_order(duties, places_for(duties, first), lines, order)
+  require every line in lines { line.duty < duties.size }
+  claim every j in 0..order.size {
+    every i in 0..j {
+      order[i] < order[j] or is_wanted(duties, first, lines, order[i])
+    }
+  }
+
+  prove every j in 0..order.size {
+    every i in 0..j {
+      order[i] < order[j] or is_wanted(duties, first, lines, order[i])
+    }
+  } by {
+    passes_if_wanted(duties, first, lines, order, i, j)
+  }
+}
 
 // `sources` has a different position in `all` for each of the lines that were picked from it.
 proof fn picked_lines_load_less(picked: [Entry], all: [Entry], sources: [Int], frame: Int) {
