@@ -1,7 +1,9 @@
 import random
+import ./controller
 import ./dispatch
 import ./duties { parse }
 import ./flow { Network }
+import ./mills
 import ./narrowing { Workload }
 import ./plain
 import ./planner
@@ -97,7 +99,7 @@ fn slips(plan: Table, at: Int) -> List<Table> {
 test "a table with a slip passes exactly when a controller could still run it" {
   var good = 0, bad = 0
   for seed in 0..240 {
-    mill = plain.mixed_duties(seed)
+    mill = mills.mixed_duties(seed)
     if plain.has_conflict(mill) { continue }
     workload = Workload(mill)
     :fits(plan) = planner.search(workload, Network(workload, 24)).last else continue
@@ -105,7 +107,7 @@ test "a table with a slip passes exactly when a controller could still run it" {
       for slipped in slips(plan, at) {
         var passes = true
         check_table(mill, slipped) catch _ { passes = false }
-        expect passes == plain.works(mill, slipped.render(mill))
+        expect passes == controller.works(mill, slipped.render(mill))
         if passes { good += 1 } else { bad += 1 }
       }
     }
@@ -158,7 +160,7 @@ fn scatter(mill: [Duty], edit rng: random.Rng) -> Table {
   Table { cycle: 128, frame: 16, entries: entries.sorted_by(entry => entry.first) }
 }
 
-fn message_for(found: plain.JobOutOfOrder) -> Text {
+fn message_for(found: controller.JobOutOfOrder) -> Text {
   "job {found.job} of {found.name} is out of order: it runs in frame {found.frame}, before job "
     + "{found.unfinished}{" of the cycle before".repeat(found.cycles_back)} has finished"
 }
@@ -168,11 +170,11 @@ test "a table that meets its deadlines is refused just if a job is out of order,
   for seed in 0..3000 {
     (mill, plan) = scattered(seed)
     text = plan.render(mill)
-    expect plain.meets_deadlines(mill, text)
+    expect controller.meets_deadlines(mill, text)
 
     var refusal: Text? = none
     check_table(mill, plan) catch fault { refusal = report.fault(mill, plan, fault) }
-    true_messages = plain.jobs_out_of_order(mill, text).map(message_for)
+    true_messages = controller.jobs_out_of_order(mill, text).map(message_for)
     if refusal is some(message) {
       expect true_messages.has(message)
       bad += 1
@@ -199,13 +201,13 @@ test "a job that's too early for its leader is found last, and the highest such 
     var rng = random.new(seed)
     plan = scatter(mill, edit rng)
     text = plan.render(mill)
-    expect plain.meets_deadlines(mill, text)
+    expect controller.meets_deadlines(mill, text)
 
     var refusal: Text? = none
     check_table(mill, plan) catch fault { refusal = report.fault(mill, plan, fault) }
-    if not plain.jobs_out_of_order(mill, text).is_empty() {
+    if not controller.jobs_out_of_order(mill, text).is_empty() {
       expect refusal is some(message) and message.contains("is out of order")
-    } else if plain.jobs_too_early(mill, text).min_by(each => each.row) is some(first) {
+    } else if controller.jobs_too_early(mill, text).min_by(each => each.row) is some(first) {
       expect refusal
         == "job {first.job} of {first.name} is too early: it runs in frame {first.frame}, "
           + "before job {first.job} of {first.leader} has finished"

@@ -1,5 +1,6 @@
 import ./duties { parse }
-import ./plain { SmallMill }
+import ./mills { SmallMill }
+import ./plain
 
 test "work goes to the job that's due first, and is sliced where a more urgent one arrives" {
   network = Network(Workload(parse("fast 4 4 1\nslow 8 8 5")), 8)
@@ -19,7 +20,7 @@ test "work that's left at the end of the cycle is carried to its start" {
 // Checks that the runs are a flow of the spec's network, and that no flow is larger.
 fn expect_maximum_flows(duties: [Duty]) {
   network = Network(Workload(duties), 24)
-  for length in plain.frame_lengths {
+  for length in mills.frame_lengths {
     flow = network.max_flow(length)
     var given = Map<(u32, u32), Int>(), now = 0
     for run in flow.runs {
@@ -41,17 +42,17 @@ fn expect_maximum_flows(duties: [Duty]) {
 }
 
 test "the flow is as large as the library's" (mill: SmallMill) {
-  expect_maximum_flows(plain.duties_of(mill))
+  expect_maximum_flows(mills.duties_of(mill))
 }
 
 test "the flow is as large as the library's when the cycle is nearly full" {
-  for seed in 0..1500 { expect_maximum_flows(plain.tight_duties(seed)) }
+  for seed in 0..1500 { expect_maximum_flows(mills.tight_duties(seed)) }
 }
 
 test "the flow is as large as the library's when windows wrap" {
-  for seed in 0..600 { expect_maximum_flows(plain.wrapping_duties(seed)) }
+  for seed in 0..600 { expect_maximum_flows(mills.wrapping_duties(seed)) }
 }
 
 test "the flow is as large as the library's with offsets" {
-  for seed in 0..1000 { expect_maximum_flows(plain.staggered_duties(seed)) }
+  for seed in 0..1000 { expect_maximum_flows(mills.staggered_duties(seed)) }
 }

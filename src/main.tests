@@ -1,5 +1,7 @@
 // These tests run the real main on a simulated machine.
 import server/scenarios { CommandResult, run_command, start_command, write_file }
+import ./controller
+import ./mills
 import ./plain
 
 fn with_duties(text: Str, scene: fn()) {
@@ -371,10 +373,10 @@ test "what plan prints works on a controller that reads it for itself" with scen
   with_duties(
     "",
     () => for seed in 0..240 {
-      mill = plain.mixed_duties(seed)
-      planned = run_command("plan -", input: plain.text_of(mill))
+      mill = mills.mixed_duties(seed)
+      planned = run_command("plan -", input: mills.text_of(mill))
       fits = not plain.has_conflict(mill) and plain.shortfall(plain.narrowed(mill), 24, 1) == 0
-      expect planned.exit_code == Int(not fits) and plain.works(mill, planned.stdout) == fits
+      expect planned.exit_code == Int(not fits) and controller.works(mill, planned.stdout) == fits
       printed += Int(fits)
       carried += Int(planned.stdout.contains("carried"))
     },

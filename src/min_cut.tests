@@ -1,6 +1,7 @@
 import ./duties { Duty, parse }
+import ./mills { SmallMill }
 import ./narrowing { Workload }
-import ./plain { SmallMill }
+import ./plain
 
 // Returns the first frame of the bottleneck, and how many frames it has.
 fn frames_found(text: Str, cycle: Int, length: Int) -> (Int, Int)? {
@@ -23,7 +24,7 @@ test "a bottleneck may pass the end of the cycle" {
 
 fn expect_true_bottlenecks(duties: [Duty]) {
   network = Network(Workload(duties), 24)
-  for length in plain.frame_lengths {
+  for length in mills.frame_lengths {
     found = bottleneck(network, network.max_flow(length))
     expect (found is none) == (plain.shortfall(duties, 24, length) == 0)
     if found is some(span) { expect span.frames(24, length).is_overloaded(duties) }
@@ -31,17 +32,17 @@ fn expect_true_bottlenecks(duties: [Duty]) {
 }
 
 test "whenever work can't fit, the bottleneck is overloaded" (mill: SmallMill) {
-  expect_true_bottlenecks(plain.duties_of(mill))
+  expect_true_bottlenecks(mills.duties_of(mill))
 }
 
 test "the same holds when the cycle is nearly full" {
-  for seed in 0..1500 { expect_true_bottlenecks(plain.tight_duties(seed)) }
+  for seed in 0..1500 { expect_true_bottlenecks(mills.tight_duties(seed)) }
 }
 
 test "the same holds when windows wrap" {
-  for seed in 0..600 { expect_true_bottlenecks(plain.wrapping_duties(seed)) }
+  for seed in 0..600 { expect_true_bottlenecks(mills.wrapping_duties(seed)) }
 }
 
 test "the same holds with offsets" {
-  for seed in 0..1000 { expect_true_bottlenecks(plain.staggered_duties(seed)) }
+  for seed in 0..1000 { expect_true_bottlenecks(mills.staggered_duties(seed)) }
 }

@@ -1,4 +1,5 @@
 import ./duties { max_ticks, parse }
+import ./mills
 import ./plain
 
 fn windows_of(text: Str) -> List<(Int, Int)> {
@@ -40,7 +41,7 @@ test "the largest times don't overflow" {
 test "windows, their sources and conflicts are those that a slow search finds" {
   var narrowed = 0, conflicts = 0
   for seed in 0..2000 {
-    mill = plain.linked_duties(seed)
+    mill = mills.linked_duties(seed)
     all = plain.positions(mill)
     if all.first_where(duty => plain.is_due_too_soon(mill, duty)) is some(duty) {
       expect Workload(mill) fails conflict

@@ -1,5 +1,6 @@
 import ./duties { parse }
-import ./plain { SmallMill }
+import ./mills { SmallMill }
+import ./plain
 
 test "a stretch is overloaded only when its jobs need more than it holds" {
   stretch = Stretch { cycle: 8, frame: 2, first: 0, count: 2 }
@@ -13,7 +14,7 @@ test "a job whose window holds no whole frame overloads an empty stretch" {
 }
 
 test "a job is confined exactly when it may use no other frame" (mill: SmallMill) {
-  duty = plain.duties_of(mill)[0]
+  duty = mills.duties_of(mill)[0]
   length = each(2, 3, 4, 8, 24)
   frames = 24 / length
   for job in 0..24 / duty.period {
@@ -29,7 +30,7 @@ test "a job is confined exactly when it may use no other frame" (mill: SmallMill
 }
 
 test "the demand is that of the confined jobs" (mill: SmallMill) {
-  duty = plain.duties_of(mill)[0]
+  duty = mills.duties_of(mill)[0]
   length = each(1, 3, 8, 24)
   for first in 0..24 / length {
     for count in 0..24 / length + Int(first == 0) {

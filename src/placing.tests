@@ -1,6 +1,8 @@
 import random
+import ./controller
 import ./duties { cycle_of, parse }
 import ./flow { Network }
+import ./mills
 import ./narrowing { Workload }
 import ./plain
 import ./planner
@@ -96,16 +98,16 @@ fn by_the_rule(mill: [Duty], first: [Size], plan: Table) -> Table {
 test "the order is the one asked for wherever a controller can run that, and always the rule's" {
   var moved = 0, held = 0
   for seed in 0..1500 {
-    mill = plain.mixed_duties(seed)
+    mill = mills.mixed_duties(seed)
     plan = table_for(mill) else continue
     var rng = random.new(seed)
     first: List<Size> = List.filled_by(rng.below(5), _ => rng.below(mill.size))
     placed = put_first(mill, first, plan)
-    expect plain.works(mill, placed.render(mill))
+    expect controller.works(mill, placed.render(mill))
     expect placed == by_the_rule(mill, first, plan)
 
     asked = Table { ..plan, entries: as_asked(first, plan.entries).map(at => plan.entries[at]) }
-    if plain.works(mill, asked.render(mill)) {
+    if controller.works(mill, asked.render(mill)) {
       expect placed == asked
       moved += Int(placed != plan)
     } else {
@@ -178,7 +180,7 @@ fn shuffled(mill: [Duty], seed: Int) -> List<Size> {
 test "the duty that's named first never starts later than it was planned to" {
   var sooner = 0
   for seed in 0..1500 {
-    mill = plain.mixed_duties(seed)
+    mill = mills.mixed_duties(seed)
     plan = table_for(mill) else continue
     names = shuffled(mill, seed)
     planned = starts_of(names[0], plan)
@@ -195,7 +197,7 @@ test "the duty that's named first never starts later than it was planned to" {
 test "naming another duty never changes when those named so far start" {
   var changed = 0
   for seed in 0..1500 {
-    mill = plain.mixed_duties(seed)
+    mill = mills.mixed_duties(seed)
     plan = table_for(mill) else continue
     names = shuffled(mill, seed)
     for count in 1..names.size {

@@ -1,6 +1,7 @@
 import random
 import ./duties { cycle_of, max_ticks, parse }
-import ./plain { SmallMill }
+import ./mills { SmallMill }
+import ./plain
 
 fn Search.found(self) -> Table? {
   if @last is :fits(plan) { plan } else { none }
@@ -110,7 +111,7 @@ fn expect_good_run(duties: [Duty], plan: Table) {
 
 fn expect_longest_frames(duties: [Duty]) {
   cycle = cycle_of(duties)
-  longest = plain.frame_lengths.first_where(
+  longest = mills.frame_lengths.first_where(
     length => cycle % length == 0 and plain.shortfall(plain.narrowed(duties), cycle, length) == 0
   )
   found = search_among(duties).found()
@@ -119,24 +120,24 @@ fn expect_longest_frames(duties: [Duty]) {
 }
 
 test "the table has the longest frames that can work, and runs well" (mill: SmallMill) {
-  expect_longest_frames(plain.duties_of(mill))
+  expect_longest_frames(mills.duties_of(mill))
 }
 
 test "the same holds when the cycle is nearly full" {
-  for seed in 0..3000 { expect_longest_frames(plain.tight_duties(seed)) }
+  for seed in 0..3000 { expect_longest_frames(mills.tight_duties(seed)) }
 }
 
 test "the same holds when windows wrap" {
-  for seed in 0..600 { expect_longest_frames(plain.wrapping_duties(seed)) }
+  for seed in 0..600 { expect_longest_frames(mills.wrapping_duties(seed)) }
 }
 
 test "the same holds with offsets" {
-  for seed in 0..1500 { expect_longest_frames(plain.staggered_duties(seed)) }
+  for seed in 0..1500 { expect_longest_frames(mills.staggered_duties(seed)) }
 }
 
 test "the same holds when duties follow others" {
   for seed in 0..1500 {
-    mill = plain.linked_duties(seed)
+    mill = mills.linked_duties(seed)
     if not plain.has_conflict(mill) { expect_longest_frames(mill) }
   }
 }

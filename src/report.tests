@@ -1,7 +1,9 @@
+import ./controller { number, numbers }
 import ./duties { Ticks, cycle_of, parse }
 import ./flow { Network }
+import ./mills
 import ./narrowing { Workload }
-import ./plain { number, numbers }
+import ./plain
 
 fn details_for(text: Str, length: Int) -> Text {
   workload = Workload(parse(text))
@@ -124,15 +126,15 @@ test "every figure in a printed report is true of the duties" {
   var wrapped = 0, frameless = 0
   for seed in 0..1800 {
     mill = if seed < 600 {
-      plain.tight_duties(seed)
+      mills.tight_duties(seed)
     } else if seed < 1200 {
-      plain.wrapping_duties(seed)
+      mills.wrapping_duties(seed)
     } else {
-      plain.staggered_duties(seed)
+      mills.staggered_duties(seed)
     }
 
     workload = Workload(mill)
-    for length in plain.frame_lengths {
+    for length in mills.frame_lengths {
       :rejected(rejected) =
         planner.try_length(workload, Network(workload, 24), length) else continue
       text = overload_details(workload, rejected)
@@ -148,10 +150,10 @@ test "every figure in a printed report is true of the duties" {
 test "the same holds when duties follow others" {
   var releases = 0, deadlines = 0
   for seed in 0..600 {
-    mill = plain.linked_duties(seed)
+    mill = mills.linked_duties(seed)
     if plain.has_conflict(mill) { continue }
     workload = Workload(mill)
-    for length in plain.frame_lengths {
+    for length in mills.frame_lengths {
       :rejected(rejected) =
         planner.try_length(workload, Network(workload, 24), length) else continue
       text = overload_details(workload, rejected)
