@@ -2,11 +2,8 @@ import random
 import ./controller
 import ./dispatch
 import ./duties { parse }
-import ./flow { Network }
 import ./mills
-import ./narrowing { Workload }
-import ./plain
-import ./planner
+import ./planner { table_for }
 import ./report
 
 // Job 0 of steam may run from 0 to 14, which is 2 ticks into the next cycle.
@@ -100,9 +97,7 @@ test "a table with a slip passes exactly when a controller could still run it" {
   var good = 0, bad = 0
   for seed in 0..240 {
     mill = mills.mixed_duties(seed)
-    if plain.has_conflict(mill) { continue }
-    workload = Workload(mill)
-    :fits(plan) = planner.search(workload, Network(workload, 24)).last else continue
+    plan = table_for(mill, 24) else continue
     for at in 0..plan.entries.size {
       for slipped in slips(plan, at) {
         var passes = true

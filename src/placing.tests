@@ -1,23 +1,15 @@
 import random
 import ./controller
 import ./duties { cycle_of, parse }
-import ./flow { Network }
 import ./mills
-import ./narrowing { Workload }
 import ./plain
-import ./planner
-
-fn table_for(mill: [Duty]) -> Table? {
-  workload = Workload(mill) catch _ { return none }
-  search = planner.search(workload, Network(workload, cycle_of(mill)))
-  if search.last is :fits(plan) { plan } else { none }
-}
+import ./planner { table_for }
 
 // Returns the table's lines without its headings, with commas between them.
 fn placed_lines(text: Str, names: [Str]) -> Text {
   mill = parse(text)
   first: List<Size> = names.filter_map(name => mill.find_where(duty => duty.name == name))
-  plan = table_for(mill) else panic("there's no table")
+  plan = table_for(mill, cycle_of(mill)) else panic("there's no table")
   put_first(mill, first, plan).render(mill).lines()[3..].join(", ")
 }
 
@@ -99,7 +91,7 @@ test "the order is the one asked for wherever a controller can run that, and alw
   var moved = 0, held = 0
   for seed in 0..1500 {
     mill = mills.mixed_duties(seed)
-    plan = table_for(mill) else continue
+    plan = table_for(mill, cycle_of(mill)) else continue
     var rng = random.new(seed)
     first: List<Size> = List.filled_by(rng.below(5), _ => rng.below(mill.size))
     placed = put_first(mill, first, plan)
@@ -144,7 +136,7 @@ test "the order is the rule's in crowded frames too" {
   var held = 0
   for seed in 0..400 {
     mill = crowded(seed)
-    plan = table_for(mill) else continue
+    plan = table_for(mill, cycle_of(mill)) else continue
     names = shuffled(mill, seed)
     first = names.first_items(1 + seed % 5)
     placed = put_first(mill, first, plan)
@@ -181,7 +173,7 @@ test "the duty that's named first never starts later than it was planned to" {
   var sooner = 0
   for seed in 0..1500 {
     mill = mills.mixed_duties(seed)
-    plan = table_for(mill) else continue
+    plan = table_for(mill, cycle_of(mill)) else continue
     names = shuffled(mill, seed)
     planned = starts_of(names[0], plan)
     for count in 1..=names.size {
@@ -198,7 +190,7 @@ test "naming another duty never changes when those named so far start" {
   var changed = 0
   for seed in 0..1500 {
     mill = mills.mixed_duties(seed)
-    plan = table_for(mill) else continue
+    plan = table_for(mill, cycle_of(mill)) else continue
     names = shuffled(mill, seed)
     for count in 1..names.size {
       fewer = put_first(mill, names[..count], plan)

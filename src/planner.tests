@@ -7,12 +7,21 @@ fn Search.found(self) -> Table? {
   if @last is :fits(plan) { plan } else { none }
 }
 
-fn search_among(duties: [Duty]) -> Search {
+fn search_among(duties: [Duty], cycle: Ticks) -> Search {
   workload = Workload(duties)
-  search(workload, Network(workload, cycle_of(duties)))
+  search(workload, Network(workload, cycle))
 }
 
-fn search_for(text: Str) -> Search { search_among(parse(text)) }
+// Returns none if a duty is due too soon, or no length works.
+pub fn table_for(duties: [Duty], cycle: Ticks) -> Table? {
+  outcome = search_among(duties, cycle) catch _ { return none }
+  outcome.found()
+}
+
+fn search_for(text: Str) -> Search {
+  mill = parse(text)
+  search_among(mill, cycle_of(mill))
+}
 
 test "a textbook case, whose long job has to be sliced" {
   outcome = search_for("a 4 4 1\nb 5 7 2\nc 20 20 5")
@@ -114,7 +123,7 @@ fn expect_longest_frames(duties: [Duty]) {
   longest = mills.frame_lengths.first_where(
     length => cycle % length == 0 and plain.shortfall(plain.narrowed(duties), cycle, length) == 0
   )
-  found = search_among(duties).found()
+  found = search_among(duties, cycle).found()
   expect found?.frame == longest
   if found is some(plan) { expect_good_run(duties, plan) }
 }
@@ -227,8 +236,7 @@ fn NarrowMill.duties(self) -> List<Duty> {
 fn search_with_few_flows(mill: [Duty]) -> Search {
   tested claim Network.max_flow.calls.size <= 100
 
-  workload = Workload(mill)
-  search(workload, Network(workload, divisible_cycle))
+  search_among(mill, divisible_cycle)
 }
 
 test "thousands of lengths are rejected by a few flows" (mill: NarrowMill) {

@@ -5,14 +5,16 @@ import ./mills
 import ./narrowing { Workload }
 import ./plain
 
+// Returns none if the duties fit in frames of this length.
+fn report_at(mill: [Duty], cycle: Ticks, length: Int) -> Text? {
+  workload = Workload(mill)
+  attempt = planner.try_length(workload, Network(workload, cycle), length)
+  if attempt is :rejected(rejected) { overload_details(workload, rejected) } else { none }
+}
+
 fn details_for(text: Str, length: Int) -> Text {
-  workload = Workload(parse(text))
-  :rejected(rejected) = planner.try_length(
-    workload,
-    Network(workload, cycle_of(workload.listed)),
-    length,
-  ) else return "it fits"
-  overload_details(workload, rejected)
+  mill = parse(text)
+  report_at(mill, cycle_of(mill), length) else "it fits"
 }
 
 test "an overload lists the jobs that cause it, and no others" {
@@ -122,6 +124,18 @@ fn expect_true_report(mill: [Duty], length: Int, text: Str) {
   expect number(lines[lines.size - 1][4]) == plain.shortfall(duties, 24, length)
 }
 
+// Returns the report for each length that's rejected, and expects each to be true.
+fn checked_reports(mill: [Duty]) -> List<Text> {
+  var reports = List<Text>()
+  for length in mills.frame_lengths {
+    text = report_at(mill, 24, length) else continue
+    expect_true_report(mill, length, text)
+    reports.push(text)
+  }
+
+  reports
+}
+
 test "every figure in a printed report is true of the duties" {
   var wrapped = 0, frameless = 0
   for seed in 0..1800 {
@@ -133,12 +147,7 @@ test "every figure in a printed report is true of the duties" {
       mills.staggered_duties(seed)
     }
 
-    workload = Workload(mill)
-    for length in mills.frame_lengths {
-      :rejected(rejected) =
-        planner.try_length(workload, Network(workload, 24), length) else continue
-      text = overload_details(workload, rejected)
-      expect_true_report(mill, length, text)
+    for text in checked_reports(mill) {
       wrapped += Int(text.contains(" and 0"))
       frameless += Int(text.contains("no whole frame"))
     }
@@ -152,12 +161,7 @@ test "the same holds when duties follow others" {
   for seed in 0..600 {
     mill = mills.linked_duties(seed)
     if plain.has_conflict(mill) { continue }
-    workload = Workload(mill)
-    for length in mills.frame_lengths {
-      :rejected(rejected) =
-        planner.try_length(workload, Network(workload, 24), length) else continue
-      text = overload_details(workload, rejected)
-      expect_true_report(mill, length, text)
+    for text in checked_reports(mill) {
       releases += Int(text.contains("its release"))
       deadlines += Int(text.contains("its deadline"))
     }
