@@ -95,8 +95,7 @@ fn slips(plan: Table, at: Int) -> List<Table> {
 // The claims can't tell if validity.stet itself is wrong.
 test "a table with a slip passes exactly when a controller could still run it" {
   var good = 0, bad = 0
-  for seed in 0..240 {
-    mill = mills.mixed_duties(seed)
+  for mill in mills.mixed(unstaggered: 120, staggered: 60, linked: 60) {
     plan = table_for(mill, 24) else continue
     for at in 0..plan.entries.size {
       for slipped in slips(plan, at) {

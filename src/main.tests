@@ -372,8 +372,7 @@ test "what plan prints works on a controller that reads it for itself" with scen
   var printed = 0, carried = 0
   with_duties(
     "",
-    () => for seed in 0..240 {
-      mill = mills.mixed_duties(seed)
+    () => for mill in mills.mixed(unstaggered: 120, staggered: 60, linked: 60) {
       planned = run_command("plan -", input: mills.text_of(mill))
       fits = not plain.has_conflict(mill) and plain.shortfall(plain.narrowed(mill), 24, 1) == 0
       expect planned.exit_code == Int(not fits) and controller.works(mill, planned.stdout) == fits

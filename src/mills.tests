@@ -53,11 +53,15 @@ pub fn wrapping_duties(seed: Int) -> List<Duty> {
   duties
 }
 
-// Returns duties of either kind above, with an offset for most of them.
+// Returns duties of either kind above, which have no offset and no `after`.
+fn unstaggered_duties(seed: Int) -> List<Duty> {
+  if seed % 2 == 0 { tight_duties(seed) } else { wrapping_duties(seed) }
+}
+
+// Returns such duties with an offset for most of them.
 pub fn staggered_duties(seed: Int) -> List<Duty> {
   var rng = random.new(-1 - seed)
-  duties = if seed % 2 == 0 { tight_duties(seed) } else { wrapping_duties(seed) }
-  duties.map(duty => Duty { ..duty, offset: rng.below(duty.period) })
+  unstaggered_duties(seed).map(duty => Duty { ..duty, offset: rng.below(duty.period) })
 }
 
 // Returns a few duties that share two periods, and follow each other in any order of listing.
@@ -90,12 +94,13 @@ pub fn linked_duties(seed: Int) -> List<Duty> {
   duties
 }
 
-// The first 120 seeds give duties with neither word, the next 60 have offsets, and the rest follow
-// others too.
-pub fn mixed_duties(seed: Int) -> List<Duty> {
-  if seed >= 180 { return linked_duties(seed) }
-  if seed >= 120 { return staggered_duties(seed) }
-  if seed % 2 == 0 { tight_duties(seed) } else { wrapping_duties(seed) }
+// Returns this many mills of each kind. Each has its position in the list as its seed.
+pub fn mixed(unstaggered: Size, staggered: Size, linked: Size) -> List<List<Duty>> {
+  var all = List<List<Duty>>()
+  for _ in 0..unstaggered { all.push(unstaggered_duties(all.size)) }
+  for _ in 0..staggered { all.push(staggered_duties(all.size)) }
+  for _ in 0..linked { all.push(linked_duties(all.size)) }
+  all
 }
 
 pub fn text_of(duties: [Duty]) -> Text {

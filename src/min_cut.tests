@@ -35,14 +35,14 @@ test "whenever work can't fit, the bottleneck is overloaded" (mill: SmallMill) {
   expect_true_bottlenecks(mills.duties_of(mill))
 }
 
-test "the same holds when the cycle is nearly full" {
+test "work that can't fit has an overloaded bottleneck when the cycle is nearly full" {
   for seed in 0..1500 { expect_true_bottlenecks(mills.tight_duties(seed)) }
 }
 
-test "the same holds when windows wrap" {
+test "work that can't fit has an overloaded bottleneck when windows wrap" {
   for seed in 0..600 { expect_true_bottlenecks(mills.wrapping_duties(seed)) }
 }
 
-test "the same holds with offsets" {
+test "work that can't fit has an overloaded bottleneck with offsets" {
   for seed in 0..1000 { expect_true_bottlenecks(mills.staggered_duties(seed)) }
 }

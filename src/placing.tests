@@ -89,8 +89,7 @@ fn by_the_rule(mill: [Duty], first: [Size], plan: Table) -> Table {
 
 test "the order is the one asked for wherever a controller can run that, and always the rule's" {
   var moved = 0, held = 0
-  for seed in 0..1500 {
-    mill = mills.mixed_duties(seed)
+  for seed, mill in mills.mixed(unstaggered: 120, staggered: 60, linked: 1320) {
     plan = table_for(mill, cycle_of(mill)) else continue
     var rng = random.new(seed)
     first: List<Size> = List.filled_by(rng.below(5), _ => rng.below(mill.size))
@@ -171,8 +170,7 @@ fn shuffled(mill: [Duty], seed: Int) -> List<Size> {
 
 test "the duty that's named first never starts later than it was planned to" {
   var sooner = 0
-  for seed in 0..1500 {
-    mill = mills.mixed_duties(seed)
+  for seed, mill in mills.mixed(unstaggered: 120, staggered: 60, linked: 1320) {
     plan = table_for(mill, cycle_of(mill)) else continue
     names = shuffled(mill, seed)
     planned = starts_of(names[0], plan)
@@ -188,8 +186,7 @@ test "the duty that's named first never starts later than it was planned to" {
 
 test "naming another duty never changes when those named so far start" {
   var changed = 0
-  for seed in 0..1500 {
-    mill = mills.mixed_duties(seed)
+  for seed, mill in mills.mixed(unstaggered: 120, staggered: 60, linked: 1320) {
     plan = table_for(mill, cycle_of(mill)) else continue
     names = shuffled(mill, seed)
     for count in 1..names.size {

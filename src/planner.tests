@@ -132,19 +132,19 @@ test "the table has the longest frames that can work, and runs well" (mill: Smal
   expect_longest_frames(mills.duties_of(mill))
 }
 
-test "the same holds when the cycle is nearly full" {
+test "the table has the longest frames and runs well when the cycle is nearly full" {
   for seed in 0..3000 { expect_longest_frames(mills.tight_duties(seed)) }
 }
 
-test "the same holds when windows wrap" {
+test "the table has the longest frames and runs well when windows wrap" {
   for seed in 0..600 { expect_longest_frames(mills.wrapping_duties(seed)) }
 }
 
-test "the same holds with offsets" {
+test "the table has the longest frames and runs well with offsets" {
   for seed in 0..1500 { expect_longest_frames(mills.staggered_duties(seed)) }
 }
 
-test "the same holds when duties follow others" {
+test "the table has the longest frames and runs well when duties follow others" {
   for seed in 0..1500 {
     mill = mills.linked_duties(seed)
     if not plain.has_conflict(mill) { expect_longest_frames(mill) }

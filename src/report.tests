@@ -156,7 +156,7 @@ test "every figure in a printed report is true of the duties" {
   expect wrapped >= 5 and frameless >= 5
 }
 
-test "the same holds when duties follow others" {
+test "every figure in a printed report is true when duties follow others" {
   var releases = 0, deadlines = 0
   for seed in 0..600 {
     mill = mills.linked_duties(seed)
