@@ -12,19 +12,49 @@ fn stopped(exit_code: u8, message: Str) -> CommandResult {
   CommandResult { exit_code, stderr: "mill: {message}\n" }
 }
 
+fn printed_table(cycle: Int, frame: Int, lines: Str) -> CommandResult {
+  CommandResult { stdout: "cycle {cycle}\nframe {frame}\n# frames duty job time\n{lines}" }
+}
+
+fn passed(summary: Str) -> CommandResult {
+  CommandResult { stdout: "every deadline is met: {summary}\n" }
+}
+
+// Checks a table with two frames of length 4.
+fn check_two_frames(lines: Str) -> CommandResult {
+  run_command("check duties -", input: "cycle 8\nframe 4\n{lines}")
+}
+
+// Checks a table with six frames of length 2.
+fn check_six_frames(lines: Str) -> CommandResult {
+  run_command("check duties -", input: "cycle 12\nframe 2\n{lines}")
+}
+
 const two_duties = "tension 6 4 1\nsteam 12 14 7\n"
+const textbook = "tension 4 4 1\ntrim 5 7 2\nsteam 20 20 5\n"
+const due_too_soon = "read 8 8 1 offset 6\npid 8 12 1 after read\ntrim 8 4 1 after pid\n"
+
+// The duties of examples/mill.txt, with one at 60 Hz and one that runs every second.
+const mill_with_odd_period = """
+  web-tension 2000 2000 300
+  sheet-break 4000 3000 250
+  wire-speed 5000 5000 400
+  press-speed 5000 5000 400
+  reel-speed 5000 7000 350
+  headbox-pressure 10000 10000 900
+  dryer-steam 20000 20000 3500
+  moisture-scan 20000 30000 2600
+  operator-panel 20000 20000 1200
+  mains-sync 16667 16667 50
+  logger 1000000 1000000 500
+  """
 
 test "check passes a good table" with scenarios {
   text =
     "cycle 12\nframe 2\n0 tension 0 1\n0 steam 0 1\n1-2 steam 0 2\n3 tension 1 1\n5 steam 0 2\n"
   with_duties(two_duties, () => {
-    expect run_command("check duties -", input: text)
-      == CommandResult { stdout: "every deadline is met: 3 jobs in 6 frames of length 2\n" }
+    expect run_command("check duties -", input: text) == passed("3 jobs in 6 frames of length 2")
   })
-}
-
-fn check_entries(lines: Str) -> CommandResult {
-  run_command("check duties -", input: "cycle 12\nframe 2\n{lines}")
 }
 
 test "check says what's wrong with a table" with scenarios {
@@ -33,24 +63,20 @@ test "check says what's wrong with a table" with scenarios {
       == stopped(1, "the frame length 5 doesn't divide the cycle, 12")
     expect run_command("check duties -", input: "cycle 6\nframe 2")
       == stopped(1, "the period of steam doesn't divide the cycle, 6")
-    expect check_entries("0 tension 2 1") == stopped(1, "the cycle has no job 2 of tension")
-    expect check_entries("5-6 steam 0 1") == stopped(1, "the cycle has no frames 5-6")
-    expect check_entries("1 steam 0 1 carried")
+    expect check_six_frames("0 tension 2 1") == stopped(1, "the cycle has no job 2 of tension")
+    expect check_six_frames("5-6 steam 0 1") == stopped(1, "the cycle has no frames 5-6")
+    expect check_six_frames("1 steam 0 1 carried")
       == stopped(1, "job 0 of steam may run from 0 to 14, but is in frame 1, from 14 to 16")
-    expect check_entries("1 steam 0 1\n0 steam 0 1") == stopped(
+    expect check_six_frames("1 steam 0 1\n0 steam 0 1") == stopped(
       1,
       "the entry for frame 0 has neither the same frames as the one above nor later ones",
     )
-    expect check_entries("1 steam 0 3") == stopped(1, "frame 1 holds more work than its length, 2")
-    expect check_entries("0-3 steam 0 2")
+    expect check_six_frames("1 steam 0 3")
+      == stopped(1, "frame 1 holds more work than its length, 2")
+    expect check_six_frames("0-3 steam 0 2")
       == stopped(1, "job 0 of steam gets more than its running time, 7")
-    expect check_entries("") == stopped(1, "job 0 of tension gets 0 of its running time, 1")
+    expect check_six_frames("") == stopped(1, "job 0 of tension gets 0 of its running time, 1")
   })
-}
-
-// Checks a table with two frames of length 4.
-fn check_two_frames(lines: Str) -> CommandResult {
-  run_command("check duties -", input: "cycle 8\nframe 4\n{lines}")
 }
 
 test "check refuses a job that runs before the one that was released before it" with scenarios {
@@ -58,7 +84,7 @@ test "check refuses a job that runs before the one that was released before it" 
     expect check_two_frames("0 steam 0 2\n1 trim 1 2\n1 trim 0 2\n")
       == stopped(1, "job 1 of trim is out of order: it runs in frame 1, before job 0 has finished")
     expect check_two_frames("0 trim 1 2 carried\n0 trim 0 1\n1 steam 0 2\n1 trim 0 1\n")
-      == CommandResult { stdout: "every deadline is met: 3 jobs in 2 frames of length 4\n" }
+      == passed("3 jobs in 2 frames of length 4")
   })
 }
 
@@ -77,7 +103,7 @@ test "a duty's only job can't take turns with that of the cycle before" with sce
         + "before job 0 of the cycle before has finished",
     )
     expect check_two_frames("0 scan 0 2 carried\n0 scan 0 1\n1 scan 0 1\n")
-      == CommandResult { stdout: "every deadline is met: 1 job in 2 frames of length 4\n" }
+      == passed("1 job in 2 frames of length 4")
   })
 }
 
@@ -97,7 +123,7 @@ test "input that can't be read exits with 2" with scenarios {
     expect run_command("check binary -") == stopped(2, "binary: it isn't UTF-8 text")
     expect run_command("check - duties", input: "a 1 0 1")
       == stopped(2, "-: line 1: a time has to be a whole number from 1 to 10^18")
-    expect check_entries("0 stem 0 1") == stopped(2, "-: line 3: there's no such duty")
+    expect check_six_frames("0 stem 0 1") == stopped(2, "-: line 3: there's no such duty")
     expect run_command("check duties").exit_code == 2
   })
 }
@@ -106,15 +132,15 @@ const input_named_twice = "only one of the two files can be standard input"
 
 test "check refuses standard input as both files, and blames neither" with scenarios {
   mill = "read 8 8 1\ntrim 8 8 1 after read\nlog 8 8 4\n"
-  good = "cycle 8\nframe 8\n# frames duty job time\n0 read 0 1\n0 trim 0 1\n0 log 0 4\n"
-  passed = CommandResult { stdout: "every deadline is met: 3 jobs in 1 frame of length 8\n" }
+  good = printed_table(8, 8, "0 read 0 1\n0 trim 0 1\n0 log 0 4\n").stdout
+  verdict = passed("3 jobs in 1 frame of length 8")
   with_duties(mill, () => {
     expect run_command("check - -", input: mill) == stopped(2, input_named_twice)
     expect run_command("check - -", input: mill + good) == stopped(2, input_named_twice)
 
     write_file("table.txt", good)
-    expect run_command("check - table.txt", input: mill) == passed
-    expect run_command("check duties -", input: good) == passed
+    expect run_command("check - table.txt", input: mill) == verdict
+    expect run_command("check duties -", input: good) == verdict
   })
 }
 
@@ -155,11 +181,11 @@ fn Gap.text(self) -> Text {
 test "every line that a person sees is read, or else the file is refused" (more: Gaps)
     with scenarios {
   gaps = [Gap { has_comment: each(true, false), end: each(LineEnd.all) }] + more
-  var mill = "first 4 4 1", expected = "cycle 4\nframe 4\n# frames duty job time\n0 first 0 1\n"
+  var mill = "first 4 4 1", lines = "0 first 0 1\n"
   var overfull = "cycle 4\nframe 4\n0 first 0 1"
   for at, gap in gaps {
     mill.add("{gap.text()}d{at} 4 4 1")
-    expected.add("0 d{at} 0 1\n")
+    lines.add("0 d{at} 0 1\n")
     overfull.add("{gap.text()}0 first 0 4")
   }
 
@@ -170,7 +196,7 @@ test "every line that a person sees is read, or else the file is refused" (more:
       expect planned == stopped(2, "-: line {at + 1}: {stray_break}")
       expect checked == stopped(2, "-: line {at + 3}: {stray_break}")
     } else {
-      expect planned == CommandResult { stdout: expected }
+      expect planned == printed_table(4, 4, lines)
       expect checked == stopped(1, "frame 0 holds more work than its length, 4")
     }
   })
@@ -179,18 +205,12 @@ test "every line that a person sees is read, or else the file is refused" (more:
 test "a byte order mark, a page break and a doubled CR hide nothing, and are allowed"
     with scenarios {
   with_duties("\u{feff}a 4 4 1 # fast\r\r\n\u{c}\nb 4 4 1\r", () => {
-    expect run_command("plan duties")
-      == CommandResult { stdout: "cycle 4\nframe 4\n# frames duty job time\n0 a 0 1\n0 b 0 1\n" }
+    expect run_command("plan duties") == printed_table(4, 4, "0 a 0 1\n0 b 0 1\n")
   })
 }
 
-const textbook = "tension 4 4 1\ntrim 5 7 2\nsteam 20 20 5\n"
-
 test "plan prints a table, which check passes" with scenarios {
-  expected = """
-    cycle 20
-    frame 4
-    # frames duty job time
+  lines = """
     0 tension 0 1
     0 trim 0 2
     0 steam 0 1
@@ -205,17 +225,18 @@ test "plan prints a table, which check passes" with scenarios {
     4 trim 3 2
 
     """
+  expected = printed_table(20, 4, lines)
   with_duties(textbook, () => {
-    expect run_command("plan duties") == CommandResult { stdout: expected }
-    expect run_command("plan -", input: textbook) == CommandResult { stdout: expected }
-    expect run_command("check duties -", input: expected).exit_code == 0
+    expect run_command("plan duties") == expected
+    expect run_command("plan -", input: textbook) == expected
+    expect run_command("check duties -", input: expected.stdout).exit_code == 0
   })
 }
 
 test "--explain gives a reason for each longer length" with scenarios {
   with_duties("a 4 2 1", () => {
     expect run_command("plan duties --explain") == CommandResult {
-      stdout: "cycle 4\nframe 2\n# frames duty job time\n0 a 0 1\n",
+      ..printed_table(4, 2, "0 a 0 1\n"),
       stderr: "frame length 4 is rejected: "
         + "jobs that need 1 have no whole frame between release and deadline\n",
     }
@@ -224,8 +245,7 @@ test "--explain gives a reason for each longer length" with scenarios {
 
 test "--frame tries just one length" with scenarios {
   with_duties("a 4 2 2", () => {
-    expect run_command("plan duties --frame 1")
-      == CommandResult { stdout: "cycle 4\nframe 1\n# frames duty job time\n0-1 a 0 1\n" }
+    expect run_command("plan duties --frame 1") == printed_table(4, 1, "0-1 a 0 1\n")
     expect run_command("plan duties --frame 3") == stopped(2, "--frame has to divide the cycle, 4")
     expect run_command("plan duties --frame 0").exit_code == 2
 
@@ -281,21 +301,6 @@ test "a cycle that's too long or has too many jobs is refused" with scenarios {
       == stopped(2, "-: the period of b makes the cycle longer than 10^18")
   })
 }
-
-// The duties of examples/mill.txt, with one at 60 Hz and one that runs every second.
-const mill_with_odd_period = """
-  web-tension 2000 2000 300
-  sheet-break 4000 3000 250
-  wire-speed 5000 5000 400
-  press-speed 5000 5000 400
-  reel-speed 5000 7000 350
-  headbox-pressure 10000 10000 900
-  dryer-steam 20000 20000 3500
-  moisture-scan 20000 30000 2600
-  operator-panel 20000 20000 1200
-  mains-sync 16667 16667 50
-  logger 1000000 1000000 500
-  """
 
 fn too_many_jobs(cycle: Int, jobs: Int, hint: Str = "") -> CommandResult {
   stopped(2, "duties: the cycle, {cycle}, has {jobs} jobs, and the most is 10000000{hint}")
@@ -384,10 +389,6 @@ test "what plan prints works on a controller that reads it for itself" with scen
   expect printed >= 30 and carried >= 5
 }
 
-fn printed_table(cycle: Int, frame: Int, lines: Str) -> CommandResult {
-  CommandResult { stdout: "cycle {cycle}\nframe {frame}\n# frames duty job time\n{lines}" }
-}
-
 test "an offset staggers two urgent duties" with scenarios {
   with_duties("scan 8 2 2 offset 4\ntension 8 2 2\nsteam 8 8 3\n", () => {
     expect run_command("plan duties")
@@ -463,8 +464,6 @@ test "ties go by rank" with scenarios {
     expect run_command("plan duties") == printed_table(8, 8, lines)
   })
 }
-
-const due_too_soon = "read 8 8 1 offset 6\npid 8 12 1 after read\ntrim 8 4 1 after pid\n"
 
 test "a duty that's due before it could start gets one line, whatever the options" with scenarios {
   with_duties(due_too_soon, () => {
