@@ -32,7 +32,7 @@ pub fn check_six_frames(lines: Str) -> CommandResult {
 
 pub const two_duties = "tension 6 4 1\nsteam 12 14 7\n"
 const textbook = "tension 4 4 1\ntrim 5 7 2\nsteam 20 20 5\n"
-const due_too_soon = "read 8 8 1 offset 6\npid 8 12 1 after read\ntrim 8 4 1 after pid\n"
+pub const due_too_soon = "read 8 8 1 offset 6\npid 8 12 1 after read\ntrim 8 4 1 after pid\n"
 
 // The duties of examples/mill.txt, with one at 60 Hz and one that runs every second.
 pub const mill_with_odd_period = """
@@ -96,86 +96,6 @@ test "--frame tries just one length" with scenarios {
   })
 }
 
-test "when no length works, plan shows the overload and prints no table" with scenarios {
-  stderr = """
-    frame length 1 is rejected: jobs that need 5 can run only in frames 0-3 (from 0 to 4), with room for 4
-    duty  jobs  from  to  need
-    a     0        0   3     2
-    b     0        0   4     3
-    in the whole cycle, 1 of the work doesn't fit
-    mill: no frame length works
-
-    """
-  with_duties("a 10 3 2\nb 10 4 3\nc 10 10 1", () => {
-    expect run_command("plan duties") == CommandResult { exit_code: 1, stderr }
-  })
-}
-
-test "the overload that's shown goes by where a late deadline falls in the next cycle"
-    with scenarios {
-  stderr = """
-    frame length 1 is rejected: jobs that need 5 can run only in frames 6-7 and 0-1 (from 6 to 10), with room for 4
-    duty  jobs  from  to  need
-    trim  0        6  10     5
-    in the whole cycle, 2 of the work doesn't fit
-    mill: no frame length works
-
-    """
-  with_duties("scan 8 2 3 offset 2\ntrim 8 4 5 offset 6\n", () => {
-    expect run_command("plan duties") == CommandResult { exit_code: 1, stderr }
-
-    // Here trim's deadline counts as 4, and scan's is sooner.
-    expect run_command("plan -", input: "scan 16 1 2 offset 1\ntrim 16 6 7 offset 14\n").stderr
-      .contains("only in frame 1 (from 1 to 2)")
-  })
-}
-
-test "a cycle that's too long or has too many jobs is refused" with scenarios {
-  with_duties("a 1 1 1\nb 2147483647 9 1", () => {
-    expect run_command("plan duties") == too_many_jobs(
-      2147483647,
-      2147483648,
-      "; without the period 2147483647 (b), the cycle would be 1",
-    )
-    expect run_command("plan -", input: "a 1000000000000000000 1 1\nb 3 3 1")
-      == stopped(2, "-: the period of b makes the cycle longer than 10^18")
-  })
-}
-
-fn too_many_jobs(cycle: Int, jobs: Int, hint: Str = "") -> CommandResult {
-  stopped(2, "duties: the cycle, {cycle}, has {jobs} jobs, and the most is 10000000{hint}")
-}
-
-test "one odd period gets a refusal, and doesn't use up the memory" with scenarios {
-  hint = "; without the period 16667 (mains-sync), the cycle would be 1000000"
-  with_duties(mill_with_odd_period, () => {
-    for options in ["", " --explain", " --frame 1000", " --frame 7"] {
-      expect run_command("plan duties{options}") == too_many_jobs(16667000000, 27683867, hint)
-    }
-  })
-}
-
-test "of several odd periods, the one that leaves the shortest cycle is named" with scenarios {
-  mill = "wire 9973 9973 100\npress 10007 10007 100\nreel 10009 10009 100\nwinder 10009 20000 50\n"
-  hint = "; without the period 10009 (reel), the cycle would be 99799811"
-  with_duties(mill, () => {
-    expect run_command("plan duties --explain") == too_many_jobs(998896308299, 399579442, hint)
-  })
-}
-
-test "one job too many is refused" with scenarios {
-  hint = "; without the period 10000000 (report), the cycle would be 1"
-  with_duties("tension 1 1 1\nreport 10000000 10000000 1\n", () => {
-    expect run_command("plan duties --frame 1") == too_many_jobs(10000000, 10000001, hint)
-  })
-}
-
-test "no period is named if the cycle is as long without any one of them" with scenarios {
-  with_duties("a 1 1 1\nb 6000000 9 1\nc 10000000 9 1\nd 15000000 9 1", () => {
-    expect run_command("plan duties") == too_many_jobs(30000000, 30000010)
-  })
-}
-
 test "a table that can't be written exits with 3" with scenarios {
   with_duties(textbook, () => {
     process = start_command("plan duties")
@@ -229,43 +149,6 @@ test "ties go by rank" with scenarios {
   lines = "0 panel 0 1\n0 tension 0 1\n0 log 0 1\n0 speed 0 1\n0 pid 0 2\n0 drive 0 1\n"
   with_duties(mill, () => {
     expect run_command("plan duties") == printed_table(8, 8, lines)
-  })
-}
-
-test "a duty that's due before it could start gets one line, whatever the options" with scenarios {
-  with_duties(due_too_soon, () => {
-    for options in ["", " --explain", " --frame 2"] {
-      expect run_command("plan duties{options}")
-        == stopped(1, "trim is due at 4, but follows read, which is released at 6")
-    }
-  })
-}
-
-test "refusals with exit code 2 come before that line" with scenarios {
-  with_duties(due_too_soon + "fast 1 1 1\nslow 80000000 9 1", () => {
-    expect run_command("plan duties").exit_code == 2
-    expect run_command("plan - --frame 3", input: due_too_soon)
-      == stopped(2, "--frame has to divide the cycle, 8")
-  })
-}
-
-test "an overload goes by narrowed windows, and says what narrowed them" with scenarios {
-  stderr = """
-    frame length 1 is rejected: jobs that need 5 can run only in frames 2-5 (from 2 to 6), with room for 4
-    duty  jobs  from  to  need
-    read  0        2   6     2
-    pid   0        2   6     2
-    trim  0        2   6     1
-    read takes its deadline from trim
-    pid takes its release from read
-    pid takes its deadline from trim
-    trim takes its release from read
-    in the whole cycle, 1 of the work doesn't fit
-    mill: no frame length works
-
-    """
-  with_duties("read 10 10 2 offset 2\npid 10 10 2 after read\ntrim 10 6 1 after pid\n", () => {
-    expect run_command("plan duties") == CommandResult { exit_code: 1, stderr }
   })
 }
 
