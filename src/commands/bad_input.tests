@@ -2,6 +2,44 @@
 import server/scenarios { run_command, start_command, write_file }
 import /src/main { check_six_frames, passed, printed_table, stopped, two_duties, with_duties }
 
+const input_named_twice = "only one of the two files can be standard input"
+
+fn expect_both_refuse(text: Str, message: Str) {
+  for command in ["plan -", "check - duties"] {
+    expect run_command(command, input: text) == stopped(2, "-: {message}")
+  }
+}
+
+const stray_break = "it has a line break that isn't LF or CR LF"
+
+// All that Unicode counts as the end of a line, so an editor or a terminal may show it as one.
+table LineEnd         | text: Str {
+  lf                  | "\n"
+  cr_lf               | "\r\n"
+  cr                  | "\r"
+  vertical_tab        | "\u{b}"
+  form_feed           | "\u{c}"
+  next_line           | "\u{85}"
+  line_separator      | "\u{2028}"
+  paragraph_separator | "\u{2029}"
+}
+
+// What comes after the words of one line, and before those of the next.
+data Gap { has_comment: Bool, end: LineEnd }
+type Gaps = List<Gap> where it.size <= 2
+
+fn Gap.text(self) -> Text {
+  (if @has_comment { " # a note" } else { "" }) + @end.text
+}
+
+// Changes one byte of the text, or cuts the text there.
+fn damaged(text: Str, position: u16, new_byte: u8?) -> List<u8> {
+  var bytes = copy text.bytes
+  index = Int(position) % bytes.size
+  if new_byte is some(byte) { bytes[index] = byte } else { bytes.truncate(index) }
+  bytes
+}
+
 test "input that can't be read exits with 2" with scenarios {
   with_duties(two_duties, () => {
     write_file("binary", [u8(0xff)])
@@ -13,8 +51,6 @@ test "input that can't be read exits with 2" with scenarios {
     expect run_command("check duties").exit_code == 2
   })
 }
-
-const input_named_twice = "only one of the two files can be standard input"
 
 test "check refuses standard input as both files, and blames neither" with scenarios {
   mill = "read 8 8 1\ntrim 8 8 1 after read\nlog 8 8 4\n"
@@ -32,12 +68,6 @@ test "check refuses standard input as both files, and blames neither" with scena
 
 test "refusing standard input as both files doesn't wait for any input" with scenarios {
   with_duties("", () => { expect start_command("check - -").wait_for_exit(1m) == 2 })
-}
-
-fn expect_both_refuse(text: Str, message: Str) {
-  for command in ["plan -", "check - duties"] {
-    expect run_command(command, input: text) == stopped(2, "-: {message}")
-  }
 }
 
 test "both commands refuse a bad offset or `after`, with the line and the reason" with scenarios {
@@ -78,34 +108,12 @@ test "both commands refuse the first-listed duty that follows itself" with scena
   })
 }
 
-const stray_break = "it has a line break that isn't LF or CR LF"
-
 test "a duty isn't lost in a comment that ends with a lone CR" with scenarios {
   with_duties("tension 4 4 1 # fast\rsteam 4 4 4\r", () => {
     expect run_command("plan duties") == stopped(2, "duties: line 1: {stray_break}")
     expect run_command("check duties -", input: "cycle 4\nframe 4\n0 tension 0 1\n")
       == stopped(2, "duties: line 1: {stray_break}")
   })
-}
-
-// All that Unicode counts as the end of a line, so an editor or a terminal may show it as one.
-table LineEnd         | text: Str {
-  lf                  | "\n"
-  cr_lf               | "\r\n"
-  cr                  | "\r"
-  vertical_tab        | "\u{b}"
-  form_feed           | "\u{c}"
-  next_line           | "\u{85}"
-  line_separator      | "\u{2028}"
-  paragraph_separator | "\u{2029}"
-}
-
-// What comes after the words of one line, and before those of the next.
-data Gap { has_comment: Bool, end: LineEnd }
-type Gaps = List<Gap> where it.size <= 2
-
-fn Gap.text(self) -> Text {
-  (if @has_comment { " # a note" } else { "" }) + @end.text
 }
 
 test "every line that a person sees is read, or else the file is refused" (more: Gaps)
@@ -137,14 +145,6 @@ test "a byte order mark, a page break and a doubled CR hide nothing, and are all
   with_duties("\u{feff}a 4 4 1 # fast\r\r\n\u{c}\nb 4 4 1\r", () => {
     expect run_command("plan duties") == printed_table(4, 4, "0 a 0 1\n0 b 0 1\n")
   })
-}
-
-// Changes one byte of the text, or cuts the text there.
-fn damaged(text: Str, position: u16, new_byte: u8?) -> List<u8> {
-  var bytes = copy text.bytes
-  index = Int(position) % bytes.size
-  if new_byte is some(byte) { bytes[index] = byte } else { bytes.truncate(index) }
-  bytes
 }
 
 test "damaged files get a verdict, and never a crash" (position: u16, new_byte: u8?)
