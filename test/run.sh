@@ -39,6 +39,22 @@ for one in - /dev/stdin /dev/fd/0; do
 done
 
 examples=$(dirname "$0")/../examples
+
+# README.md begins with this example.
+expect_exit 0 "$PROGRAM" plan "$examples/two-duties.txt"
+mv out table
+cmp - table <<END
+cycle 8
+frame 4
+# frames duty job time
+0 tension 0 1
+0 steam 0 3
+1 tension 1 1
+1 steam 0 2
+END
+expect_exit 0 "$PROGRAM" check "$examples/two-duties.txt" table
+expect_text out 'every deadline is met: 3 jobs in 2 frames of length 4'
+
 expect_exit 0 "$PROGRAM" plan "$examples/mill.txt"
 mv out table
 expect_exit 0 "$PROGRAM" check "$examples/mill.txt" table
