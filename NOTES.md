@@ -21,7 +21,7 @@ None.
 - The fewest slices aren't promised. A job is sliced wherever a frame fills up before the job is done, even if another packing would have kept it whole. Switching between jobs takes no time.
 - The same duties and options always give the same table.
 - The first name after `--first` that isn't a duty's is refused with exit code 2. That comes after any mistake in the file of duties, and before `plan`'s other refusals, including a cycle that's too long or has too many jobs.
-- One overload is shown when there are several: the frames around the missed deadline that comes first within the cycle, going by narrowed windows. The table repeats forever, so a deadline past the end of the cycle counts by where it falls in the next, which is one cycle's length less. With `scan 8 2 3 offset 2` and `trim 8 4 5 offset 6`, trim is due at 10, which counts as 2, so it's shown and not scan, which is due at 4. The report also says how much work doesn't fit in the whole cycle.
+- One overload is shown when there are several: the frames around the missed deadline that comes first within the cycle, going by narrowed windows. The table repeats forever, so a deadline past the end of the cycle counts by where it falls in the next, which is one cycle's length less. With `scan 8 2 3 offset 2` and `trim 8 4 5 offset 6`, trim is due at 10, which counts as 2, so it's shown and not scan, which is due at 4.
 - `--explain` gives one true overload for each longer length. It may be one that was found at another length, and so needn't be the one that `--frame` shows.
 - A duty whose running time is longer than its window, narrowed or not, is shown as an overload, and isn't an error in the file.
 - A name is one word that can be printed, and no two duties share one. A file with no duties is refused.
@@ -29,7 +29,7 @@ None.
 - Of several mistakes in a file of duties, one that a line shows by itself or a repeated name is reported first, then the first `after` with an unknown name or another period, and then a duty that follows itself.
 - A `--frame` that doesn't divide the cycle is a refusal with exit code 2, so it comes before a duty that's due too soon to follow another.
 - `/dev/stdin` and `/dev/fd/0` count as `-` when `check` refuses standard input as both files. Any other path is taken for a file of its own.
-- Either file is refused if it has a line break other than LF or CR LF, such as a lone CR, in the middle of a line, since a comment could hide what follows it.
+- A stray line break, such as a lone CR, is refused only in the middle of a line, where a comment could hide what follows it.
 - `plan` refuses a cycle that's longer than 10^18, since its times wouldn't fit. That refusal comes before the one for too many jobs.
 - The refusal for too many jobs names no period if all the duties have the same one, since without it there would be no duties and no cycle.
 - `check` accepts any common multiple of the periods as a table's cycle, and any frame length that works. It reports the first fault that it finds, and looks at the order of a duty's own jobs and then at the `after`s last. The first line that's too early is the highest in the table, whether or not it's carried.
