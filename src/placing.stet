@@ -71,9 +71,11 @@ fn line_order(duties: [Duty], places: [Int], entries: [Entry]) -> List<Size> {
 
   var order = List<Size>()
   while order.size < entries.size {
-    // Whole frames are done, and the next line begins a later one.
+    // The lines so far are in their new order.
     invariant order.size <= entries.size
       and is_line_order(duties, places, entries[..order.size], order)
+
+    // They make up whole frames, so the next line begins a later one.
     invariant order.size == entries.size
       or every entry in entries[..order.size] { entry.first < entries[order.size].first }
 

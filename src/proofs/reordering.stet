@@ -142,6 +142,7 @@ proof fn one_more_frame(
   prove every j in 0..order.size {
     every i in 0..j { are_placed(duties, places, lines, order, i, j) }
   } by {
+    // Two lines that are both above the new frame, or both in it, were placed already.
     if j < start {
       prove are_placed(duties, places, lines[..start], above, i, j)
     } else if i >= start {
@@ -165,9 +166,10 @@ proof fn keeps_every_line(lines: [Entry], order: [Size], moved: [Entry]) {
     is_listed_once(sources, index_in(order, at))
   }
 
-  // The positions are only reordered, and so are the lines at those positions.
+  // The positions are only reordered.
   prove is_permutation(sources, positions)
   if lines.size > 0 {
+    // So are the lines at those positions.
     permutation_map(sources, positions, at => lines.get(at) else lines[0])
     prove sources.map(at => lines.get(at) else lines[0]) == moved
     prove positions.map(at => lines.get(at) else lines[0]) == lines
@@ -211,6 +213,7 @@ proof fn still_passes_check(
       }
     }
   } by {
+    // A line never ends up above one that it has to wait for.
     if i < j { prove are_placed(duties, places, plan.entries, order, i, j) }
   }
 
